@@ -1,0 +1,21 @@
+# Notes
+
+## Open questions about the spec
+- **Is a function that only calls its callback pure?** Here it isn't, since it can reach whatever
+  the callback does, and the spec says that a pure function reaches nothing. It can promise
+  `only call f`, which leaves the callback's effects to each caller.
+- **Does a handler around a callback "catch nothing" if no caller in the file passes one that
+  throws?** Here it isn't reported, since another caller could. A handler is reported only if it
+  catches nothing whatever is passed.
+- **Can a callback take callbacks of its own?** Here it can't, which keeps the answers exact. To
+  pass `each`, wrap it in a block that supplies its argument, as in `run(fn { each(log) })`.
+
+## Rules that must always hold
+1. A function that's accepted as pure can reach no unhandled effect, and one that's accepted with
+   `only` can reach none beyond its list.
+2. A handler removes only the exceptions that it names and their descendants.
+3. Passing a noisy callback at one call never makes another caller impure. A function is only
+   blamed for what it can really do, with the callbacks that it passes.
+4. Every broken promise comes with a chain of calls that really leads to the effect.
+5. A handler is reported as catching nothing exactly when nothing can reach it.
+6. A file with a mistake in it gets a message that says where, and never a verdict.
