@@ -1,0 +1,38 @@
+// A source file as it was written, before its names are looked up.
+
+// `at` is a byte offset into the source, here and everywhere else.
+pub data Name { text: Text, at: Size }
+
+// Why a file isn't a valid program.
+pub data Mistake { message: Text, at: Size }
+
+pub table Verb | noun: Str {
+  read         | "resource"
+  write        | "resource"
+  throw        | "exception"
+}
+
+pub data Effect { verb: Verb, target: Name, at: Size }
+
+pub type Statement =
+  | effect(Effect)
+  | call(callee: Name, arguments: List<Argument>)
+  | attempt(body: List<Statement>, handlers: List<Handler>)
+
+pub type Argument = named(Name) | block(List<Statement>)
+
+pub data Handler { names: List<Name>, body: List<Statement>, rethrows: Bool }
+
+// The list after `only` or `may`. `pure` is the empty list.
+pub data Allowance { effects: List<Effect> = [], callbacks: List<Name> = [] }
+
+pub type Definition = written(promise: Allowance?, body: List<Statement>) | external(Allowance)
+
+pub data Function { name: Name, parameters: List<Name>, definition: Definition }
+pub data Exception { name: Name, parent: Name? }
+
+pub data File {
+  resources: List<Name> = [],
+  exceptions: List<Exception> = [],
+  functions: List<Function> = [],
+}
