@@ -1,0 +1,66 @@
+// A program whose names have been looked up. Effects, blocks and callbacks are numbered, and
+// nothing nests: a statement refers to its inner blocks by number.
+import ./syntax { Name, Verb }
+
+// Such as `write disk`. Only exceptions have parents.
+pub data Effect { verb: Verb, target: Text, parent: Size? = none }
+
+// A parent comes before its children, so the hierarchy has no cycles.
+pub data Effects { list: List<Effect> }
+  where every id, effect in list {
+    if effect.parent is some(parent) { parent < id }
+  }
+
+// `callbacks` are positions among the function's parameters.
+pub data Promise { effects: List<Size>, callbacks: List<Size> }
+
+pub data Function { name: Name, parameters: List<Text>, promise: Promise? }
+
+pub data Caught { exception: Size, at: Size }
+pub data Handler { names: List<Caught>, body: Size, rethrows: Bool }
+
+// Every argument is a block. A function's name stands for a block that calls it.
+pub type Operation =
+  | effect(Size)
+  | callback(Size)
+  | call(callee: Size, arguments: List<Size>)
+  | attempt(body: Size, handlers: List<Handler>)
+
+pub data Statement { operation: Operation, at: Size }
+
+// How a block was written, which only matters to messages. The blocks of a `try` have the role of
+// the block around them.
+pub type Role = body | extern_body | literal_argument | named_argument
+
+// A block can call the parameters of the function that it's written in.
+pub data Block { function: Size, role: Role, statements: List<Statement> }
+
+// The body of function number n is block number n.
+pub data Program { effects: Effects, functions: List<Function>, blocks: List<Block> }
+
+pub fn Effects.text(self, effect: Size) -> Text {
+  "{@list[effect].verb.name} {@list[effect].target}"
+}
+
+// Whether `effect` is `ancestor`, or descends from it.
+pub spec fn descends(effects: Effects, effect: Int, ancestor: Int) -> Bool {
+  claim if result { ancestor <= effect }
+  decreases max(effect, 0)
+
+  if effect == ancestor { return true }
+  if not 0 <= effect < effects.list.size { return false }
+  effects.list[effect].parent is some(parent) and descends(effects, parent, ancestor)
+}
+
+pub fn Effects.is_a(self, effect: Size, ancestor: Size) -> Bool {
+  claim result == descends(self, effect, ancestor)
+
+  var current = effect
+  while current > ancestor {
+    invariant descends(self, current, ancestor) == descends(self, effect, ancestor)
+
+    current = @list[current].parent else return false
+  }
+
+  current == ancestor
+}
