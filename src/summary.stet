@@ -1,0 +1,86 @@
+// What a block may do, in terms of its function's callbacks. Each call fills in its own callbacks,
+// which is what keeps one caller's effects away from another.
+import ./conditions { Alternatives, Condition, Requirement }
+
+pub type Action =
+  | effect(Size)
+  | callback(position: Size, caught: Set<Size>)  // whatever it does, apart from what's caught
+
+// The block may take the action if the requirement is met.
+pub data Term { action: Action, requirement: Requirement }
+
+// Terms with different subjects never cover one another.
+type Subject = effect(Size) | callback(Size)
+
+pub type Summary { pub readonly terms: List<Term>, by_subject: Map<Subject, List<Size>> }
+
+fn Action.subject(self) -> Subject {
+  match self {
+    :effect(effect) => :effect(effect)
+    :callback(position, _) => :callback(position)
+  }
+}
+
+// Returns what's left of the action once the exceptions have been caught.
+pub fn Action.without(self, exceptions: Set<Size>) -> Action? {
+  match self {
+    :effect(effect) => if exceptions.has(effect) { none } else { :effect(effect) }
+    :callback(position, caught) => :callback(position, caught.union(exceptions))
+  }
+}
+
+pub fn Summary.new() -> Summary { Summary { terms: [], by_subject: Map() } }
+
+// Whether the summary already allows all that the term does.
+pub fn Summary.covers(self, term: Term) -> Bool {
+  candidates = @by_subject.get(term.action.subject()) else return false
+  match term.action {
+    :effect(_) => candidates.any(at => @terms[at].applies_whenever(term))
+    // The terms count together, or there could be one for each subset of the exceptions.
+    :callback(_, caught) => {
+      first = candidates.first_where(at => @terms[at].applies_whenever(term)) else return false
+      :callback(_, first_caught) = @terms[first].action else panic("a subject has one kind")
+      first_caught.all(exception => {
+        caught.has(exception)
+          or candidates.any(
+            at => @terms[at].applies_whenever(term) and @terms[at].passes(exception)
+          )
+      })
+    }
+  }
+}
+
+fn Term.applies_whenever(self, other: Term) -> Bool {
+  @action.subject() == other.action.subject() and other.requirement.implies(@requirement)
+}
+
+fn Term.passes(self, exception: Size) -> Bool {
+  @action is :callback(_, caught) and not caught.has(exception)
+}
+
+pub fn Summary.add(edit self, take term: Term) {
+  if @covers(term) { return }
+  @by_subject.get_or_insert(term.action.subject(), []).push(@terms.size)
+  @terms.push(term)
+}
+
+// Returns when the block may throw one of the exceptions.
+pub fn Summary.when_throws(self, exceptions: Set<Size>) -> Alternatives {
+  var alternatives = Alternatives {}
+  for term in @terms {
+    if term.when_throws(exceptions) is some(requirement) { alternatives.add(requirement) }
+  }
+
+  alternatives
+}
+
+fn Term.when_throws(self, exceptions: Set<Size>) -> Requirement? {
+  match @action {
+    :effect(effect) => if exceptions.has(effect) { @requirement } else { none }
+    :callback(position, caught) => {
+      condition = Condition { callback: position, exceptions: exceptions.difference(caught) }
+      if condition.exceptions.is_empty() { return none }
+      @requirement.along_with(Requirement { conditions: [condition] })
+    }
+  }
+}
