@@ -64,3 +64,43 @@ pub fn Effects.is_a(self, effect: Size, ancestor: Size) -> Bool {
 
   current == ancestor
 }
+
+// Whether the effect is an exception that the handler names, or a descendant of one.
+fn Effects.matches(self, handler: Handler, effect: Size) -> Bool {
+  @list[effect].verb is :throw and handler.names.any(name => @is_a(effect, name.exception))
+}
+
+// Returns the exceptions that go to the handler at `position`, since no earlier one matches them.
+pub fn Effects.taken_by(self, handlers: [Handler], position: Size) -> Set<Size> {
+  var taken = Set<Size>()
+  for effect in 0..@list.size {
+    if @handler_for(handlers, effect) == position { taken.add(effect) }
+  }
+
+  taken
+}
+
+// Returns the exceptions that don't get past the handlers.
+pub fn Effects.removed_by(self, handlers: [Handler]) -> Set<Size> {
+  var removed = Set<Size>()
+  for effect in 0..@list.size {
+    if @handler_for(handlers, effect) is some(position) and not handlers[position].rethrows {
+      removed.add(effect)
+    }
+  }
+
+  removed
+}
+
+fn Effects.handler_for(self, handlers: [Handler], effect: Size) -> Size? {
+  handlers.find_where(handler => @matches(handler, effect))
+}
+
+// Returns the blocks that the operation may run, apart from a callback.
+pub fn Operation.blocks(self) -> List<Size> {
+  match self {
+    :effect(_) | :callback(_) => []
+    :call(callee, arguments) => [callee] + arguments
+    :attempt(body, handlers) => [body] + handlers.map(handler => handler.body)
+  }
+}
