@@ -55,7 +55,8 @@ fn call_terms(summaries: [Summary], callee: Size, arguments: [Size]) -> List<Ter
   for term in summaries[callee].terms {
     gate = when_met(summaries, arguments, term.requirement)
     match term.action {
-      :effect(_) => add_gated(edit terms, Term { ..term, requirement: Requirement {} }, gate)
+      :effect(effect) =>
+        add_gated(edit terms, Term { action: :effect(effect), requirement: Requirement {} }, gate)
       :callback(position, caught) => {
         for escaping in escaping_terms(summaries[arguments[position]], caught) {
           add_gated(edit terms, escaping, gate)

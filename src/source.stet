@@ -1,0 +1,35 @@
+// The text of a file, and the names of places in it.
+import ./syntax { Mistake }
+
+pub type Source { name: Text, bytes: [u8], line_starts: List<Size> }
+
+const byte_order_mark: [u8; 3] = [0xEF, 0xBB, 0xBF]
+
+pub fn Source.new(name: Str, contents: [u8]) -> Source {
+  bytes = contents.strip_prefix(byte_order_mark) else contents
+  var line_starts: List<Size> = [0]
+  for at, byte in bytes {
+    if byte == '\n' { line_starts.push(at + 1) }
+  }
+
+  Source { name, bytes, line_starts }
+}
+
+pub fn Source.text(self) -> Str {
+  if @bytes.utf8() is some(text) { return text }
+  var at = 0
+  while @bytes.decode_char(at) is some((_, size)) { at += size }
+  fail Mistake { message: "the file isn't UTF-8", at }
+}
+
+// Returns "FILE:LINE:COLUMN". Columns count bytes, since only comments can hold more than ASCII.
+pub fn Source.place(self, at: Size) -> Text {
+  line = @line_starts.partition_point(start => start <= at)
+  "{@name}:{line}:{at - @line_starts[line - 1] + 1}"
+}
+
+test "lines and columns count from 1, after any byte-order mark" {
+  contents = concat([byte_order_mark, "ab\r\n\nc"])
+  source = Source("f", contents)
+  expect [0, 1, 4, 5, 6].map(at => source.place(at)).join(" ") == "f:1:1 f:1:2 f:2:1 f:3:1 f:3:2"
+}
