@@ -9,6 +9,7 @@ import ./report
 import ./resolver
 import ./source { Source }
 
+const exit_broken_promise: u8 = 1
 const exit_bad_input: u8 = 2
 const exit_output_lost: u8 = 3
 
@@ -41,9 +42,12 @@ fn main() -> u8 {
     return exit_bad_input
   }
 
-  io.with_stdout(add => report.write_report(program, line => add("{line}\n"))) catch e {
+  var totals = report.Totals {}
+  io.with_stdout(add => {
+    totals = report.write_report(source, program, line => add("{line}\n"))
+  }) catch e {
     return io.report(exit_output_lost, "effects: the output is incomplete: {e}")
   }
 
-  0
+  if totals.broken_promises > 0 { exit_broken_promise } else { 0 }
 }

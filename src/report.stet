@@ -1,12 +1,65 @@
 // Writes out all that was found in a program.
 import ./inference
-import ./program { Program }
-import ./signature { signature }
+import ./program { Function, Program, Promise }
+import ./promises
+import ./signature { requirement_text, signature }
+import ./source { Source }
+import ./summary { Subject, Summary, Term }
+
+pub data Totals { kept_promises: Int = 0, broken_promises: Int = 0 }
+
+type Report { source: read Source, program: read Program, summaries: List<Summary> }
 
 // Passes the report to `print` a line at a time, since it can be much larger than the program.
-pub fn write_report<E>(program: Program, print: fn(Str) fails E) {
-  summaries = inference.infer(program)
+pub fn write_report<E>(source: Source, program: Program, print: fn(Str) fails E) -> Totals {
+  report = Report { source, program, summaries: inference.infer(program) }
   for id, function in program.functions {
-    print(signature(program.effects, function, summaries[id]))
+    print(signature(program.effects, function, report.summaries[id]))
   }
+
+  var totals = Totals {}
+  for id, function in program.functions {
+    promise = function.promise else continue
+    breaches = promises.breaches(program.effects, promise, report.summaries[id])
+    if breaches.is_empty() { totals.kept_promises += 1 } else { totals.broken_promises += 1 }
+    for position in one_for_each_subject(report.summaries[id], breaches) {
+      print("")
+      print(report.breach_heading(function, promise, report.summaries[id].terms[position]))
+    }
+  }
+
+  if not program.functions.is_empty() { print("") }
+  print(totals_text(program, totals))
+  totals
+}
+
+// One way to reach each effect or callback is enough, and the one with the fewest conditions is
+// the easiest to follow.
+fn one_for_each_subject(summary: Summary, breaches: [Size]) -> List<Size> {
+  var chosen = Map<Subject, Size>()
+  for position in breaches.sorted_by(at => summary.terms[at].requirement.conditions.size) {
+    _ = chosen.get_or_insert(summary.terms[position].action.subject(), position)
+  }
+
+  chosen.values()
+}
+
+fn Report.breach_heading(self, function: Function, promise: Promise, term: Term) -> Text {
+  effects = @program.effects
+  action = match term.action {
+    :effect(effect) => effects.text(effect)
+    :callback(position, _) => "call {function.parameters[position]}"
+  }
+
+  allowed = promise.callbacks.map(position => "call {function.parameters[position]}")
+    + promise.effects.map(effect => effects.text(effect))
+  promised = if allowed.is_empty() { "to be pure" } else { "only to {allowed.join(", ")}" }
+  "{@source.place(function.name.at)}: error: {function.name.text} promises {promised}, "
+    + "but may {action}{requirement_text(effects, function, term.requirement)}"
+}
+
+fn totals_text(program: Program, totals: Totals) -> Text {
+  functions = program.functions.size.with_noun("function", "functions")
+  kept = totals.kept_promises.with_noun("promise", "promises")
+  "{functions}, {kept} kept, {totals.broken_promises.with_commas()} broken"
 }

@@ -10,11 +10,11 @@ pub type Action =
 pub data Term { action: Action, requirement: Requirement }
 
 // Terms with different subjects never cover one another.
-type Subject = effect(Size) | callback(Size)
+pub type Subject = effect(Size) | callback(Size)
 
 pub type Summary { pub readonly terms: List<Term>, by_subject: Map<Subject, List<Size>> }
 
-fn Action.subject(self) -> Subject {
+pub fn Action.subject(self) -> Subject {
   match self {
     :effect(effect) => :effect(effect)
     :callback(position, _) => :callback(position)
