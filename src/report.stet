@@ -1,14 +1,19 @@
 // Writes out all that was found in a program.
+import ./chains { Step }
 import ./inference
 import ./program { Function, Program, Promise }
 import ./promises
 import ./signature { requirement_text, signature }
 import ./source { Source }
-import ./summary { Subject, Summary, Term }
+import ./summary { Action, Subject, Summary, TermId }
 
 pub data Totals { kept_promises: Int = 0, broken_promises: Int = 0 }
 
 type Report { source: read Source, program: read Program, summaries: List<Summary> }
+
+// The actions that one chain leads to. There are several if an extern function declares an
+// exception that has descendants.
+type Breach { actions: List<Action>, requirement: Text, chain: List<Step> }
 
 // Passes the report to `print` a line at a time, since it can be much larger than the program.
 pub fn write_report<E>(source: Source, program: Program, print: fn(Str) fails E) -> Totals {
@@ -22,15 +27,30 @@ pub fn write_report<E>(source: Source, program: Program, print: fn(Str) fails E)
     promise = function.promise else continue
     breaches = promises.breaches(program.effects, promise, report.summaries[id])
     if breaches.is_empty() { totals.kept_promises += 1 } else { totals.broken_promises += 1 }
-    for position in one_for_each_subject(report.summaries[id], breaches) {
+    for breach in report.explain(id, breaches) {
       print("")
-      print(report.breach_heading(function, promise, report.summaries[id].terms[position]))
+      print(report.breach_heading(function, promise, breach))
+      for step in breach.chain {
+        print("  {source.place(step.at)}: {step.text(program, breach.actions)}")
+      }
     }
   }
 
   if not program.functions.is_empty() { print("") }
   print(totals_text(program, totals))
   totals
+}
+
+fn Report.explain(self, function: Size, breaches: [Size]) -> List<Breach> {
+  var by_chain = Map<(Text, List<Step>), List<Action>>()
+  for position in one_for_each_subject(@summaries[function], breaches) {
+    term = @summaries[function].terms[position]
+    requirement = requirement_text(@program.effects, @program.functions[function], term.requirement)
+    chain = chains.chain(@summaries, TermId { block: function, position })
+    by_chain.get_or_insert((requirement, chain), []).push(copy term.action)
+  }
+
+  by_chain.map((key, actions) => Breach { actions, requirement: key.0, chain: key.1 })
 }
 
 // One way to reach each effect or callback is enough, and the one with the fewest conditions is
@@ -44,18 +64,18 @@ fn one_for_each_subject(summary: Summary, breaches: [Size]) -> List<Size> {
   chosen.values()
 }
 
-fn Report.breach_heading(self, function: Function, promise: Promise, term: Term) -> Text {
+fn Report.breach_heading(self, function: Function, promise: Promise, breach: Breach) -> Text {
   effects = @program.effects
-  action = match term.action {
+  actions = breach.actions.map(action => match action {
     :effect(effect) => effects.text(effect)
     :callback(position, _) => "call {function.parameters[position]}"
-  }
+  })
 
   allowed = promise.callbacks.map(position => "call {function.parameters[position]}")
     + promise.effects.map(effect => effects.text(effect))
   promised = if allowed.is_empty() { "to be pure" } else { "only to {allowed.join(", ")}" }
   "{@source.place(function.name.at)}: error: {function.name.text} promises {promised}, "
-    + "but may {action}{requirement_text(effects, function, term.requirement)}"
+    + "but may {actions.join(", ")}{breach.requirement}"
 }
 
 fn totals_text(program: Program, totals: Totals) -> Text {

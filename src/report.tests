@@ -56,3 +56,71 @@ test "a promise has to hold for any callback" {
   expect headings("fn f(a) only call a \{ {handled}; write log }")
     == "error: f promises only to call a, but may write log"
 }
+
+// Returns the steps of the chains, without their places.
+fn steps(program_text: Str) -> List<Text> {
+  lines = findings(program_text).lines().filter(line => line.starts_with("  "))
+  lines.filter_map(line => line.cut_text(": ").1).map(line => "{line}")
+}
+
+test "a chain gives the place of each call, down to the effect" {
+  expect findings("fn f() pure \{\n  g()\n}\nfn g() \{ read log; write disk }\nfn h() pure \{}")
+    == """
+      f:2:4: error: f promises to be pure, but may read log
+        f:3:3: f calls g
+        f:5:10: g reads log
+
+      f:2:4: error: f promises to be pure, but may write disk
+        f:3:3: f calls g
+        f:5:20: g writes disk
+
+      3 functions, 1 promise kept, 1 broken
+      """
+}
+
+test "a chain goes through the function that calls a callback" {
+  helpers = `fn run(a) { a() } fn via(b) { run(b) } fn wrap(c) { via(fn { c() }) }`
+  expect steps(helpers + `fn noisy() { write log } fn f() pure { wrap(noisy) }`) == [
+    "f calls wrap",
+    "wrap calls via",
+    "via calls run",
+    "run calls its callback a",
+    "via passed its own callback b for it",
+    "the block in wrap calls wrap's callback c",
+    "f passed noisy for it",
+    "noisy writes log",
+  ]
+}
+
+test "a chain avoids a call whose exception is handled, and goes into a handler that runs" {
+  helpers = `fn g() { throw Io } fn h() { g() }`
+  expect steps(helpers + `fn f() pure { try { g() } catch Io {}; h() }`)
+    == ["f calls h", "h calls g", "g throws Io"]
+  expect steps(helpers + `fn f() pure { try { g() } catch Timeout, Io { write log } }`)
+    == ["f catches Timeout or Io", "f writes log"]
+}
+
+test "the shorter chain is shown, and recursion doesn't loop" {
+  expect steps(`fn f() pure { far(); near() } fn far() { near() } fn near() { write log }`)
+    == ["f calls near", "near writes log"]
+  expect steps(`fn f() pure { f(); g() } fn g() { f(); write log }`)
+    == ["f calls g", "g writes log"]
+}
+
+test "an extern's exception and its descendants share a chain" {
+  program_text = `extern fn g() may throw Error fn f() only throw Io { g() }`
+  expect headings(program_text)
+    == "error: f promises only to throw Io, but may throw Error, throw Timeout"
+  expect steps(program_text) == ["f calls g", "g is declared to throw Error, Timeout"]
+}
+
+test "a chain that doubles at each of 100 levels is shown briefly" {
+  var program_text = `fn f() pure { t100(fn { write log }) } fn t0(g) { g() }`
+  for level in 0..100 {
+    program_text.add("fn t{level + 1}(g) \{ t{level}(fn \{ t{level}(g) }) }")
+  }
+
+  chain = steps(program_text)
+  expect chain.size == 403 and chain.last() == "the block in f writes log"
+  expect chain.has("t99 goes on to the callback g, as above")
+}

@@ -7,7 +7,20 @@ pub type Action =
   | callback(position: Size, caught: Set<Size>)  // whatever it does, apart from what's caught
 
 // The block may take the action if the requirement is met.
-pub data Term { action: Action, requirement: Requirement }
+pub data Term { action: Action, requirement: Requirement, trail: Trail }
+
+// Terms are only ever added, so an id stays valid, and a trail always leads to older terms.
+pub data TermId { block: Size, position: Size }
+
+// Why a term holds: the first step of its chain of calls, and where the rest is.
+pub type Link =
+  | direct
+  | call(callee: TermId)
+  | call_back(callee: TermId, argument: TermId)
+  | handler(exceptions: List<Size>, body: TermId)
+
+// `length` counts the chain's steps. It's only used to prefer short chains, so it may saturate.
+pub data Trail { at: Size, link: Link = :direct, length: Int = 1 }
 
 // Terms with different subjects never cover one another.
 pub type Subject = effect(Size) | callback(Size)

@@ -1,4 +1,6 @@
-fn always(take action: Action) -> Term { Term { action, requirement: Requirement {} } }
+fn always(take action: Action) -> Term {
+  Term { action, requirement: Requirement {}, trail: Trail { at: 0 } }
+}
 
 fn calls_catching(caught: [Size]) -> Term { always(:callback(0, Set.of(caught))) }
 
@@ -13,7 +15,7 @@ fn summary_of(terms: [Term]) -> Summary {
 }
 
 test "an effect covers the same effect under a stronger requirement" {
-  sometimes = Term { action: :effect(1), requirement: throws([2]) }
+  sometimes = Term { ..always(:effect(1)), requirement: throws([2]) }
   expect summary_of([always(:effect(1)), sometimes]).terms.size == 1
   expect not summary_of([sometimes]).covers(always(:effect(1)))
   expect not summary_of([always(:effect(0))]).covers(calls_catching([]))

@@ -6,10 +6,10 @@ pub data Name { text: Text, at: Size }
 // Why a file isn't a valid program.
 pub data Mistake { message: Text, at: Size }
 
-pub table Verb | noun: Str {
-  read         | "resource"
-  write        | "resource"
-  throw        | "exception"
+pub table Verb | noun: Str   | third_person: Str {
+  read         | "resource"  | "reads"
+  write        | "resource"  | "writes"
+  throw        | "exception" | "throws"
 }
 
 pub data Effect { verb: Verb, target: Name, at: Size }

@@ -1,0 +1,89 @@
+// Follows a term's trail, to find the chain of calls behind it.
+import ./program { Program }
+import ./summary { Action, Summary, TermId }
+
+pub type Event =
+  | calls(function: Size)
+  | calls_callback(position: Size)
+  | calls_callback_as_above(position: Size)
+  | catches(exceptions: List<Size>)
+  | has_effect
+
+pub data Step { block: Size, at: Size, event: Event }
+
+// Returns the steps from the term's block to its action, outermost first.
+//
+// The way from a function to its callback is spelled out only once, since functions that each use
+// the last one twice would otherwise double the chain at every level.
+pub fn chain(summaries: [Summary], start: TermId) -> List<Step> {
+  var steps = List<Step>(), pending: List<TermId> = [start], shown = Set<TermId>()
+  while pending.pop() is some(id) {
+    term = summaries[id.block].terms[id.position]
+    is_repeat = not shown.add(id)
+    event: Event = match (term.action, term.trail.link) {
+      (:effect(_), :direct) => :has_effect
+      (:callback(position, _), :direct) => :calls_callback(position)
+      (:callback(position, _), _) if is_repeat => :calls_callback_as_above(position)
+      (_, :call(callee)) => {
+        pending.push(callee)
+        :calls(callee.block)
+      }
+      (_, :call_back(callee, argument)) => {
+        pending.push(argument)
+        pending.push(callee)
+        :calls(callee.block)
+      }
+      (_, :handler(exceptions, body)) => {
+        pending.push(body)
+        :catches(copy exceptions)
+      }
+    }
+
+    steps.push(Step { block: id.block, at: term.trail.at, event })
+  }
+
+  steps
+}
+
+// `actions` are what the step's chain leads to.
+pub fn Step.text(self, program: Program, actions: [Action]) -> Text {
+  block = program.blocks[@block]
+  function = program.functions[block.function]
+  name = function.name.text
+  actor = if block.role is :literal_argument { "the block in {name}" } else { name }
+  is_passed = block.role is :named_argument
+  match @event {
+    :calls(callee) => {
+      callee_name = program.functions[callee].name.text
+      if is_passed { "{name} passed {callee_name} for it" } else { "{actor} calls {callee_name}" }
+    }
+    :calls_callback(position) => {
+      callback = "callback {function.parameters[position]}"
+      match block.role {
+        :body => "{name} calls its {callback}"
+        :extern_body => "{name} is declared to call its {callback}"
+        :literal_argument => "{actor} calls {name}'s {callback}"
+        :named_argument => "{name} passed its own {callback} for it"
+      }
+    }
+    :calls_callback_as_above(position) =>
+      "{actor} goes on to the callback {function.parameters[position]}, as above"
+    :catches(exceptions) =>
+      "{actor} catches {exceptions.map(id => program.effects.list[id].target).join(" or ")}"
+    :has_effect => {
+      effects = actions.filter_map(action => {
+        if action is :effect(id) { program.effects.list[id] } else { none }
+      })
+
+      verb = effects[0].verb
+      targets = effects.map(effect => effect.target).join(", ")
+      phrase = if block.role is :extern_body {
+        "is declared to {verb.name}"
+      } else {
+        verb.third_person
+      }
+
+      "{actor} {phrase} {targets}"
+    }
+  }
+}
