@@ -17,5 +17,6 @@
 3. Passing a noisy callback at one call never makes another caller impure. A function is only
    blamed for what it can really do, with the callbacks that it passes.
 4. Every broken promise comes with a chain of calls that really leads to the effect.
-5. A handler is reported as catching nothing exactly when nothing can reach it.
+5. A handler is reported as catching nothing exactly when its `try` block can throw nothing that
+   would go to it.
 6. A file with a mistake in it gets a message that says where, and never a verdict.

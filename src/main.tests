@@ -9,7 +9,10 @@ fn with_tool(scene: fn()) {
 
 test "the program comes from a file or from standard input" with scenarios {
   with_tool(() => {
-    expected = CommandResult { stdout: "f(): write log\n\n1 function, 0 promises kept, 0 broken\n" }
+    expected = CommandResult {
+      stdout: "f(): write log\n\n1 function, 0 promises kept, 0 broken, 0 warnings\n",
+    }
+
     expect run_command("in") == expected
     expect run_command("-", input: small) == expected
     expect run_command("", input: small) == expected
@@ -17,12 +20,13 @@ test "the program comes from a file or from standard input" with scenarios {
   })
 }
 
-test "a broken promise gives exit code 1, and an empty program 0" with scenarios {
+test "a broken promise gives exit code 1, and a warning doesn't" with scenarios {
   with_tool(() => {
     expect run_command("", input: `resource log fn f() pure { write log }`).exit_code == 1
     expect run_command("", input: `fn f() pure {}`).exit_code == 0
+    expect run_command("", input: `exception E fn f() { try {} catch E {} }`).exit_code == 0
     expect run_command("", input: "")
-      == CommandResult { stdout: "0 functions, 0 promises kept, 0 broken\n" }
+      == CommandResult { stdout: "0 functions, 0 promises kept, 0 broken, 0 warnings\n" }
   })
 }
 

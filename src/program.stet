@@ -65,6 +65,17 @@ pub fn Effects.is_a(self, effect: Size, ancestor: Size) -> Bool {
   current == ancestor
 }
 
+// Returns the effect and its descendants.
+pub fn Effects.family(self, ancestor: Size) -> List<Size> {
+  var family: List<Size> = [ancestor]
+  if @list[ancestor].verb is not :throw { return family }
+  for effect in ancestor + 1..@list.size {
+    if @is_a(effect, ancestor) { family.push(effect) }
+  }
+
+  family
+}
+
 // Whether the effect is an exception that the handler names, or a descendant of one.
 fn Effects.matches(self, handler: Handler, effect: Size) -> Bool {
   @list[effect].verb is :throw and handler.names.any(name => @is_a(effect, name.exception))

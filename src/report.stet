@@ -1,5 +1,6 @@
 // Writes out all that was found in a program.
 import ./chains { Step }
+import ./handlers { IdleHandler }
 import ./inference
 import ./program { Function, Program, Promise }
 import ./promises
@@ -7,7 +8,7 @@ import ./signature { requirement_text, signature }
 import ./source { Source }
 import ./summary { Action, Subject, Summary, TermId }
 
-pub data Totals { kept_promises: Int = 0, broken_promises: Int = 0 }
+pub data Totals { kept_promises: Int = 0, broken_promises: Int = 0, idle_handlers: Int = 0 }
 
 type Report { source: read Source, program: read Program, summaries: List<Summary> }
 
@@ -22,7 +23,11 @@ pub fn write_report<E>(source: Source, program: Program, print: fn(Str) fails E)
     print(signature(program.effects, function, report.summaries[id]))
   }
 
-  var totals = Totals {}
+  idle = handlers.idle_handlers(program, report.summaries)
+  if not idle.is_empty() { print("") }
+  for handler in idle { print(report.warning(handler)) }
+
+  var totals = Totals { idle_handlers: idle.size }
   for id, function in program.functions {
     promise = function.promise else continue
     breaches = promises.breaches(program.effects, promise, report.summaries[id])
@@ -39,6 +44,13 @@ pub fn write_report<E>(source: Source, program: Program, print: fn(Str) fails E)
   if not program.functions.is_empty() { print("") }
   print(totals_text(program, totals))
   totals
+}
+
+fn Report.warning(self, handler: IdleHandler) -> Text {
+  exception = @program.effects.list[handler.name.exception].target
+  function = @program.functions[handler.function].name.text
+  "{@source.place(handler.name.at)}: warning: `catch {exception}` in {function} catches nothing, "
+    + "since {handler.reason.text}"
 }
 
 fn Report.explain(self, function: Size, breaches: [Size]) -> List<Breach> {
@@ -81,5 +93,6 @@ fn Report.breach_heading(self, function: Function, promise: Promise, breach: Bre
 fn totals_text(program: Program, totals: Totals) -> Text {
   functions = program.functions.size.with_noun("function", "functions")
   kept = totals.kept_promises.with_noun("promise", "promises")
-  "{functions}, {kept} kept, {totals.broken_promises.with_commas()} broken"
+  warnings = totals.idle_handlers.with_noun("warning", "warnings")
+  "{functions}, {kept} kept, {totals.broken_promises.with_commas()} broken, {warnings}"
 }

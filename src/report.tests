@@ -21,7 +21,7 @@ fn headings(program_text: Str) -> Text {
 
 test "a pure function may handle its own exceptions, and have no other effect" {
   expect findings(`fn f() pure { try { throw Io } catch Error {} }`)
-    == "1 function, 1 promise kept, 0 broken"
+    == "1 function, 1 promise kept, 0 broken, 0 warnings"
   expect headings(`fn f() pure { read disk; throw Io; read disk }`) == """
     error: f promises to be pure, but may read disk
     error: f promises to be pure, but may throw Io
@@ -39,7 +39,7 @@ test "a promise allows what it lists, and the descendants of its exceptions" {
 
 test "a broken promise isn't believed by its callers" {
   expect findings(`fn f() pure { g() } fn g() pure { write log }`)
-    .ends_with("2 functions, 0 promises kept, 2 broken")
+    .ends_with("2 functions, 0 promises kept, 2 broken, 0 warnings")
 }
 
 test "a promise has to list the callbacks that are called" {
@@ -74,7 +74,7 @@ test "a chain gives the place of each call, down to the effect" {
         f:3:3: f calls g
         f:5:20: g writes disk
 
-      3 functions, 1 promise kept, 1 broken
+      3 functions, 1 promise kept, 1 broken, 0 warnings
       """
 }
 
@@ -123,4 +123,30 @@ test "a chain that doubles at each of 100 levels is shown briefly" {
   chain = steps(program_text)
   expect chain.size == 403 and chain.last() == "the block in f writes log"
   expect chain.has("t99 goes on to the callback g, as above")
+}
+
+test "a handler that catches nothing is reported, with the reason" {
+  expect findings(`fn f() { try { throw Io } catch Timeout, Error {} catch Io {} }`) == """
+    f:2:33: warning: `catch Timeout` in f catches nothing, since its try block can't throw that
+    f:2:57: warning: `catch Io` in f catches nothing, since an earlier handler gets there first
+
+    1 function, 0 promises kept, 0 broken, 2 warnings
+    """
+}
+
+test "a handler for a child doesn't catch its parent" {
+  expect headings(`fn f() { try { throw Error } catch Io {} }`).contains("`catch Io` in f")
+}
+
+test "a handler is judged by the callback that's passed inside it" {
+  helpers = `fn run(a) { a() } fn loud() { try { run(fn { throw Io }) } catch Io {} }`
+  expect headings(helpers + `fn calm() { try { run(fn {}) } catch Io {} }`)
+    == "warning: `catch Io` in calm catches nothing, since its try block can't throw that"
+}
+
+test "a handler around a callback is needed, unless an inner one leaves it nothing" {
+  expect headings(`fn f(a) { try { try { a() } catch Io {} } catch Error {} }`) == ""
+  expect headings(`fn f(a) { try { try { a() } catch Error { rethrow } } catch Io {} }`) == ""
+  expect headings(`fn f(a) { try { try { a() } catch Error {} } catch Io {} }`)
+    == "warning: `catch Io` in f catches nothing, since its try block can't throw that"
 }

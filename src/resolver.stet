@@ -103,12 +103,8 @@ fn Resolver.promise(self, scope: Scope, allowance: syntax.Allowance) -> program.
 fn Resolver.extern_statements(self, scope: Scope, allowance: syntax.Allowance) -> List<Statement> {
   var statements = List<Statement>()
   for effect in allowance.effects {
-    declared = @effect_id(effect.verb, effect.target)
-    end = if effect.verb is :throw { @effects.list.size } else { declared + 1 }
-    for id in declared..end {
-      if @effects.is_a(id, declared) {
-        statements.push(Statement { operation: :effect(id), at: effect.at })
-      }
+    for id in @effects.family(@effect_id(effect.verb, effect.target)) {
+      statements.push(Statement { operation: :effect(id), at: effect.at })
     }
   }
 

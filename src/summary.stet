@@ -77,6 +77,11 @@ pub fn Summary.add(edit self, take term: Term) {
   @terms.push(term)
 }
 
+// Whether the block may throw one of the exceptions, given suitable callbacks.
+pub fn Summary.may_throw(self, exceptions: Set<Size>) -> Bool {
+  @terms.any(term => term.when_throws(exceptions) is not none)
+}
+
 // Returns when the block may throw one of the exceptions.
 pub fn Summary.when_throws(self, exceptions: Set<Size>) -> Alternatives {
   var alternatives = Alternatives {}

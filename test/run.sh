@@ -19,7 +19,7 @@ expect_text() {
 }
 
 echo 'resource log fn f() { write log }' > in
-printf 'f(): write log\n\n1 function, 0 promises kept, 0 broken\n' > expected
+printf 'f(): write log\n\n1 function, 0 promises kept, 0 broken, 0 warnings\n' > expected
 expect_exit 0 "$PROGRAM" in
 diff expected out
 
