@@ -1,5 +1,5 @@
 // Finds each block's summary. They all start empty, and grow until nothing is missing from any.
-import graph { Graph }
+import ./agenda { Agenda }
 import ./conditions { Alternatives, Requirement }
 import ./program { Handler, Program, Statement }
 import ./summary { Action, Summary, Term, TermId, Trail }
@@ -7,15 +7,10 @@ import ./summary { Action, Summary, Term, TermId, Trail }
 // Returns a summary for each of the program's blocks.
 pub fn infer(program: Program) -> List<Summary> {
   var summaries = List.filled(program.blocks.size, Summary.new())
-  uses = Graph.of(program.blocks, (edit edges, block) => {
-    for statement in block.statements { edges.add_all(statement.operation.blocks()) }
-  })
-
-  // With callees first, only recursion makes a block due a second time.
-  order = uses.postorder(List.filled_by(program.blocks.size, block => block))
-  uses.reversed().iterate_to_fixed_point(order, List.filled(program.blocks.size, true), block => {
-    update(program, edit summaries, block)
-  })
+  var agenda = Agenda(program.blocks)
+  while agenda.next() is some(block) {
+    if update(program, edit summaries, block) { agenda.note_change(block) }
+  }
 
   summaries
 }
