@@ -1,5 +1,6 @@
 // A handler only runs if it catches something, which can depend on what a callback throws. These
 // are the conditions that say when.
+import ./meaning { Callbacks, callback_effects }
 
 // The callback at this position may throw one of the exceptions.
 pub data Condition { callback: Size, exceptions: Set<Size> }
@@ -10,28 +11,70 @@ pub data Requirement { conditions: List<Condition> = [] }
 // Met if any of its requirements is, so the empty one is never met.
 pub data Alternatives { requirements: List<Requirement> = [] }
 
+pub spec fn holds(condition: Condition, given: Callbacks) -> Bool {
+  any effect in callback_effects(given, condition.callback) { condition.exceptions.has(effect) }
+}
+
+pub spec fn is_met(requirement: Requirement, given: Callbacks) -> Bool {
+  every condition in requirement.conditions { holds(condition, given) }
+}
+
+pub spec fn any_is_met(alternatives: Alternatives, given: Callbacks) -> Bool {
+  any requirement in alternatives.requirements { is_met(requirement, given) }
+}
+
 fn Condition.implies(self, other: Condition) -> Bool {
+  claim every given: Callbacks {
+    if result and holds(self, given) { holds(other, given) }
+  }
+
   @callback == other.callback and other.exceptions.has_all(@exceptions)
 }
 
 fn Requirement.includes(self, other: Condition) -> Bool {
+  claim every given: Callbacks {
+    if result and is_met(self, given) { holds(other, given) }
+  }
+
   @conditions.any(condition => condition.implies(other))
 }
 
 pub fn Requirement.implies(self, other: Requirement) -> Bool {
+  claim every given: Callbacks {
+    if result and is_met(self, given) { is_met(other, given) }
+  }
+
   other.conditions.all(condition => @includes(condition))
 }
 
 // Returns the requirement that's met when both are.
 pub fn Requirement.along_with(self, other: Requirement) -> Requirement {
+  claim every given: Callbacks {
+    is_met(result, given) == (is_met(self, given) and is_met(other, given))
+  }
+
   var both = copy self
-  for added in other.conditions {
-    if both.includes(added) { continue }
-    both.conditions.retain(condition => not added.implies(condition))
-    both.conditions.push(added)
+  for at, added in other.conditions {
+    invariant every given: Callbacks {
+      is_met(both, given)
+        == (is_met(self, given) and every done in 0..at { holds(other.conditions[done], given) })
+    }
+
+    both.add(added)
   }
 
   both
+}
+
+// Adds another condition, and keeps only the strongest ones.
+pub fn Requirement.add(edit self, take added: Condition) {
+  claim every given: Callbacks {
+    is_met(self, given) == (is_met(old self, given) and holds(old added, given))
+  }
+
+  if @includes(added) { return }
+  @conditions.retain(condition => not added.implies(condition))
+  @conditions.push(added)
 }
 
 pub fn Alternatives.only(take requirement: Requirement) -> Alternatives {
@@ -40,6 +83,10 @@ pub fn Alternatives.only(take requirement: Requirement) -> Alternatives {
 
 // Adds another way to be met, and keeps only the weakest ones.
 pub fn Alternatives.add(edit self, take added: Requirement) {
+  claim every given: Callbacks {
+    any_is_met(self, given) == (any_is_met(old self, given) or is_met(old added, given))
+  }
+
   if @requirements.any(requirement => added.implies(requirement)) { return }
   @requirements.retain(requirement => not requirement.implies(added))
   @requirements.push(added)
@@ -47,9 +94,28 @@ pub fn Alternatives.add(edit self, take added: Requirement) {
 
 // Returns the alternatives that are met when both are.
 pub fn Alternatives.along_with(self, other: Alternatives) -> Alternatives {
+  claim every given: Callbacks {
+    any_is_met(result, given) == (any_is_met(self, given) and any_is_met(other, given))
+  }
+
   var both = Alternatives {}
-  for mine in @requirements {
-    for theirs in other.requirements { both.add(mine.along_with(theirs)) }
+  for at, mine in @requirements {
+    invariant every given: Callbacks {
+      any_is_met(both, given)
+        == (any_is_met(other, given) and any done in 0..at { is_met(@requirements[done], given) })
+    }
+
+    spec before = both
+    for inner, theirs in other.requirements {
+      invariant every given: Callbacks {
+        any_is_met(both, given)
+          == (any_is_met(before, given)
+            or (is_met(mine, given)
+              and any done in 0..inner { is_met(other.requirements[done], given) }))
+      }
+
+      both.add(mine.along_with(theirs))
+    }
   }
 
   both

@@ -77,14 +77,43 @@ pub fn Effects.family(self, ancestor: Size) -> List<Size> {
 }
 
 // Whether the effect is an exception that the handler names, or a descendant of one.
+pub spec fn names_cover(effects: Effects, handler: Handler, effect: Size) -> Bool {
+  effect < effects.list.size
+    and effects.list[effect].verb is :throw
+    and any name in handler.names { descends(effects, effect, name.exception) }
+}
+
+// An exception goes to the first handler whose names cover it.
+pub spec fn goes_to(effects: Effects, handlers: [Handler], position: Int, effect: Size) -> Bool {
+  0 <= position < handlers.size
+    and names_cover(effects, handlers[position], effect)
+    and every earlier in 0..position { not names_cover(effects, handlers[earlier], effect) }
+}
+
+pub spec fn is_removed(effects: Effects, handlers: [Handler], effect: Size) -> Bool {
+  any position in 0..handlers.size {
+    goes_to(effects, handlers, position, effect) and not handlers[position].rethrows
+  }
+}
+
 fn Effects.matches(self, handler: Handler, effect: Size) -> Bool {
+  claim result == names_cover(self, handler, effect)
+
   @list[effect].verb is :throw and handler.names.any(name => @is_a(effect, name.exception))
 }
 
 // Returns the exceptions that go to the handler at `position`, since no earlier one matches them.
 pub fn Effects.taken_by(self, handlers: [Handler], position: Size) -> Set<Size> {
+  claim every effect: Size {
+    result.has(effect) == goes_to(self, handlers, position, effect)
+  }
+
   var taken = Set<Size>()
   for effect in 0..@list.size {
+    invariant every other: Size {
+      taken.has(other) == (other < effect and goes_to(self, handlers, position, other))
+    }
+
     if @handler_for(handlers, effect) == position { taken.add(effect) }
   }
 
@@ -93,8 +122,21 @@ pub fn Effects.taken_by(self, handlers: [Handler], position: Size) -> Set<Size> 
 
 // Returns the exceptions that don't get past the handlers.
 pub fn Effects.removed_by(self, handlers: [Handler]) -> Set<Size> {
+  claim every effect: Size { result.has(effect) == is_removed(self, handlers, effect) }
+
+  // A handler removes only the exceptions that it names, and their descendants.
+  claim every effect in result {
+    effect < @list.size and @list[effect].verb is :throw and any handler in handlers {
+      any name in handler.names { descends(self, effect, name.exception) }
+    }
+  }
+
   var removed = Set<Size>()
   for effect in 0..@list.size {
+    invariant every other: Size {
+      removed.has(other) == (other < effect and is_removed(self, handlers, other))
+    }
+
     if @handler_for(handlers, effect) is some(position) and not handlers[position].rethrows {
       removed.add(effect)
     }
@@ -104,6 +146,10 @@ pub fn Effects.removed_by(self, handlers: [Handler]) -> Set<Size> {
 }
 
 fn Effects.handler_for(self, handlers: [Handler], effect: Size) -> Size? {
+  claim every position: Size {
+    (result == position) == goes_to(self, handlers, position, effect)
+  }
+
   handlers.find_where(handler => @matches(handler, effect))
 }
 
