@@ -1,6 +1,7 @@
 // What a block may do, in terms of its function's callbacks. Each call fills in its own callbacks,
 // which is what keeps one caller's effects away from another.
-import ./conditions { Alternatives, Condition, Requirement }
+import ./conditions { Alternatives, Condition, Requirement, any_is_met, is_met }
+import ./meaning { Callbacks, callback_effects }
 
 pub type Action =
   | effect(Size)
@@ -27,6 +28,23 @@ pub type Subject = effect(Size) | callback(Size)
 
 pub type Summary { pub readonly terms: List<Term>, by_subject: Map<Subject, List<Size>> }
 
+pub spec fn has_effect(action: Action, given: Callbacks, effect: Size) -> Bool {
+  match action {
+    :effect(own) => own == effect
+    :callback(position, caught) =>
+      callback_effects(given, position).has(effect) and not caught.has(effect)
+  }
+}
+
+pub spec fn predicts(term: Term, given: Callbacks, effect: Size) -> Bool {
+  is_met(term.requirement, given) and has_effect(term.action, given, effect)
+}
+
+// Whether a block with these terms is said to have the effect, when it's given these callbacks.
+pub spec fn any_predicts(terms: [Term], given: Callbacks, effect: Size) -> Bool {
+  any term in terms { predicts(term, given, effect) }
+}
+
 pub fn Action.subject(self) -> Subject {
   match self {
     :effect(effect) => :effect(effect)
@@ -36,6 +54,11 @@ pub fn Action.subject(self) -> Subject {
 
 // Returns what's left of the action once the exceptions have been caught.
 pub fn Action.without(self, exceptions: Set<Size>) -> Action? {
+  claim every given: Callbacks, effect: Size {
+    (result is some(rest) and has_effect(rest, given, effect))
+      == (has_effect(self, given, effect) and not exceptions.has(effect))
+  }
+
   match self {
     :effect(effect) => if exceptions.has(effect) { none } else { :effect(effect) }
     :callback(position, caught) => :callback(position, caught.union(exceptions))
@@ -46,6 +69,10 @@ pub fn Summary.new() -> Summary { Summary { terms: [], by_subject: Map() } }
 
 // Whether the summary already allows all that the term does.
 pub fn Summary.covers(self, term: Term) -> Bool {
+  claim every given: Callbacks, effect: Size {
+    if result and predicts(term, given, effect) { any_predicts(@terms, given, effect) }
+  }
+
   candidates = @by_subject.get(term.action.subject()) else return false
   match term.action {
     :effect(_) => candidates.any(at => @terms[at].applies_whenever(term))
@@ -72,6 +99,11 @@ fn Term.passes(self, exception: Size) -> Bool {
 }
 
 pub fn Summary.add(edit self, take term: Term) {
+  claim every given: Callbacks, effect: Size {
+    any_predicts(@terms, given, effect)
+      == (any_predicts(old @terms, given, effect) or predicts(old term, given, effect))
+  }
+
   if @covers(term) { return }
   @by_subject.get_or_insert(term.action.subject(), []).push(@terms.size)
   @terms.push(term)
@@ -84,8 +116,18 @@ pub fn Summary.may_throw(self, exceptions: Set<Size>) -> Bool {
 
 // Returns when the block may throw one of the exceptions.
 pub fn Summary.when_throws(self, exceptions: Set<Size>) -> Alternatives {
+  claim every given: Callbacks {
+    any_is_met(result, given) == any effect in exceptions { any_predicts(@terms, given, effect) }
+  }
+
   var alternatives = Alternatives {}
-  for term in @terms {
+  for at, term in @terms {
+    invariant every given: Callbacks {
+      any_is_met(alternatives, given) == any done in 0..at {
+        any effect in exceptions { predicts(@terms[done], given, effect) }
+      }
+    }
+
     if term.when_throws(exceptions) is some(requirement) { alternatives.add(requirement) }
   }
 
@@ -93,12 +135,19 @@ pub fn Summary.when_throws(self, exceptions: Set<Size>) -> Alternatives {
 }
 
 fn Term.when_throws(self, exceptions: Set<Size>) -> Requirement? {
+  claim every given: Callbacks {
+    (result is some(requirement) and is_met(requirement, given))
+      == any effect in exceptions { predicts(self, given, effect) }
+  }
+
   match @action {
     :effect(effect) => if exceptions.has(effect) { @requirement } else { none }
     :callback(position, caught) => {
       condition = Condition { callback: position, exceptions: exceptions.difference(caught) }
       if condition.exceptions.is_empty() { return none }
-      @requirement.along_with(Requirement { conditions: [condition] })
+      var requirement = copy @requirement
+      requirement.add(condition)
+      requirement
     }
   }
 }

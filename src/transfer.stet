@@ -1,0 +1,301 @@
+// Works out what one statement may do, from the summaries of the blocks that it runs.
+import ./conditions { Alternatives, Condition, Requirement, any_is_met, is_met }
+import ./meaning { Callbacks, callback_effects }
+import ./program { Handler, Operation, Program, Statement, goes_to, is_removed }
+import ./summary { Action, Summary, Term, TermId, Trail, any_predicts, predicts }
+
+pub spec fn block_predicts(
+  summaries: [Summary],
+  block: Size,
+  given: Callbacks,
+  effect: Size,
+) -> Bool {
+  block < summaries.size and any_predicts(summaries[block].terms, given, effect)
+}
+
+// Whether the operation has the effect, supposing that the summaries are right.
+pub spec fn follows(
+  program: Program,
+  summaries: [Summary],
+  operation: Operation,
+  given: Callbacks,
+  effect: Size,
+) -> Bool {
+  match operation {
+    :effect(own) => own == effect
+    :callback(position) => callback_effects(given, position).has(effect)
+    :call(callee, arguments) => callee < summaries.size and any term in summaries[callee].terms {
+      predicts_at_call(summaries, arguments, term, given, effect)
+    }
+    :attempt(body, handlers) => (block_predicts(summaries, body, given, effect)
+        and not is_removed(program.effects, handlers, effect))
+      or any position in 0..handlers.size {
+        handler_runs(program, summaries, body, handlers, position, given)
+          and block_predicts(summaries, handlers[position].body, given, effect)
+      }
+  }
+}
+
+pub spec fn handler_runs(
+  program: Program,
+  summaries: [Summary],
+  body: Size,
+  handlers: [Handler],
+  position: Int,
+  given: Callbacks,
+) -> Bool {
+  any thrown: Size {
+    goes_to(program.effects, handlers, position, thrown)
+      and block_predicts(summaries, body, given, thrown)
+  }
+}
+
+pub spec fn predicts_at_call(
+  summaries: [Summary],
+  arguments: [Size],
+  term: Term,
+  given: Callbacks,
+  effect: Size,
+) -> Bool {
+  (every condition in term.requirement.conditions {
+    argument_throws(summaries, arguments, condition, given)
+  })
+    and match term.action {
+      :effect(own) => own == effect
+      :callback(position, caught) =>
+        argument_predicts(summaries, arguments, position, given, effect) and not caught.has(effect)
+    }
+}
+
+pub spec fn argument_throws(
+  summaries: [Summary],
+  arguments: [Size],
+  condition: Condition,
+  given: Callbacks,
+) -> Bool {
+  any thrown in condition.exceptions {
+    argument_predicts(summaries, arguments, condition.callback, given, thrown)
+  }
+}
+
+pub spec fn argument_predicts(
+  summaries: [Summary],
+  arguments: [Size],
+  position: Size,
+  given: Callbacks,
+  effect: Size,
+) -> Bool {
+  position < arguments.size and block_predicts(summaries, arguments[position], given, effect)
+}
+
+pub fn terms_of(program: Program, summaries: [Summary], statement: Statement) -> List<Term> {
+  claim every given: Callbacks, effect: Size {
+    any_predicts(result, given, effect)
+      == follows(program, summaries, statement.operation, given, effect)
+  }
+
+  direct = Trail { at: statement.at }
+  match statement.operation {
+    :effect(effect) => [unconditional(:effect(effect), direct)]
+    :callback(position) => [unconditional(:callback(position, Set()), direct)]
+    :call(callee, arguments) => call_terms(summaries, callee, arguments, statement.at)
+    :attempt(body, handlers) => attempt_terms(program, summaries, body, handlers)
+  }
+}
+
+// Restates the callee's summary in the caller's terms, with the arguments in place of callbacks.
+fn call_terms(summaries: [Summary], callee: Size, arguments: [Size], at: Size) -> List<Term> {
+  claim callee < summaries.size
+  claim every given: Callbacks, effect: Size {
+    any_predicts(result, given, effect) == any term in summaries[callee].terms {
+      predicts_at_call(summaries, arguments, term, given, effect)
+    }
+  }
+
+  var terms = List<Term>()
+  for position, term in summaries[callee].terms {
+    invariant every given: Callbacks, effect: Size {
+      any_predicts(terms, given, effect) == any done in 0..position {
+        predicts_at_call(summaries, arguments, summaries[callee].terms[done], given, effect)
+      }
+    }
+
+    id = TermId { block: callee, position }
+    trail = Trail { at, link: :call(id), length: term.trail.length.saturating_add(1) }
+    gate = when_met(summaries, arguments, term.requirement)
+    match term.action {
+      :effect(effect) => add_gated(edit terms, [unconditional(:effect(effect), trail)], gate)
+      :callback(callback, caught) => add_gated(
+        edit terms,
+        argument_terms(summaries, arguments[callback], caught, id, trail),
+        gate,
+      )
+    }
+  }
+
+  terms
+}
+
+// Returns what an argument does once the callee has called it, by way of `callee` and its trail.
+fn argument_terms(
+  summaries: [Summary],
+  argument: Size,
+  caught: Set<Size>,
+  callee: TermId,
+  call_trail: Trail,
+) -> List<Term> {
+  claim every given: Callbacks, effect: Size {
+    any_predicts(result, given, effect)
+      == (block_predicts(summaries, argument, given, effect) and not caught.has(effect))
+  }
+
+  var terms = List<Term>()
+  for position, term in summaries[argument].terms {
+    invariant every given: Callbacks, effect: Size {
+      any_predicts(terms, given, effect)
+        == (not caught.has(effect)
+          and any done in 0..position { predicts(summaries[argument].terms[done], given, effect) })
+    }
+
+    action = term.action.without(caught) else continue
+    trail = Trail {
+      at: call_trail.at,
+      link: :call_back(callee, TermId { block: argument, position }),
+      length: call_trail.length.saturating_add(term.trail.length),
+    }
+
+    terms.push(Term { action, requirement: copy term.requirement, trail })
+  }
+
+  terms
+}
+
+// Returns when the arguments of a call meet one of its callee's requirements.
+fn when_met(summaries: [Summary], arguments: [Size], requirement: Requirement) -> Alternatives {
+  claim every given: Callbacks {
+    any_is_met(result, given) == every condition in requirement.conditions {
+      argument_throws(summaries, arguments, condition, given)
+    }
+  }
+
+  var alternatives = Alternatives.only(Requirement {})
+  for at, condition in requirement.conditions {
+    invariant every given: Callbacks {
+      any_is_met(alternatives, given) == every done in 0..at {
+        argument_throws(summaries, arguments, requirement.conditions[done], given)
+      }
+    }
+
+    argument = summaries[arguments[condition.callback]]
+    alternatives = alternatives.along_with(argument.when_throws(condition.exceptions))
+  }
+
+  alternatives
+}
+
+fn attempt_terms(
+  program: Program,
+  summaries: [Summary],
+  body: Size,
+  handlers: [Handler],
+) -> List<Term> {
+  claim every given: Callbacks, effect: Size {
+    any_predicts(result, given, effect)
+      == follows(program, summaries, :attempt(body, handlers), given, effect)
+  }
+
+  var terms = escaping_terms(summaries[body], program.effects.removed_by(handlers))
+  for position, handler in handlers {
+    invariant every given: Callbacks, effect: Size {
+      any_predicts(terms, given, effect)
+        == ((block_predicts(summaries, body, given, effect)
+            and not is_removed(program.effects, handlers, effect))
+          or any done in 0..position {
+            handler_runs(program, summaries, body, handlers, done, given)
+              and block_predicts(summaries, handlers[done].body, given, effect)
+          })
+    }
+
+    gate = summaries[body].when_throws(program.effects.taken_by(handlers, position))
+    prove every given: Callbacks {
+      any_is_met(gate, given) == handler_runs(program, summaries, body, handlers, position, given)
+    }
+
+    add_gated(edit terms, handler_terms(summaries, handler), gate)
+  }
+
+  terms
+}
+
+fn escaping_terms(summary: Summary, caught: Set<Size>) -> List<Term> {
+  claim every given: Callbacks, effect: Size {
+    any_predicts(result, given, effect)
+      == (any_predicts(summary.terms, given, effect) and not caught.has(effect))
+  }
+
+  var terms = List<Term>()
+  for at, term in summary.terms {
+    invariant every given: Callbacks, effect: Size {
+      any_predicts(terms, given, effect)
+        == (not caught.has(effect)
+          and any done in 0..at { predicts(summary.terms[done], given, effect) })
+    }
+
+    if term.action.without(caught) is some(action) { terms.push(Term { ..term, action }) }
+  }
+
+  terms
+}
+
+// Returns what the handler does once it has caught something.
+fn handler_terms(summaries: [Summary], handler: Handler) -> List<Term> {
+  claim every given: Callbacks, effect: Size {
+    any_predicts(result, given, effect) == block_predicts(summaries, handler.body, given, effect)
+  }
+
+  inner = summaries[handler.body].terms
+  List.filled_by(inner.size, position => {
+    id = TermId { block: handler.body, position }
+    trail = Trail {
+      at: handler.names[0].at,
+      link: :handler(handler.names.map(name => name.exception), id),
+      length: inner[position].trail.length.saturating_add(1),
+    }
+
+    Term { ..inner[position], trail }
+  })
+}
+
+fn unconditional(take action: Action, take trail: Trail) -> Term {
+  Term { action, requirement: Requirement {}, trail }
+}
+
+// Adds the new terms, but only for when the gate is met as well as their own requirements.
+fn add_gated(edit terms: List<Term>, added: [Term], gate: Alternatives) {
+  claim every given: Callbacks, effect: Size {
+    any_predicts(terms, given, effect)
+      == (any_predicts(old terms, given, effect)
+        or (any_is_met(gate, given) and any_predicts(added, given, effect)))
+  }
+
+  for way, requirement in gate.requirements {
+    invariant every given: Callbacks, effect: Size {
+      any_predicts(terms, given, effect)
+        == (any_predicts(old terms, given, effect)
+          or (any_predicts(added, given, effect)
+            and any done in 0..way { is_met(gate.requirements[done], given) }))
+    }
+
+    spec before = terms
+    for at, term in added {
+      invariant every given: Callbacks, effect: Size {
+        any_predicts(terms, given, effect)
+          == (any_predicts(before, given, effect)
+            or (is_met(requirement, given)
+              and any done in 0..at { predicts(added[done], given, effect) }))
+      }
+
+      terms.push(Term { ..term, requirement: requirement.along_with(term.requirement) })
+    }
+  }
+}
