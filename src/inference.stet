@@ -1,36 +1,128 @@
 // Finds each block's summary. They all start empty, and grow until nothing is missing from any.
+part proofs/inference
+
 import ./agenda { Agenda }
+import ./meaning { Callbacks, Depth, block_effects }
 import ./program { Program }
-import ./summary { Summary, Term }
-import ./transfer { terms_of }
+import ./summary { Summary, Term, any_predicts, predicts }
+import ./transfer { block_predicts, follows, terms_of }
+
+// The summaries predict every effect that any block can have, with any callbacks.
+pub spec fn misses_nothing(program: Program, summaries: [Summary]) -> Bool {
+  every depth: Depth { misses_nothing_at(program, summaries, depth.levels) }
+}
+
+pub spec fn misses_nothing_at(program: Program, summaries: [Summary], depth: Int) -> Bool {
+  every block: Size, given: Callbacks, effect: Size {
+    if block_effects(program, depth, block, given).has(effect) {
+      block_predicts(summaries, block, given, effect)
+    }
+  }
+}
+
+// Every effect that they predict for a block and its callbacks is one that it can have with them.
+pub spec fn invents_nothing(program: Program, summaries: [Summary]) -> Bool {
+  any depth: Depth { invents_nothing_at(program, summaries, depth.levels) }
+}
+
+pub spec fn invents_nothing_at(program: Program, summaries: [Summary], depth: Int) -> Bool {
+  every block: Size, given: Callbacks, effect: Size {
+    if block_predicts(summaries, block, given, effect) {
+      block_effects(program, depth, block, given).has(effect)
+    }
+  }
+}
 
 // Returns a summary for each of the program's blocks.
 pub fn infer(program: Program) -> List<Summary> {
+  claim result.size == program.blocks.size
+  claim misses_nothing(program, result)
+  claim invents_nothing(program, result)
+
   var summaries = List.filled(program.blocks.size, Summary.new())
-  var agenda = Agenda(program.blocks)
-  while agenda.next() is some(block) {
-    if update(program, edit summaries, block) { agenda.note_change(block) }
+  spec var updates = 0
+
+  // The agenda leaves nothing for a second pass, but this way the answer doesn't rest on that.
+  while not is_complete(program, summaries) {
+    invariant summaries.size == program.blocks.size and updates >= 0
+    invariant is_real_from(program, summaries, updates)
+
+    var agenda = Agenda(program.blocks)
+    while agenda.next() is some(block) {
+      invariant summaries.size == program.blocks.size and updates >= 0
+      invariant is_real_from(program, summaries, updates)
+
+      spec before = summaries
+      if update(program, edit summaries, block) { agenda.note_change(block) }
+      proof update_is_real(program, before, summaries, block, updates)
+      spec updates += 1
+    }
   }
 
+  proof closed_misses_nothing(program, summaries)
+  proof real_invents_nothing(program, summaries, updates)
   summaries
+}
+
+fn is_complete(program: Program, summaries: [Summary]) -> Bool {
+  claim if result { is_closed(program, summaries) }
+
+  for block in 0..program.blocks.size {
+    invariant every done in 0..block { is_block_closed(program, summaries, done) }
+
+    if not missing_terms(program, summaries, block).is_empty() { return false }
+  }
+
+  true
 }
 
 // Returns whether the block's summary grew.
 fn update(program: Program, edit summaries: [Summary], block: Size) -> Bool {
+  claim is_update(program, old summaries, summaries, block)
+
   var missing = missing_terms(program, summaries, block)
 
   // The first term to be added covers its equals, so its chain is the one that's shown.
   missing.sort_by(term => (term.requirement.conditions.size, term.trail.length))
-  for term in missing { summaries[block].add(term) }
+  prove every given: Callbacks, effect: Size {
+    if any_predicts(missing, given, effect) {
+      block_follows(program, summaries, block, given, effect)
+    }
+  }
+
+  summaries[block].add_all(missing)
   not missing.is_empty()
 }
 
+// Returns the terms of the block's statements that its summary doesn't cover yet.
 fn missing_terms(program: Program, summaries: [Summary], block: Size) -> List<Term> {
-  var missing = List<Term>()
-  for statement in program.blocks[block].statements {
-    for term in terms_of(program, summaries, statement) {
-      if not summaries[block].covers(term) { missing.push(term) }
+  claim every given: Callbacks, effect: Size {
+    if any_predicts(result, given, effect) {
+      block_follows(program, summaries, block, given, effect)
     }
+  }
+
+  claim if result.is_empty() { is_block_closed(program, summaries, block) }
+
+  var missing = List<Term>()
+  statements = program.blocks[block].statements
+  for at, statement in statements {
+    invariant every given: Callbacks, effect: Size {
+      if any_predicts(missing, given, effect) {
+        block_follows(program, summaries, block, given, effect)
+      }
+    }
+
+    invariant every given: Callbacks, effect: Size {
+      if missing.is_empty()
+          and (any done in 0..at {
+            follows(program, summaries, statements[done].operation, given, effect)
+          }) {
+        block_predicts(summaries, block, given, effect)
+      }
+    }
+
+    missing.append(summaries[block].uncovered(terms_of(program, summaries, statement)))
   }
 
   missing

@@ -5,6 +5,9 @@ import ./program { Operation, Program, goes_to, is_removed }
 // The effects that each of a function's callbacks can have, in one call of it.
 pub spec data Callbacks { effects: List<List<Size>> }
 
+// A depth of any size, where an Int in `every` or `any` would stop at 64 bits.
+pub spec data Depth { levels: Int }
+
 pub spec fn callback_effects(given: Callbacks, position: Int) -> [Size] {
   if 0 <= position < given.effects.size { given.effects[position] } else { [] }
 }

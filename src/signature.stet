@@ -23,7 +23,7 @@ pub fn signature(effects: Effects, function: Function, summary: Summary) -> Text
 // puts the terms with the fewest conditions first.
 fn essential_terms(summary: Summary) -> List<Term> {
   var essential = Summary.new()
-  for term in summary.terms.sorted_by(term => strictness(term.requirement)) { essential.add(term) }
+  essential.add_all(summary.terms.sorted_by(term => strictness(term.requirement)))
   essential.terms
 }
 

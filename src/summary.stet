@@ -109,6 +109,39 @@ pub fn Summary.add(edit self, take term: Term) {
   @terms.push(term)
 }
 
+pub fn Summary.add_all(edit self, added: [Term]) {
+  claim every given: Callbacks, effect: Size {
+    any_predicts(@terms, given, effect)
+      == (any_predicts(old @terms, given, effect) or any_predicts(added, given, effect))
+  }
+
+  for at, term in added {
+    invariant every given: Callbacks, effect: Size {
+      any_predicts(@terms, given, effect)
+        == (any_predicts(old @terms, given, effect)
+          or any done in 0..at { predicts(added[done], given, effect) })
+    }
+
+    @add(term)
+  }
+}
+
+// Returns the terms that the summary doesn't cover.
+pub fn Summary.uncovered(self, take terms: List<Term>) -> List<Term> {
+  claim every given: Callbacks, effect: Size {
+    if any_predicts(result, given, effect) { any_predicts(old terms, given, effect) }
+  }
+
+  claim every given: Callbacks, effect: Size {
+    if result.is_empty() and any_predicts(old terms, given, effect) {
+      any_predicts(@terms, given, effect)
+    }
+  }
+
+  terms.retain(term => not @covers(term))
+  terms
+}
+
 // Whether the block may throw one of the exceptions, given suitable callbacks.
 pub fn Summary.may_throw(self, exceptions: Set<Size>) -> Bool {
   @terms.any(term => term.when_throws(exceptions) is not none)

@@ -1,0 +1,222 @@
+// Why the summaries are exact. They miss nothing because they're closed: whatever follows from them
+// is in them. They invent nothing because each update only adds what follows from the ones before.
+part of inference
+
+import ../meaning { callback_effects, operation_effects, passed }
+import ../program { Handler, Operation, goes_to, is_removed }
+import ../summary { has_effect }
+import ../transfer { argument_predicts, argument_throws, handler_runs, predicts_at_call }
+
+spec fn block_follows(
+  program: Program,
+  summaries: [Summary],
+  block: Size,
+  given: Callbacks,
+  effect: Size,
+) -> Bool {
+  block < program.blocks.size and any statement in program.blocks[block].statements {
+    follows(program, summaries, statement.operation, given, effect)
+  }
+}
+
+spec fn is_block_closed(program: Program, summaries: [Summary], block: Size) -> Bool {
+  every given: Callbacks, effect: Size {
+    if block_follows(program, summaries, block, given, effect) {
+      block_predicts(summaries, block, given, effect)
+    }
+  }
+}
+
+spec fn is_closed(program: Program, summaries: [Summary]) -> Bool {
+  every block in 0..program.blocks.size { is_block_closed(program, summaries, block) }
+}
+
+spec fn is_update(program: Program, before: [Summary], after: [Summary], updated: Size) -> Bool {
+  every block: Size, given: Callbacks, effect: Size {
+    if block_predicts(after, block, given, effect) {
+      block_predicts(before, block, given, effect)
+        or (block == updated and block_follows(program, before, block, given, effect))
+    }
+  }
+}
+
+spec fn is_real_from(program: Program, summaries: [Summary], least: Int) -> Bool {
+  every depth: Depth {
+    if depth.levels >= least { invents_nothing_at(program, summaries, depth.levels) }
+  }
+}
+
+proof fn block_is_its_statements(
+  program: Program,
+  depth: Int,
+  block: Size,
+  given: Callbacks,
+  effect: Size,
+) {
+  claim block_effects(program, depth, block, given).has(effect)
+    == (depth > 0
+      and block < program.blocks.size
+      and any statement in program.blocks[block].statements {
+        operation_effects(program, depth - 1, statement.operation, given).has(effect)
+      })
+}
+
+proof fn closed_misses_nothing(program: Program, summaries: [Summary]) {
+  require is_closed(program, summaries)
+  claim misses_nothing(program, summaries)
+
+  prove every depth: Depth { misses_nothing_at(program, summaries, depth.levels) } by {
+    closed_misses_nothing_at(program, summaries, depth.levels)
+  }
+}
+
+proof fn closed_misses_nothing_at(program: Program, summaries: [Summary], depth: Int) {
+  require is_closed(program, summaries)
+  claim misses_nothing_at(program, summaries, depth)
+  decreases max(depth, 0)
+
+  if depth <= 0 { return }
+  closed_misses_nothing_at(program, summaries, depth - 1)
+  prove every block: Size, given: Callbacks, effect: Size {
+    if block_effects(program, depth, block, given).has(effect) {
+      block_predicts(summaries, block, given, effect)
+    }
+  } by {
+    block_is_its_statements(program, depth, block, given, effect)
+    prove every statement in program.blocks[block].statements {
+      if operation_effects(program, depth - 1, statement.operation, given).has(effect) {
+        follows(program, summaries, statement.operation, given, effect)
+      }
+    } by {
+      real_effect_follows(program, summaries, depth - 1, statement.operation, given, effect)
+    }
+
+    prove block_follows(program, summaries, block, given, effect)
+    prove is_block_closed(program, summaries, block)
+  }
+}
+
+proof fn real_effect_follows(
+  program: Program,
+  summaries: [Summary],
+  depth: Int,
+  operation: Operation,
+  given: Callbacks,
+  effect: Size,
+) {
+  require misses_nothing_at(program, summaries, depth)
+  require operation_effects(program, depth, operation, given).has(effect)
+  claim follows(program, summaries, operation, given, effect)
+
+  match operation {
+    :effect(_) | :callback(_) => {}
+    :call(callee, arguments) => {
+      inner = passed(program, depth, arguments, given)
+      prove block_predicts(summaries, callee, inner, effect)
+      prove every position: Size, thrown: Size {
+        if callback_effects(inner, position).has(thrown) {
+          argument_predicts(summaries, arguments, position, given, thrown)
+        }
+      }
+
+      prove every term in summaries[callee].terms {
+        if predicts(term, inner, effect) {
+          predicts_at_call(summaries, arguments, term, given, effect)
+        }
+      }
+    }
+    :attempt(body, handlers) => attempt_is_its_parts(program, depth, body, handlers, given, effect)
+  }
+}
+
+proof fn attempt_is_its_parts(
+  program: Program,
+  depth: Int,
+  body: Size,
+  handlers: [Handler],
+  given: Callbacks,
+  effect: Size,
+) {
+  claim operation_effects(program, depth, :attempt(body, handlers), given).has(effect)
+    == ((block_effects(program, depth, body, given).has(effect)
+        and not is_removed(program.effects, handlers, effect))
+      or any position in 0..handlers.size {
+        (any thrown in block_effects(program, depth, body, given) {
+          goes_to(program.effects, handlers, position, thrown)
+        }) and block_effects(program, depth, handlers[position].body, given).has(effect)
+      })
+}
+
+proof fn real_invents_nothing(program: Program, summaries: [Summary], least: Int) {
+  require is_real_from(program, summaries, least)
+  claim invents_nothing(program, summaries)
+
+  prove invents_nothing_at(program, summaries, Depth { levels: least }.levels)
+}
+
+proof fn update_is_real(
+  program: Program,
+  before: [Summary],
+  after: [Summary],
+  updated: Size,
+  least: Int,
+) {
+  require least >= 0,
+    is_real_from(program, before, least),
+    is_update(program, before, after, updated)
+  claim is_real_from(program, after, least + 1)
+
+  prove every depth: Depth {
+    if depth.levels >= least + 1 { invents_nothing_at(program, after, depth.levels) }
+  } by {
+    prove invents_nothing_at(program, before, Depth { levels: depth.levels - 1 }.levels)
+    prove every given: Callbacks, effect: Size {
+      if block_follows(program, before, updated, given, effect) {
+        block_effects(program, depth.levels, updated, given).has(effect)
+      }
+    } by {
+      block_is_its_statements(program, depth.levels, updated, given, effect)
+      prove every statement in program.blocks[updated].statements {
+        if follows(program, before, statement.operation, given, effect) {
+          operation_effects(program, depth.levels - 1, statement.operation, given).has(effect)
+        }
+      } by {
+        what_follows_is_real(program, before, depth.levels - 1, statement.operation, given, effect)
+      }
+    }
+  }
+}
+
+proof fn what_follows_is_real(
+  program: Program,
+  summaries: [Summary],
+  depth: Int,
+  operation: Operation,
+  given: Callbacks,
+  effect: Size,
+) {
+  require invents_nothing_at(program, summaries, depth)
+  require follows(program, summaries, operation, given, effect)
+  claim operation_effects(program, depth, operation, given).has(effect)
+
+  match operation {
+    :effect(_) | :callback(_) => {}
+    :call(callee, arguments) => {
+      inner = passed(program, depth, arguments, given)
+      prove every position: Size, thrown: Size {
+        if argument_predicts(summaries, arguments, position, given, thrown) {
+          callback_effects(inner, position).has(thrown)
+        }
+      }
+
+      prove every term in summaries[callee].terms {
+        if predicts_at_call(summaries, arguments, term, given, effect) {
+          predicts(term, inner, effect)
+        }
+      }
+
+      prove block_predicts(summaries, callee, inner, effect)
+    }
+    :attempt(body, handlers) => attempt_is_its_parts(program, depth, body, handlers, given, effect)
+  }
+}
