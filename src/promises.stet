@@ -1,21 +1,85 @@
 // Decides whether a function keeps its promise.
-import ./program { Effects, Promise }
-import ./summary { Action, Summary }
+import ./inference { invents_nothing, misses_nothing }
+import ./meaning { Callbacks, Depth, block_effects, callback_effects }
+import ./program { Effects, Program, Promise, descends }
+import ./summary { Action, Summary, predicts }
+
+spec fn is_listed(effects: Effects, promise: Promise, effect: Size) -> Bool {
+  any allowed in promise.effects { descends(effects, effect, allowed) }
+}
 
 // A callback can do anything, so a promise has to list each one that may be called.
 fn allows(effects: Effects, promise: Promise, action: Action) -> Bool {
+  claim result == is_allowed(effects, promise, action)
+
   match action {
     :effect(effect) => promise.effects.any(allowed => effects.is_a(effect, allowed))
     :callback(position, _) => promise.callbacks.has(position)
   }
 }
 
-// Returns the positions of the terms that break the promise. A term with a requirement counts too,
-// since the promise is made to every caller.
-pub fn breaches(effects: Effects, promise: Promise, summary: Summary) -> List<Size> {
+spec fn is_allowed(effects: Effects, promise: Promise, action: Action) -> Bool {
+  match action {
+    :effect(effect) => is_listed(effects, promise, effect)
+    :callback(position, _) => promise.callbacks.has(position)
+  }
+}
+
+// Returns the positions of the terms that break the function's promise. A term with a requirement
+// counts too, since the promise is made to every caller.
+pub fn breaches(
+  program: Program,
+  summaries: [Summary],
+  function: Size,
+  promise: Promise,
+) -> List<Size> {
+  proved require misses_nothing(program, summaries), invents_nothing(program, summaries)
+
+  // A function that's accepted as pure can reach no unhandled effect, whatever it's passed.
+  claim if result.is_empty() and promise.effects.is_empty() and promise.callbacks.is_empty() {
+    every depth: Depth, given: Callbacks, effect: Size {
+      not block_effects(program, depth.levels, function, given).has(effect)
+    }
+  }
+
+  // Any accepted function has only the effects that it lists, or that a listed callback has.
+  claim if result.is_empty() {
+    every depth: Depth, given: Callbacks, effect: Size {
+      if block_effects(program, depth.levels, function, given).has(effect) {
+        is_listed(program.effects, promise, effect)
+          or any callback in promise.callbacks { callback_effects(given, callback).has(effect) }
+      }
+    }
+  }
+
+  // It's only blamed for what it didn't list, and can really do with the callbacks in question.
+  claim every position in result {
+    position < summaries[function].terms.size
+      and not is_allowed(program.effects, promise, summaries[function].terms[position].action)
+  }
+
+  claim every position in result {
+    every given: Callbacks, effect: Size {
+      if predicts(summaries[function].terms[position], given, effect) {
+        any depth: Depth {
+          block_effects(program, depth.levels, function, given).has(effect)
+        }
+      }
+    }
+  }
+
   var found = List<Size>()
-  for position, term in summary.terms {
-    if not allows(effects, promise, term.action) { found.push(position) }
+  terms = summaries[function].terms
+  for position, term in terms {
+    invariant every each in found {
+      each < position and not is_allowed(program.effects, promise, terms[each].action)
+    }
+
+    invariant if found.is_empty() {
+      every done in 0..position { is_allowed(program.effects, promise, terms[done].action) }
+    }
+
+    if not allows(program.effects, promise, term.action) { found.push(position) }
   }
 
   found

@@ -30,7 +30,7 @@ pub fn write_report<E>(source: Source, program: Program, print: fn(Str) fails E)
   var totals = Totals { idle_handlers: idle.size }
   for id, function in program.functions {
     promise = function.promise else continue
-    breaches = promises.breaches(program.effects, promise, report.summaries[id])
+    breaches = promises.breaches(program, report.summaries, id, promise)
     if breaches.is_empty() { totals.kept_promises += 1 } else { totals.broken_promises += 1 }
     for breach in report.explain(id, breaches) {
       print("")

@@ -144,6 +144,10 @@ pub fn Summary.uncovered(self, take terms: List<Term>) -> List<Term> {
 
 // Whether the block may throw one of the exceptions, given suitable callbacks.
 pub fn Summary.may_throw(self, exceptions: Set<Size>) -> Bool {
+  claim every given: Callbacks, effect: Size {
+    if exceptions.has(effect) and any_predicts(@terms, given, effect) { result }
+  }
+
   @terms.any(term => term.when_throws(exceptions) is not none)
 }
 
