@@ -54,14 +54,7 @@ pub fn Requirement.along_with(self, other: Requirement) -> Requirement {
   }
 
   var both = copy self
-  for at, added in other.conditions {
-    invariant every given: Callbacks {
-      is_met(both, given)
-        == (is_met(self, given) and every done in 0..at { holds(other.conditions[done], given) })
-    }
-
-    both.add(added)
-  }
+  for added in other.conditions { both.add(added) }
 
   both
 }
@@ -99,12 +92,7 @@ pub fn Alternatives.along_with(self, other: Alternatives) -> Alternatives {
   }
 
   var both = Alternatives {}
-  for at, mine in @requirements {
-    invariant every given: Callbacks {
-      any_is_met(both, given)
-        == (any_is_met(other, given) and any done in 0..at { is_met(@requirements[done], given) })
-    }
-
+  for mine in @requirements {
     spec before = both
     for inner, theirs in other.requirements {
       invariant every given: Callbacks {

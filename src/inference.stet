@@ -44,13 +44,10 @@ pub fn infer(program: Program) -> List<Summary> {
 
   // The agenda leaves nothing for a second pass, but this way the answer doesn't rest on that.
   while not is_complete(program, summaries) {
-    invariant summaries.size == program.blocks.size and updates >= 0
-    invariant is_real_from(program, summaries, updates)
-
     var agenda = Agenda(program.blocks)
     while agenda.next() is some(block) {
-      invariant summaries.size == program.blocks.size and updates >= 0
-      invariant is_real_from(program, summaries, updates)
+      // Each update can only add effects that are one block deeper than the ones before.
+      invariant updates >= 0 and is_real_from(program, summaries, updates)
 
       spec before = summaries
       if update(program, edit summaries, block) { agenda.note_change(block) }
@@ -68,8 +65,6 @@ fn is_complete(program: Program, summaries: [Summary]) -> Bool {
   claim if result { is_closed(program, summaries) }
 
   for block in 0..program.blocks.size {
-    invariant every done in 0..block { is_block_closed(program, summaries, done) }
-
     if not missing_terms(program, summaries, block).is_empty() { return false }
   }
 
@@ -84,11 +79,6 @@ fn update(program: Program, edit summaries: [Summary], block: Size) -> Bool {
 
   // The first term to be added covers its equals, so its chain is the one that's shown.
   missing.sort_by(term => (term.requirement.conditions.size, term.trail.length))
-  prove every given: Callbacks, effect: Size {
-    if any_predicts(missing, given, effect) {
-      block_follows(program, summaries, block, given, effect)
-    }
-  }
 
   summaries[block].add_all(missing)
   not missing.is_empty()
@@ -106,19 +96,10 @@ fn missing_terms(program: Program, summaries: [Summary], block: Size) -> List<Te
 
   var missing = List<Term>()
   statements = program.blocks[block].statements
-  for at, statement in statements {
+  for statement in statements {
     invariant every given: Callbacks, effect: Size {
       if any_predicts(missing, given, effect) {
         block_follows(program, summaries, block, given, effect)
-      }
-    }
-
-    invariant every given: Callbacks, effect: Size {
-      if missing.is_empty()
-          and (any done in 0..at {
-            follows(program, summaries, statements[done].operation, given, effect)
-          }) {
-        block_predicts(summaries, block, given, effect)
       }
     }
 

@@ -56,11 +56,7 @@ pub fn Effects.is_a(self, effect: Size, ancestor: Size) -> Bool {
   claim result == descends(self, effect, ancestor)
 
   var current = effect
-  while current > ancestor {
-    invariant descends(self, current, ancestor) == descends(self, effect, ancestor)
-
-    current = @list[current].parent else return false
-  }
+  while current > ancestor { current = @list[current].parent else return false }
 
   current == ancestor
 }
@@ -110,10 +106,6 @@ pub fn Effects.taken_by(self, handlers: [Handler], position: Size) -> Set<Size> 
 
   var taken = Set<Size>()
   for effect in 0..@list.size {
-    invariant every other: Size {
-      taken.has(other) == (other < effect and goes_to(self, handlers, position, other))
-    }
-
     if @handler_for(handlers, effect) == position { taken.add(effect) }
   }
 

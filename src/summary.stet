@@ -115,15 +115,7 @@ pub fn Summary.add_all(edit self, added: [Term]) {
       == (any_predicts(old @terms, given, effect) or any_predicts(added, given, effect))
   }
 
-  for at, term in added {
-    invariant every given: Callbacks, effect: Size {
-      any_predicts(@terms, given, effect)
-        == (any_predicts(old @terms, given, effect)
-          or any done in 0..at { predicts(added[done], given, effect) })
-    }
-
-    @add(term)
-  }
+  for term in added { @add(term) }
 }
 
 // Returns the terms that the summary doesn't cover.
@@ -158,13 +150,7 @@ pub fn Summary.when_throws(self, exceptions: Set<Size>) -> Alternatives {
   }
 
   var alternatives = Alternatives {}
-  for at, term in @terms {
-    invariant every given: Callbacks {
-      any_is_met(alternatives, given) == any done in 0..at {
-        any effect in exceptions { predicts(@terms[done], given, effect) }
-      }
-    }
-
+  for term in @terms {
     if term.when_throws(exceptions) is some(requirement) { alternatives.add(requirement) }
   }
 

@@ -179,13 +179,7 @@ fn when_met(summaries: [Summary], arguments: [Size], requirement: Requirement) -
   }
 
   var alternatives = Alternatives.only(Requirement {})
-  for at, condition in requirement.conditions {
-    invariant every given: Callbacks {
-      any_is_met(alternatives, given) == every done in 0..at {
-        argument_throws(summaries, arguments, requirement.conditions[done], given)
-      }
-    }
-
+  for condition in requirement.conditions {
     argument = summaries[arguments[condition.callback]]
     alternatives = alternatives.along_with(argument.when_throws(condition.exceptions))
   }
@@ -234,13 +228,7 @@ fn escaping_terms(summary: Summary, caught: Set<Size>) -> List<Term> {
   }
 
   var terms = List<Term>()
-  for at, term in summary.terms {
-    invariant every given: Callbacks, effect: Size {
-      any_predicts(terms, given, effect)
-        == (not caught.has(effect)
-          and any done in 0..at { predicts(summary.terms[done], given, effect) })
-    }
-
+  for term in summary.terms {
     if term.action.without(caught) is some(action) { terms.push(Term { ..term, action }) }
   }
 

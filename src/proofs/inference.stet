@@ -46,21 +46,6 @@ spec fn is_real_from(program: Program, summaries: [Summary], least: Int) -> Bool
   }
 }
 
-proof fn block_is_its_statements(
-  program: Program,
-  depth: Int,
-  block: Size,
-  given: Callbacks,
-  effect: Size,
-) {
-  claim block_effects(program, depth, block, given).has(effect)
-    == (depth > 0
-      and block < program.blocks.size
-      and any statement in program.blocks[block].statements {
-        operation_effects(program, depth - 1, statement.operation, given).has(effect)
-      })
-}
-
 proof fn closed_misses_nothing(program: Program, summaries: [Summary]) {
   require is_closed(program, summaries)
   claim misses_nothing(program, summaries)
@@ -82,7 +67,6 @@ proof fn closed_misses_nothing_at(program: Program, summaries: [Summary], depth:
       block_predicts(summaries, block, given, effect)
     }
   } by {
-    block_is_its_statements(program, depth, block, given, effect)
     prove every statement in program.blocks[block].statements {
       if operation_effects(program, depth - 1, statement.operation, given).has(effect) {
         follows(program, summaries, statement.operation, given, effect)
@@ -90,9 +74,6 @@ proof fn closed_misses_nothing_at(program: Program, summaries: [Summary], depth:
     } by {
       real_effect_follows(program, summaries, depth - 1, statement.operation, given, effect)
     }
-
-    prove block_follows(program, summaries, block, given, effect)
-    prove is_block_closed(program, summaries, block)
   }
 }
 
@@ -112,7 +93,6 @@ proof fn real_effect_follows(
     :effect(_) | :callback(_) => {}
     :call(callee, arguments) => {
       inner = passed(program, depth, arguments, given)
-      prove block_predicts(summaries, callee, inner, effect)
       prove every position: Size, thrown: Size {
         if callback_effects(inner, position).has(thrown) {
           argument_predicts(summaries, arguments, position, given, thrown)
@@ -169,13 +149,11 @@ proof fn update_is_real(
   prove every depth: Depth {
     if depth.levels >= least + 1 { invents_nothing_at(program, after, depth.levels) }
   } by {
-    prove invents_nothing_at(program, before, Depth { levels: depth.levels - 1 }.levels)
     prove every given: Callbacks, effect: Size {
       if block_follows(program, before, updated, given, effect) {
         block_effects(program, depth.levels, updated, given).has(effect)
       }
     } by {
-      block_is_its_statements(program, depth.levels, updated, given, effect)
       prove every statement in program.blocks[updated].statements {
         if follows(program, before, statement.operation, given, effect) {
           operation_effects(program, depth.levels - 1, statement.operation, given).has(effect)
@@ -203,19 +181,12 @@ proof fn what_follows_is_real(
     :effect(_) | :callback(_) => {}
     :call(callee, arguments) => {
       inner = passed(program, depth, arguments, given)
-      prove every position: Size, thrown: Size {
-        if argument_predicts(summaries, arguments, position, given, thrown) {
-          callback_effects(inner, position).has(thrown)
-        }
-      }
 
       prove every term in summaries[callee].terms {
         if predicts_at_call(summaries, arguments, term, given, effect) {
           predicts(term, inner, effect)
         }
       }
-
-      prove block_predicts(summaries, callee, inner, effect)
     }
     :attempt(body, handlers) => attempt_is_its_parts(program, depth, body, handlers, given, effect)
   }
