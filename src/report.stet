@@ -86,8 +86,9 @@ fn Report.breach_heading(self, function: Function, promise: Promise, breach: Bre
   allowed = promise.callbacks.map(position => "call {function.parameters[position]}")
     + promise.effects.map(effect => effects.text(effect))
   promised = if allowed.is_empty() { "to be pure" } else { "only to {allowed.join(", ")}" }
+  condition = if breach.requirement.is_empty() { "" } else { " {breach.requirement}" }
   "{@source.place(function.name.at)}: error: {function.name.text} promises {promised}, "
-    + "but may {actions.join(", ")}{breach.requirement}"
+    + "but may {actions.join(", ")}{condition}"
 }
 
 fn totals_text(program: Program, totals: Totals) -> Text {

@@ -3,7 +3,7 @@ import ./conditions { Condition, Requirement }
 import ./program { Effects, Function }
 import ./summary { Summary, Term }
 
-// Returns a line such as "retry(job): call job; write log if job throws Timeout".
+// Returns a line such as "retry(job): call job; if job throws Timeout: write log".
 pub fn signature(effects: Effects, function: Function, summary: Summary) -> Text {
   var by_requirement = Map<Text, List<Term>>()
   for term in essential_terms(summary) {
@@ -12,7 +12,8 @@ pub fn signature(effects: Effects, function: Function, summary: Summary) -> Text
   }
 
   clauses = by_requirement.map((requirement, terms) => {
-    actions_text(effects, function, terms) + requirement
+    actions = actions_text(effects, function, terms)
+    if requirement.is_empty() { actions } else { "{requirement}: {actions}" }
   })
 
   inferred = if clauses.is_empty() { "pure" } else { clauses.join("; ") }
@@ -51,11 +52,11 @@ fn actions_text(effects: Effects, function: Function, terms: [Term]) -> Text {
   (calls + own.sorted().map(effect => effects.text(effect))).join(", ")
 }
 
-// Returns a phrase such as " if job throws Timeout", or "" if there are no conditions.
+// Returns a phrase such as "if job throws Timeout", or "" if there are no conditions.
 pub fn requirement_text(effects: Effects, function: Function, requirement: Requirement) -> Text {
   if requirement.conditions.is_empty() { return "" }
   phrases = requirement.conditions.map(condition => condition_text(effects, function, condition))
-  " if {phrases.sorted().join(" and ")}"
+  "if {phrases.sorted().join(" and ")}"
 }
 
 fn condition_text(effects: Effects, function: Function, condition: Condition) -> Text {

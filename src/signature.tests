@@ -72,7 +72,7 @@ test "rethrow lets out just what the handler caught" {
 test "a handler around a callback runs only for the callers whose callback throws" {
   retry = `fn retry(job) { try { job() } catch Timeout { write log } }`
   expect last_signature(retry)
-    == "retry(job): call job catching Timeout; write log if job throws Timeout"
+    == "retry(job): call job catching Timeout; if job throws Timeout: write log"
   expect effects_of("retry(quiet)", retry) == "pure"
   expect effects_of("retry(slow)", retry) == "write log"
   expect effects_of(`retry(fn { throw Error })`, retry) == "throw Error"
@@ -86,16 +86,16 @@ test "a handler only covers the calls that are inside its try" {
 test "conditions combine, and are restated for each caller" {
   both = `fn both(a, b) { try { a() } catch Io { try { b() } catch Error { write log } } }`
   expect last_signature(both)
-    == "both(a, b): call a catching Io; call b catching Error if a throws Io; "
-      + "write log if a throws Io and b throws Error"
+    == "both(a, b): call a catching Io; if a throws Io: call b catching Error; "
+      + "if a throws Io and b throws Error: write log"
   expect last_signature(both + `fn one(f) { both(f, slow) }`)
-    == "one(f): call f catching Io; write log if f throws Io"
+    == "one(f): call f catching Io; if f throws Io: write log"
   expect effects_of("both(quiet, slow)", both) == "pure"
 }
 
 test "a signature says just what's needed" {
   expect last_signature(`fn f(g) { try { g() } catch Missing {} catch Io { noisy() } }`)
-    == "f(g): call g catching Io; write disk if g throws Io (not Missing)"
+    == "f(g): call g catching Io; if g throws Io (not Missing): write disk"
   expect last_signature(`fn f(g) { try { g() } catch Io { noisy() }; noisy(); g() }`)
     == "f(g): call g, write disk"
   expect last_signature(
@@ -106,5 +106,5 @@ test "a signature says just what's needed" {
 test "a set of exceptions may have a hole, and a member below that" {
   inner = `try { g() } catch Missing { rethrow } catch Io {}`
   expect last_signature("fn f(g) \{ try \{ {inner} } catch Error \{ noisy(); rethrow } }")
-    == "f(g): call g catching Io (not Missing); write disk if g throws Error (not Io) or Missing"
+    == "f(g): call g catching Io (not Missing); if g throws Error (not Io) or Missing: write disk"
 }
