@@ -20,3 +20,18 @@
 5. A handler is reported as catching nothing exactly when its `try` block can throw nothing that
    would go to it.
 6. A file with a mistake in it gets a message that says where, and never a verdict.
+
+## Other rules
+- Only the first mistake in a file is reported.
+- An exception has to be declared after its parent. Otherwise declarations may come in any order.
+- Names are ASCII letters, digits and underscores, and can't be keywords. Resources, exceptions and
+  functions have separate names, and a parameter hides a function of the same name.
+- Blocks may be nested 1,000 deep, which keeps the parser within its stack. Calls have no limit.
+- Writing a resource and reading it are separate effects, and neither allows the other.
+- Callers go by what a function does, and not by what it promises.
+- A promise has to hold for any callbacks, and not only for those that the file passes.
+- Each name in a `catch` is judged by itself, and as if its `try` were reached.
+- A broken promise gets one chain for each forbidden effect or callback. It's a short one, but in a
+  recursion it may not be the shortest.
+- If a chain takes the same way from a function to its callback twice, the second time is abridged
+  to one line that ends with "as above".

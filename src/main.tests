@@ -49,3 +49,14 @@ test "a reader that goes away ends the tool with 141" with scenarios {
     expect process.wait_for_exit(1m) == 141
   })
 }
+
+const shop: [u8] = embed "../examples/shop.fx"
+const shop_report: [u8] = embed "../examples/shop.out"
+
+test "the example in README.md" with scenarios {
+  with_tool(() => {
+    write_file("examples/shop.fx", shop)
+    expect run_command("examples/shop.fx")
+      == CommandResult { exit_code: 1, stdout: shop_report.utf8_lossy() }
+  })
+}
