@@ -28,3 +28,13 @@ expect_text err 'no such file or folder'
 
 expect_exit 0 "$PROGRAM" --help
 expect_text out usage
+
+echo 'resource log fn f() pure { write log }' > broken
+expect_exit 1 "$PROGRAM" broken
+expect_text out 'broken:1:28: f writes log'
+
+# Lost output mustn't look like a verdict.
+if [ -w /dev/full ]; then
+  expect_exit 3 sh -c '"$PROGRAM" broken > /dev/full'
+  expect_text err 'the output is incomplete'
+fi
