@@ -9,6 +9,8 @@
   catches nothing whatever is passed.
 - **Can a callback take callbacks of its own?** Here it can't, which keeps the answers exact. To
   pass `each`, wrap it in a block that supplies its argument, as in `run(fn { each(log) })`.
+- **Which mistake is the first, if one of them breaks the grammar?** Here it's that one, wherever it
+  is. Names can't be looked up until all of the file has been read, since they may be declared later.
 
 ## Rules that must always hold
 1. A function that's accepted as pure can reach no unhandled effect, and one that's accepted with
@@ -22,7 +24,8 @@
 6. A file with a mistake in it gets a message that says where, and never a verdict.
 
 ## Other rules
-- Only the first mistake in a file is reported.
+- Only the first mistake in a file is reported, which is the one nearest its start, apart from the
+  open question above. If a name is declared twice, the second declaration is the mistake.
 - An exception has to be declared after its parent. Otherwise declarations may come in any order.
 - Names are ASCII letters, digits and underscores, and can't be keywords. Resources, exceptions and
   functions have separate names, and a parameter hides a function of the same name.

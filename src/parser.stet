@@ -55,9 +55,9 @@ fn parse_allowance(edit input: Scanner, keyword: Str) -> Allowance? {
   if not eat_keyword(edit input, keyword) { return none }
   loop {
     if parse_effect(edit input) is some(effect) {
-      allowance.effects.push(effect)
+      allowance.items.push(:effect(effect))
     } else if eat_keyword(edit input, "call") {
-      allowance.callbacks.push(parse_name(edit input))
+      allowance.items.push(:call(parse_name(edit input)))
     } else {
       fail expected(input, "`read`, `write`, `throw` or `call`")
     }

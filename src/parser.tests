@@ -15,8 +15,10 @@ test "a function has parameters, a promise and a body" {
   [function] = parse(`fn f(g) only write log, call g { g(h, fn {}) }`).functions else panic("one")
   expect function.parameters == [Name { text: "g", at: 5 }]
   expect function.definition is :written(some(promise), [:call(callee, [:named(_), :block([])])])
-    and promise.effects == [Effect { verb: :write, target: Name { text: "log", at: 19 }, at: 13 }]
-    and promise.callbacks == [Name { text: "g", at: 29 }]
+    and promise.items == [
+      :effect(Effect { verb: :write, target: Name { text: "log", at: 19 }, at: 13 }),
+      :call(Name { text: "g", at: 29 }),
+    ]
     and callee == Name { text: "g", at: 33 }
 }
 

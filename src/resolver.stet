@@ -13,14 +13,18 @@ type Resolver {
 // The function whose text is being resolved.
 type Scope { function: Size, parameter_ids: Map<Text, Size> }
 
+// Fails with the mistake that comes first in the file. Names are declared before any function is
+// read, so a mistake in a declaration is put aside until the functions above it have been checked.
 pub fn resolve(file: syntax.File) -> Program {
-  effects = declare_effects(file)
+  var mistakes = List<Mistake>()
+  effects = declare_effects(file, edit mistakes)
+  function_names = file.functions.map(function => function.name)
   var resolver = Resolver {
     effects,
     effect_ids: Map.of_pairs(
       List.filled_by(effects.list.size, id => (effect_key(effects.list[id]), Size(id)))
     ),
-    function_ids: number_names(file.functions.map(function => function.name), "function"),
+    function_ids: number_names(function_names, "function", edit mistakes),
     parameter_counts: file.functions.map(function => Size(function.parameters.size)),
     // These places are kept for the functions' bodies.
     blocks: List.filled_by(file.functions.size, id => {
@@ -29,32 +33,42 @@ pub fn resolve(file: syntax.File) -> Program {
   }
 
   var functions = List<program.Function>()
-  for id, function in file.functions { functions.push(resolver.define(id, function)) }
+  for id, function in file.functions {
+    parameter_ids = number_names(function.parameters, "parameter", edit mistakes)
+    defined = resolver.define(Scope { function: id, parameter_ids }, function) catch e {
+      mistakes.push(e)
+      break
+    }
 
+    functions.push(defined)
+  }
+
+  if mistakes.min_by(each => each.at) is some(first) { fail first }
   Program { effects, functions, blocks: take resolver.blocks }
 }
 
 fn effect_key(effect: program.Effect) -> (Verb, Text) { (effect.verb, effect.target) }
 
 // Numbers the effects in the order that signatures list them: reads, writes, and then exceptions.
-fn declare_effects(file: syntax.File) -> Effects {
-  _ = number_names(file.resources, "resource")
+fn declare_effects(file: syntax.File, edit mistakes: List<Mistake>) -> Effects {
+  _ = number_names(file.resources, "resource", edit mistakes)
   var list = List<program.Effect>()
   for verb in [Verb.read, Verb.write] {
     for resource in file.resources { list.push(program.Effect { verb, target: resource.text }) }
   }
 
   first_exception = list.size
-  positions = number_names(file.exceptions.map(exception => exception.name), "exception")
+  exception_names = file.exceptions.map(exception => exception.name)
+  positions = number_names(exception_names, "exception", edit mistakes)
   for own_position, exception in file.exceptions {
     var effect = program.Effect { verb: :throw, target: exception.name.text }
     if exception.parent is some(parent) {
-      position = positions.get(parent.text) else fail undeclared("exception", parent)
-      if position >= own_position {
-        fail mistake(parent, "has to be declared before the exceptions that extend it")
+      match positions.get(parent.text) {
+        some(position) if position < own_position => effect.parent = first_exception + position
+        some(_) =>
+          mistakes.push(mistake(parent, "has to be declared before the exceptions that extend it"))
+        none => mistakes.push(undeclared("exception", parent))
       }
-
-      effect.parent = first_exception + position
     }
 
     list.push(effect)
@@ -63,18 +77,23 @@ fn declare_effects(file: syntax.File) -> Effects {
   Effects { list }
 }
 
-fn number_names(names: [Name], noun: Str) -> Map<Text, Size> {
+// A name that's declared twice keeps its first number.
+fn number_names(names: [Name], noun: Str, edit mistakes: List<Mistake>) -> Map<Text, Size> {
   var ids = Map<Text, Size>()
   for id, name in names {
-    if ids.has(name.text) { fail mistake(name, "is already the name of another {noun}") }
-    ids[name.text] = id
+    if ids.has(name.text) {
+      mistakes.push(mistake(name, "is already the name of another {noun}"))
+    } else {
+      ids[name.text] = id
+    }
   }
 
   ids
 }
 
-fn Resolver.define(edit self, id: Size, function: syntax.Function) -> program.Function {
-  scope = Scope { function: id, parameter_ids: number_names(function.parameters, "parameter") }
+// This and its helpers stop at a mistake, so they have to look names up in the order of the text.
+fn Resolver.define(edit self, scope: Scope, function: syntax.Function) -> program.Function {
+  id = scope.function
   var promise: program.Promise? = none
   match function.definition {
     :written(allowance, body) => {
@@ -93,26 +112,31 @@ fn Resolver.define(edit self, id: Size, function: syntax.Function) -> program.Fu
 }
 
 fn Resolver.promise(self, scope: Scope, allowance: syntax.Allowance) -> program.Promise {
-  program.Promise {
-    effects: allowance.effects.map(effect => @effect_id(effect.verb, effect.target)),
-    callbacks: allowance.callbacks.map(name => scope.parameter_id(name)),
+  var promise = program.Promise { effects: [], callbacks: [] }
+  for item in allowance.items {
+    match item {
+      :effect(effect) => promise.effects.push(@effect_id(effect.verb, effect.target))
+      :call(name) => promise.callbacks.push(scope.parameter_id(name))
+    }
   }
+
+  promise
 }
 
 // An extern function does all that it declares, and may throw any descendant of its exceptions.
 fn Resolver.extern_statements(self, scope: Scope, allowance: syntax.Allowance) -> List<Statement> {
-  var statements = List<Statement>()
-  for effect in allowance.effects {
-    for id in @effects.family(@effect_id(effect.verb, effect.target)) {
-      statements.push(Statement { operation: :effect(id), at: effect.at })
+  var effects = List<Statement>(), calls = List<Statement>()
+  for item in allowance.items {
+    match item {
+      :effect(effect) => for id in @effects.family(@effect_id(effect.verb, effect.target)) {
+        effects.push(Statement { operation: :effect(id), at: effect.at })
+      }
+      :call(name) =>
+        calls.push(Statement { operation: :callback(scope.parameter_id(name)), at: name.at })
     }
   }
 
-  for name in allowance.callbacks {
-    statements.push(Statement { operation: :callback(scope.parameter_id(name)), at: name.at })
-  }
-
-  statements
+  effects + calls
 }
 
 fn Resolver.statements(

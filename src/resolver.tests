@@ -60,3 +60,48 @@ test "a call has the right arguments" {
   expect mistake_in(`fn f(g) { f(f) }`)
     == "12: `f` takes arguments, so pass a block: `fn \{ f(...) }`"
 }
+
+test "resources, exceptions and functions have separate names" {
+  expect mistake_in(`resource x exception x fn x(x) only read x, throw x, call x { x() }`)
+    == "no mistake"
+}
+
+test "a mistake in a function comes before one in a later declaration" {
+  expect mistake_in("fn z() \{ nope() }\nresource a, a") == "9: no function is named `nope`"
+}
+
+// `^` marks each declaration's first mistake. `#` stands for a number that keeps its names apart.
+const faulty_declarations: List<Text> = [
+  `resource r#, ^r#, r#`,
+  `exception E#, ^E# extends Nope`,
+  `exception E# extends ^Nope`,
+  `exception E# extends ^Later# exception Later#`,
+  `fn f#() {} fn ^f#(a, a) { nope() }`,
+  `fn f#(a, ^a) only read nope { nope() }`,
+  `fn f#() only call ^nope, read nope { nope() }`,
+  `fn f#() only read ^nope, call nope { nope() }`,
+  `extern fn f#() may call ^nope, throw Nope`,
+  `extern fn f#() may throw ^Nope, call nope`,
+  `fn f#() { write ^nope; nope() }`,
+  `fn f#() { ^nope(nope) }`,
+  `fn f#(a) { ^a(nope) }`,
+  `fn f#(a) { ^f#(nope, nope) }`,
+  `fn f#(a, b) { f#(^f#, nope) }`,
+  `fn f#(a, b) { f#(fn { ^nope() }, nope) }`,
+  `fn f#() { try { ^nope() } catch Nope {} }`,
+  `fn f#() { try {} catch ^Nope, Nope { nope() } }`,
+  `fn f#() { try {} catch E# { ^nope() } catch Nope {} } exception E#`,
+  `fn f#() { ^g#() } fn g#(a) {} fn g#() {}`,
+  `fn f#() { g#(); read r#; throw E# } fn g#() {} resource r# exception E# extends ^Nope`,
+]
+
+test "of any two mistakes, the one that's first in the file is reported" {
+  for first in faulty_declarations {
+    alone = mistake_in(first.replace("#", "1").replace("^", ""))
+    expect alone.starts_with("{first.find('^') else panic("{first}")}: ")
+    for second in faulty_declarations {
+      both = "{first.replace("#", "1")}\n{second.replace("#", "2")}"
+      expect mistake_in(both.replace("^", "")) == alone
+    }
+  }
+}

@@ -23,8 +23,10 @@ pub type Argument = named(Name) | block(List<Statement>)
 
 pub data Handler { names: List<Name>, body: List<Statement>, rethrows: Bool }
 
+pub type Item = effect(Effect) | call(Name)
+
 // The list after `only` or `may`. `pure` is the empty list.
-pub data Allowance { effects: List<Effect> = [], callbacks: List<Name> = [] }
+pub data Allowance { items: List<Item> = [] }
 
 pub type Definition = written(promise: Allowance?, body: List<Statement>) | external(Allowance)
 
