@@ -5,6 +5,7 @@ import cli
 import io
 import printf
 import ./parser
+import ./program { Program }
 import ./report
 import ./resolver
 import ./source { Source }
@@ -33,11 +34,22 @@ fn input_name(file: cli.FileOrDash?) -> Text {
   "<stdin>"
 }
 
+// Bytes that aren't UTF-8 are a mistake like any other, so they don't hide an earlier one.
+fn load(source: Source) -> Program {
+  bad_bytes = source.encoding_mistake()
+  program = resolver.resolve(parser.parse(source.text())) catch mistake {
+    fail if bad_bytes is some(earlier) and earlier.at <= mistake.at { earlier } else { mistake }
+  }
+
+  if bad_bytes is some(mistake) { fail mistake }
+  program
+}
+
 fn main() -> u8 {
   options = cli.read<Options>("effects") catch e { return cli.report(e) }
   contents = read_input(options.file) catch e { return io.report(exit_bad_input, "effects: {e}") }
   source = Source(input_name(options.file), contents)
-  program = resolver.resolve(parser.parse(source.text())) catch mistake {
+  program = load(source) catch mistake {
     io.print_error("{source.place(mistake.at)}: error: {mistake.message}")
     return exit_bad_input
   }

@@ -42,6 +42,42 @@ test "bad input gets a message, exit code 2 and no verdict" with scenarios {
   })
 }
 
+// Returns the message for a file that has a byte that isn't UTF-8 in place of each `?`.
+fn complaint_about(text: Str) -> Text {
+  write_file("f", text.bytes.map(byte => if byte == '?' { u8(0xE9) } else { byte }))
+  outcome = run_command("f")
+  expect outcome.exit_code == 2 and outcome.stdout == ""
+  outcome.stderr.trim_end()
+}
+
+test "only the first mistake is reported, of whatever kind" with scenarios {
+  with_tool(() => {
+    expect complaint_about("fn z() \{ nope() }\nresource a, a")
+      == "f:1:10: error: no function is named `nope`"
+    expect complaint_about("resource a, a\n// caf?")
+      == "f:1:13: error: `a` is already the name of another resource"
+    expect complaint_about("resource ,\n// caf?") == "f:1:10: error: expected a name, but found `,`"
+    expect complaint_about("// caf?\nresource a, a") == "f:1:7: error: the file isn't UTF-8"
+    expect complaint_about("// ???\n)") == "f:1:4: error: the file isn't UTF-8"
+    expect complaint_about("resource caf?") == "f:1:13: error: the file isn't UTF-8"
+  })
+}
+
+test "a mistake of grammar comes before any in the names" with scenarios {
+  with_tool(() => {
+    expect complaint_about("fn z() \{ later() }\n)\nfn later() \{}")
+      == "f:2:1: error: expected `resource`, `exception`, `extern` or `fn`, but found `)`"
+    expect complaint_about("resource a, a\nfn )") == "f:2:4: error: expected a name, but found `)`"
+  })
+}
+
+test "a wrong option gets exit code 2 and no verdict" with scenarios {
+  with_tool(() => {
+    outcome = run_command("--nope in")
+    expect outcome.exit_code == 2 and outcome.stdout == "" and outcome.stderr.contains("--nope")
+  })
+}
+
 test "a reader that goes away ends the tool with 141" with scenarios {
   with_tool(() => {
     process = start_command("in")

@@ -33,6 +33,14 @@ test "a name may begin with a keyword" {
   expect mistake_in(`fn reader() { try_it(); rethrown(); write_file(fn_1,) }`) == "no mistake"
 }
 
+test "no keyword is a name" {
+  words =
+    "call catch exception extends extern fn may only pure read resource rethrow throw try write"
+  for word in words.words() {
+    expect mistake_in("resource {word}") == "9: expected a name, but found the keyword `{word}`"
+  }
+}
+
 test "a mistake says what was expected, and where" {
   expect mistake_in("fun f")
     == "0: expected `resource`, `exception`, `extern` or `fn`, but found `fun`"
@@ -58,4 +66,10 @@ test "blocks may be nested 1000 deep, and no deeper" {
   expect mistake_in(`fn f() {` + `g(fn {`.repeat(999) + "})".repeat(999) + "}") == "no mistake"
   expect mistake_in(`fn f() {` + `g(fn {`.repeat(1000))
     == "6007: blocks are nested more than 1000 deep"
+}
+
+test "the blocks of a try count toward that limit" {
+  opening = each(`try {`, `try {} catch E {`)
+  expect mistake_in(`fn f() {` + opening.repeat(999)).contains("found the end of the file")
+  expect mistake_in(`fn f() {` + opening.repeat(1000)).ends_with("nested more than 1000 deep")
 }

@@ -15,11 +15,14 @@ pub fn Source.new(name: Str, contents: [u8]) -> Source {
   Source { name, bytes, line_starts }
 }
 
-pub fn Source.text(self) -> Str {
-  if @bytes.utf8() is some(text) { return text }
+// Bytes that aren't UTF-8 are replaced, so offsets are only right up to the first of them.
+pub fn Source.text(self) -> Text { @bytes.utf8_lossy() }
+
+pub fn Source.encoding_mistake(self) -> Mistake? {
+  if @bytes.utf8() is not none { return none }
   var at = 0
   while @bytes.decode_char(at) is some((_, size)) { at += size }
-  fail Mistake { message: "the file isn't UTF-8", at }
+  Mistake { message: "the file isn't UTF-8", at }
 }
 
 // Returns "FILE:LINE:COLUMN". Columns count bytes, since only comments can hold more than ASCII.
