@@ -35,6 +35,9 @@ fn Model.run(edit self, nodes: [Node], callbacks: [List<Deed>]) -> List<Deed> {
   for node in nodes {
     match node.kind {
       :effect(effect) => deeds.push(Deed { effect, by: -1 })
+      :declared(name) => for effect in 0..effect_count {
+        if @is_under(effect, name) { deeds.push(Deed { effect, by: -1 }) }
+      }
       :callback(position) => deeds.extend(callbacks[position])
       :call(function, arguments) => {
         var passed = List<List<Deed>>()
@@ -105,10 +108,11 @@ fn Model.find_idle(edit self, nodes: [Node], arity: Int, edit idle: List<Text>) 
 // Returns what the routine does that it has promised not to, as the report words it.
 fn Model.forbidden(edit self, routine: Routine) -> Set<Text> {
   var forbidden = Set<Text>()
-  for deed in @deeds(routine.body, worst_callbacks(routine.arity)) {
+  promise = routine.promise else return forbidden
+  for deed in @deeds(routine.body, worst_callbacks(routine.parameters.size)) {
     if deed.by >= 0 {
-      if not routine.may_call.has(deed.by) { forbidden.add("call p{deed.by}") }
-    } else if not routine.allowed.any(allowed => @is_under(deed.effect, allowed)) {
+      if not promise.may_call.has(deed.by) { forbidden.add("call {routine.parameters[deed.by]}") }
+    } else if not promise.allowed.any(allowed => @is_under(deed.effect, allowed)) {
       forbidden.add(effect_name(deed.effect))
     }
   }
@@ -122,7 +126,8 @@ data Closure { nodes: List<Node>, scope: List<Closure>, deeds: List<Deed> }
 // Follows a chain with real closures, and returns whether it leads to the action, with no handler
 // on the way that stops it.
 fn Model.replay(edit self, routine: Routine, lines: [Int], action: Str) -> Bool {
-  outside = worst_callbacks(routine.arity).map(deeds => Closure { nodes: [], scope: [], deeds })
+  outside =
+    worst_callbacks(routine.parameters.size).map(deeds => Closure { nodes: [], scope: [], deeds })
   var here = Closure { nodes: routine.body, scope: outside, deeds: [] }
   var around = List<List<Clause>>()
   for step, line in lines {
@@ -133,10 +138,15 @@ fn Model.replay(edit self, routine: Routine, lines: [Int], action: Str) -> Bool 
       :effect(effect) => return is_last
         and action == effect_name(effect)
         and around.all(clauses => @gets_past(clauses, effect))
+      :declared(name) => return is_last and List.filled_by(effect_count, id => id).any(effect => {
+        @is_under(effect, name)
+          and action == effect_name(effect)
+          and around.all(clauses => @gets_past(clauses, effect))
+      })
       :callback(position) => {
         here = copy here.scope[position]
         if is_last {
-          return here.nodes.is_empty() and action == "call p{here.deeds[0].by}"
+          return here.nodes.is_empty() and action == "call {routine.parameters[here.deeds[0].by]}"
         }
       }
       :call(function, arguments) => {
@@ -197,7 +207,7 @@ fn check_sample(seed: Int) {
   output = printed_report(sample.text)
   paragraphs = output.split_text("\n\n").map(paragraph => paragraph.lines())
   for id, routine in sample.routines {
-    if routine.arity == 0 {
+    if routine.parameters.is_empty() {
       names = model.deeds(routine.body, []).map(deed => effect_name(deed.effect))
       expect paragraphs[0][id]
         == "f{id}(): {if names.is_empty() { "pure" } else { names.join(", ") }}"
@@ -205,16 +215,18 @@ fn check_sample(seed: Int) {
 
     var blamed = Set<Text>()
     for paragraph in paragraphs.filter(lines => lines[0].starts_with("f:{routine.line}:")) {
-      action = between(paragraph[0], "but may ", " if ")
-      blamed.add(action)
+      actions = between(paragraph[0], "but may ", " if ").split_text(", ")
+      for action in actions { expect blamed.add(action) }
 
       // An abridged chain can't be followed line by line.
       if paragraph.any(line => line.ends_with("as above")) { continue }
-      expect model.replay(routine, paragraph[1..].map(line_number), action)
+      for action in actions {
+        expect model.replay(routine, paragraph[1..].map(line_number), action)
+      }
     }
 
     expect blamed == model.forbidden(routine)
-    model.find_idle(routine.body, routine.arity, edit idle)
+    model.find_idle(routine.body, routine.parameters.size, edit idle)
   }
 
   warnings = output.lines().filter(line => line.contains("warning:"))

@@ -8,6 +8,7 @@ pub const first_exception = 2
 
 pub type Kind =
   | effect(Int)
+  | declared(Int)  // by an extern function, so it stands for its descendants too
   | callback(Int)
   | call(function: Int, arguments: List<List<Node>>)
   | attempt(body: List<Node>, clauses: List<Clause>)
@@ -15,17 +16,14 @@ pub type Kind =
 pub data Node { line: Int, kind: Kind }
 pub data Clause { line: Int, names: List<Int>, body: List<Node>, rethrows: Bool }
 
-pub data Routine {
-  line: Int,
-  arity: Int,
-  allowed: List<Int>,
-  may_call: List<Int>,
-  body: List<Node>,
-}
+pub data Promise { allowed: List<Int>, may_call: List<Int> }
+
+pub data Routine { line: Int, parameters: List<Text>, promise: Promise?, body: List<Node> }
 
 pub data Sample { text: Text, parents: List<Int?>, routines: List<Routine> }
 
-type Writer { rng: random.Rng, lines: List<Text>, arities: List<Int> }
+// `parameters` are those of the function that's being written.
+type Writer { rng: random.Rng, lines: List<Text>, arities: List<Int>, parameters: List<Text> }
 
 pub fn effect_name(effect: Int) -> Text {
   if effect >= first_exception {
@@ -38,20 +36,27 @@ pub fn effect_name(effect: Int) -> Text {
 }
 
 pub fn sample(seed: Int) -> Sample {
-  var writer = Writer { rng: random.new(u64(seed)), lines: ["resource r"], arities: [0] }
-  var parents: List<Int?> = [none, none]
+  var writer = Writer { rng: random.new(u64(seed)), lines: [], arities: [0], parameters: [] }
+  var parents: List<Int?> = [none, none], declarations: List<Text> = ["resource r"]
   for id in first_exception..effect_count {
     parent = writer.rng.between(first_exception - 1, id - 1)
     has_parent = parent >= first_exception
     parents.push(if has_parent { parent } else { none })
-    _ = writer.line(
+    declarations.push(
       if has_parent { "exception E{id} extends E{parent}" } else { "exception E{id}" }
     )
   }
 
-  for _ in 0..writer.rng.between(1, 5) { writer.arities.push(writer.rng.below(3)) }
+  for _ in 0..writer.rng.between(1, 6) { writer.arities.push(writer.rng.below(3)) }
+
+  // The declarations may come before the functions, after them or in between.
   var routines = List<Routine>()
-  for id in 0..writer.arities.size { routines.push(writer.routine(id)) }
+  declared_at = writer.rng.between(0, writer.arities.size)
+  for id in 0..=writer.arities.size {
+    if id == declared_at { writer.lines.extend(declarations) }
+    if id < writer.arities.size { routines.push(writer.routine(id)) }
+  }
+
   Sample { text: writer.lines.join("\n"), parents, routines }
 }
 
@@ -62,76 +67,119 @@ fn Writer.line(edit self, text: Str) -> Int {
 }
 
 fn Writer.routine(edit self, id: Int) -> Routine {
-  arity = @arities[id]
-  parameters = List.filled_by(arity, position => position)
+  @parameters = List.filled_by(@arities[id], position => "p{position}")
+  if not @parameters.is_empty() and @rng.chance(0.3) {
+    hider = @rng.below(@parameters.size)
+    @parameters[hider] = "f{@rng.below(@arities.size)}"
+  }
+
+  head = "fn f{id}({@parameters.join(", ")})"
+  if @rng.chance(0.15) { return @extern_routine(head) }
+
+  var promise: Promise? = none, promise_text = ""
+  if @rng.chance(0.85) {
+    listed = @allowance()
+    items = listed.allowed.map(effect_name)
+      + listed.may_call.map(position => "call {@parameters[position]}")
+    promise_text = if items.is_empty() { "pure" } else { "only {items.join(", ")}" }
+    promise = listed
+  }
+
+  line = @line("{head} {promise_text} \{")
+  body = @block(3)
+  _ = @line("}")
+  Routine { line, parameters: copy @parameters, promise, body }
+}
+
+fn Writer.extern_routine(edit self, head: Str) -> Routine {
+  listed = @allowance()
+  var items = List<(Text, Kind)>(), body = List<Node>()
+  for effect in listed.allowed { items.push((effect_name(effect), :declared(effect))) }
+  for position in listed.may_call {
+    items.push(("call {@parameters[position]}", :callback(position)))
+  }
+
+  @rng.shuffle(edit items)
+  line = @line("extern {head} {if items.is_empty() { "pure" } else { "may" }}")
+  for at, (text, kind) in items {
+    body.push(Node { line: @line(if at < items.size - 1 { "{text}," } else { "{text}" }), kind })
+  }
+
+  Routine { line, parameters: copy @parameters, promise: none, body }
+}
+
+fn Writer.allowance(edit self) -> Promise {
   var allowed = List<Int>(), may_call = List<Int>()
   for _ in 0..@rng.below(3) { allowed.push(@rng.below(effect_count)) }
-  for position in parameters {
+  for position in 0..@parameters.size {
     if @rng.chance(0.7) { may_call.push(position) }
   }
 
-  items = allowed.map(effect_name) + may_call.map(position => "call p{position}")
-  promise = if items.is_empty() { "pure" } else { "only {items.join(", ")}" }
-  line = @line("fn f{id}({parameters.map(position => "p{position}").join(", ")}) {promise} \{")
-  body = @block(arity, 3)
-  _ = @line("}")
-  Routine { line, arity, allowed, may_call, body }
+  Promise { allowed, may_call }
 }
 
-fn Writer.block(edit self, arity: Int, depth: Int) -> List<Node> {
+fn Writer.block(edit self, depth: Int) -> List<Node> {
   var nodes = List<Node>()
-  for _ in 0..@rng.below(3) + depth / 3 { nodes.push(@node(arity, depth)) }
+  for _ in 0..@rng.below(3) + depth / 3 { nodes.push(@node(depth)) }
   nodes
 }
 
-fn Writer.node(edit self, arity: Int, depth: Int) -> Node {
+fn Writer.node(edit self, depth: Int) -> Node {
   choice = @rng.below(if depth > 0 { 10 } else { 4 })
-  if choice >= 7 { return @attempt(arity, depth - 1) }
-  if choice >= 4 { return @call(arity, depth - 1) }
-  if choice >= 1 and arity > 0 {
-    position = @rng.below(arity)
-    return Node { line: @line("p{position}()"), kind: :callback(position) }
+  if choice >= 7 { return @attempt(depth - 1) }
+  if choice >= 4 { return @call(depth - 1) }
+  if choice >= 1 and not @parameters.is_empty() {
+    position = @rng.below(@parameters.size)
+    return Node { line: @line("{@parameters[position]}()"), kind: :callback(position) }
   }
 
   effect = @rng.below(effect_count)
   Node { line: @line(effect_name(effect)), kind: :effect(effect) }
 }
 
-fn Writer.call(edit self, arity: Int, depth: Int) -> Node {
-  function = @rng.below(@arities.size)
+// Picks a function that no parameter hides. At most one of them is hidden.
+fn Writer.visible_function(edit self) -> Int {
+  loop {
+    function = @rng.below(@arities.size)
+    if not @parameters.has("f{function}") { return function }
+  }
+}
+
+fn Writer.call(edit self, depth: Int) -> Node {
+  function = @visible_function()
   line = @line("f{function}(")
   var arguments = List<List<Node>>()
-  for _ in 0..@arities[function] { arguments.push(@argument(arity, depth)) }
+  for _ in 0..@arities[function] { arguments.push(@argument(depth)) }
   _ = @line(")")
   Node { line, kind: :call(function, arguments) }
 }
 
-fn Writer.argument(edit self, arity: Int, depth: Int) -> List<Node> {
-  if arity > 0 and @rng.chance(0.4) {
-    position = @rng.below(arity)
-    return [Node { line: @line("p{position},"), kind: :callback(position) }]
+fn Writer.argument(edit self, depth: Int) -> List<Node> {
+  if not @parameters.is_empty() and @rng.chance(0.4) {
+    position = @rng.below(@parameters.size)
+    return [Node { line: @line("{@parameters[position]},"), kind: :callback(position) }]
   }
 
-  function = @rng.below(@arities.size)
+  function = @visible_function()
   if @arities[function] == 0 and @rng.chance(0.5) {
     return [Node { line: @line("f{function},"), kind: :call(function, []) }]
   }
 
   _ = @line("fn \{")
-  body = @block(arity, depth)
+  body = @block(depth)
   _ = @line("},")
   body
 }
 
-fn Writer.attempt(edit self, arity: Int, depth: Int) -> Node {
+fn Writer.attempt(edit self, depth: Int) -> Node {
   line = @line("try \{")
-  body = @block(arity, depth)
+  body = @block(depth)
   var clauses = List<Clause>()
   for _ in 0..@rng.between(1, 2) {
     var names = List<Int>()
     for _ in 0..@rng.between(1, 2) { names.push(@rng.between(first_exception, effect_count - 1)) }
     clause_line = @line("} catch {names.map(name => "E{name}").join(", ")} \{")
-    clause_body = @block(arity, depth)
+    clause_body = @block(depth)
     rethrows = @rng.chance(0.25)
     if rethrows { _ = @line("rethrow") }
     clauses.push(Clause { line: clause_line, names, body: clause_body, rethrows })
