@@ -112,7 +112,7 @@ of recursion, whenever the checker returns an answer.
 
 The rest is only tested: parsing, looking up names, expanding `extern` declarations, the chains,
 finding every handler that catches nothing, the report's words and exit code, and that inference
-ends. src/model.tests compares reports on thousands of generated programs with a separate slow
+ends. src/agreement.tests compares reports on thousands of generated programs with a separate slow
 model, and replays their chains with real closures, apart from any that are abridged.
 
 ## Speed
