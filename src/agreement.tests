@@ -1,10 +1,11 @@
 // Checks whole reports against the model, on generated programs.
-import ./model { Model }
+import ./model { Deed, Model, callbacks_throwing, worst_callbacks }
 import ./parser
+import ./reader { Condition }
 import ./replay { replay }
 import ./report
 import ./resolver
-import ./samples { effect_name }
+import ./samples { Routine, effect_name, first_exception }
 import ./source { Source }
 
 fn printed_report(text: Str) -> Text {
@@ -20,27 +21,92 @@ fn between(text: Str, start: Str, end: Str) -> Str {
   (text.cut_text(start).1 else panic("{text}")).cut_text(end).0
 }
 
-fn check_sample(seed: Int) {
+// Returns the ways for the callbacks to throw `most` exceptions or fewer in all, and the way in
+// which they throw everything.
+fn mixes_of_callbacks(arity: Int, most: Int) -> List<List<List<Deed>>> {
+  var mixes: List<List<Deed>> = [[]]
+  for deed in worst_callbacks(arity).flat_map(deeds => deeds) {
+    if deed.effect < first_exception { continue }
+    mixes.append(mixes.filter(mix => mix.size < most).map(mix => mix + [deed]))
+  }
+
+  mixes.map(mix => callbacks_throwing(arity, mix)) + [worst_callbacks(arity)]
+}
+
+fn check_signature(edit model: Model, id: Int, routine: Routine, line: Str, most_thrown: Int) {
+  head = "f{id}({routine.parameters.join(", ")}): "
+  signature = line.strip_prefix(head) else panic("{line} should begin with {head}")
+  if routine.parameters.is_empty() {
+    names = model.deeds(routine.body, []).map(deed => effect_name(deed.effect))
+    expect signature == if names.is_empty() { "pure" } else { names.join(", ") }
+  }
+
+  for callbacks in mixes_of_callbacks(routine.parameters.size, most_thrown) {
+    model.forget()
+    real = model.deeds(routine.body, callbacks)
+    expect reader.said_deeds(model, routine, signature, callbacks) == real
+  }
+}
+
+// Returns the least that callbacks can throw and still meet the conditions, in each possible way.
+fn ways_to_meet(arity: Int, conditions: [Condition]) -> List<List<List<Deed>>> {
+  var mixes: List<List<Deed>> = [[]]
+  for condition in conditions {
+    thrown = condition.exceptions.map(effect => Deed { effect, by: condition.callback })
+    mixes = mixes.flat_map(mix => thrown.map(deed => mix + [deed]))
+  }
+
+  mixes.map(mix => callbacks_throwing(arity, mix))
+}
+
+// What an error says that a function may do, and the weakest callbacks that it says are enough.
+data Charge { actions: List<Text>, mixes: List<List<List<Deed>>> }
+
+fn check_heading(edit model: Model, id: Int, routine: Routine, heading: Str) -> Charge {
+  promise = routine.promise else panic("{heading}")
+  listed = promise.may_call.map(position => "call {routine.parameters[position]}")
+    + promise.allowed.map(effect_name)
+  promised = if listed.is_empty() { "to be pure" } else { "only to {listed.join(", ")}" }
+  start = "f:{routine.line}:4: error: f{id} promises {promised}, but may "
+  (words, condition) = (heading.strip_prefix(start) else panic("{heading}")).cut_text(" if ")
+  conditions = if condition is some(phrase) {
+    reader.read_conditions(model, routine, "if {phrase}")
+  } else {
+    []
+  }
+
+  actions = words.split_text(", ").map(action => "{action}")
+  mixes = ways_to_meet(routine.parameters.size, conditions)
+  expect not mixes.is_empty()
+  for callbacks in mixes {
+    expect model.actions(routine, callbacks).has_all(Set.of(actions))
+  }
+
+  // It has a condition only if it needs one.
+  calm = callbacks_throwing(routine.parameters.size, [])
+  expect conditions.is_empty() or not model.actions(routine, calm).has_any(Set.of(actions))
+  Charge { actions, mixes }
+}
+
+fn check_sample(seed: Int, most_thrown: Int) {
   sample = samples.sample(seed)
   var model = Model(sample), idle = List<Text>()
   output = printed_report(sample.text)
   paragraphs = output.split_text("\n\n").map(paragraph => paragraph.lines())
+  expect paragraphs[0].size == sample.routines.size
   for id, routine in sample.routines {
-    if routine.parameters.is_empty() {
-      names = model.deeds(routine.body, []).map(deed => effect_name(deed.effect))
-      expect paragraphs[0][id]
-        == "f{id}(): {if names.is_empty() { "pure" } else { names.join(", ") }}"
-    }
-
+    check_signature(edit model, id, routine, paragraphs[0][id], most_thrown)
     var blamed = Set<Text>()
     for paragraph in paragraphs.filter(lines => lines[0].starts_with("f:{routine.line}:")) {
-      actions = between(paragraph[0], "but may ", " if ").split_text(", ")
-      for action in actions { expect blamed.add(action) }
+      charge = check_heading(edit model, id, routine, paragraph[0])
+      for action in charge.actions { expect blamed.add(action) }
 
       // An abridged chain can't be followed line by line.
       if paragraph.any(line => line.ends_with("as above")) { continue }
-      for action in actions {
-        expect replay(edit model, routine, paragraph[1..].map(line_number), action)
+      for action in charge.actions {
+        for callbacks in charge.mixes {
+          expect replay(edit model, routine, callbacks, paragraph[1..].map(line_number), action)
+        }
       }
     }
 
@@ -53,10 +119,11 @@ fn check_sample(seed: Int) {
 }
 
 test "signatures, verdicts, chains and warnings agree with the model" (seed: u32) {
-  check_sample(seed)
+  set_time_limit(120s)
+  check_sample(seed, most_thrown: 10)  // That covers every mix, for two callbacks.
 }
 
 test "and so do those of the first 2000 samples" {
   set_time_limit(120s)
-  for seed in 0..2000 { check_sample(seed) }
+  for seed in 0..2000 { check_sample(seed, most_thrown: 1) }
 }

@@ -1,6 +1,6 @@
 // A slow model of the language, which shares no code with the checker. It has no summaries: it
 // works a function out again for each list of callbacks that it's given.
-import ./samples { Clause, Node, Routine, Sample, effect_count, effect_name }
+import ./samples { Clause, Node, Routine, Sample, effect_count, effect_name, first_exception }
 
 // `by` is the position of the outside callback that had the effect, or -1 for the program itself.
 pub data Deed { effect: Int, by: Int }
@@ -10,9 +10,19 @@ pub type Model { pub readonly sample: Sample, known: Map<(Int, List<List<Deed>>)
 
 pub fn Model.new(take sample: Sample) -> Model { Model { sample, known: Map() } }
 
+// Drops what's known, since every call that's known is run again whenever a new one is met.
+pub fn Model.forget(edit self) { @known.clear() }
+
 // Callbacks that do everything.
 pub fn worst_callbacks(arity: Int) -> List<List<Deed>> {
   List.filled_by(arity, by => List.filled_by(effect_count, effect => Deed { effect, by }))
+}
+
+// Callbacks that read and write, and throw just the exceptions that `thrown` gives as theirs.
+pub fn callbacks_throwing(arity: Int, thrown: [Deed]) -> List<List<Deed>> {
+  worst_callbacks(arity).map(deeds => {
+    deeds.filter(deed => deed.effect < first_exception or thrown.has(deed))
+  })
 }
 
 pub fn Model.is_under(self, effect: Int, name: Int) -> Bool {
@@ -57,7 +67,7 @@ fn Model.run(edit self, nodes: [Node], callbacks: [List<Deed>]) -> List<Deed> {
   tidied(deeds)
 }
 
-fn tidied(take deeds: List<Deed>) -> List<Deed> {
+pub fn tidied(take deeds: List<Deed>) -> List<Deed> {
   deeds.sort_by(deed => (deed.effect, deed.by))
   deeds.dedup()
   deeds
@@ -101,6 +111,14 @@ pub fn Model.find_idle(edit self, nodes: [Node], arity: Int, edit idle: List<Tex
       @find_idle(clause.body, arity, edit idle)
     }
   }
+}
+
+// Returns what the routine does with these callbacks, as an error words it.
+pub fn Model.actions(edit self, routine: Routine, callbacks: [List<Deed>]) -> Set<Text> {
+  @forget()
+  Set.of(@deeds(routine.body, callbacks).map(deed => {
+    if deed.by >= 0 { "call {routine.parameters[deed.by]}" } else { effect_name(deed.effect) }
+  }))
 }
 
 // Returns what the routine does that it has promised not to, as the report words it.

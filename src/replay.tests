@@ -1,5 +1,5 @@
 // Follows a printed chain of calls through a sample, to see that it's real.
-import ./model { Deed, Model, worst_callbacks }
+import ./model { Deed, Model }
 import ./samples { Clause, Node, Routine, effect_count, effect_name }
 
 // A block of code, with the callbacks that it can call. One from outside has no code.
@@ -7,9 +7,14 @@ data Closure { nodes: List<Node>, scope: List<Closure>, deeds: List<Deed> }
 
 // Follows a chain with real closures, and returns whether it leads to the action, with no handler
 // on the way that stops it.
-pub fn replay(edit model: Model, routine: Routine, lines: [Int], action: Str) -> Bool {
-  outside =
-    worst_callbacks(routine.parameters.size).map(deeds => Closure { nodes: [], scope: [], deeds })
+pub fn replay(
+  edit model: Model,
+  routine: Routine,
+  given: [List<Deed>],
+  lines: [Int],
+  action: Str,
+) -> Bool {
+  outside = given.map(deeds => Closure { nodes: [], scope: [], deeds })
   var here = Closure { nodes: routine.body, scope: outside, deeds: [] }
   var around = List<List<Clause>>()
   for step, line in lines {

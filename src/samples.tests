@@ -128,13 +128,15 @@ fn Writer.node(edit self, depth: Int) -> Node {
   choice = @rng.below(if depth > 0 { 10 } else { 4 })
   if choice >= 7 { return @attempt(depth - 1) }
   if choice >= 4 { return @call(depth - 1) }
-  if choice >= 1 and not @parameters.is_empty() {
-    position = @rng.below(@parameters.size)
-    return Node { line: @line("{@parameters[position]}()"), kind: :callback(position) }
-  }
+  if choice >= 1 and not @parameters.is_empty() { return @callback() }
 
   effect = @rng.below(effect_count)
   Node { line: @line(effect_name(effect)), kind: :effect(effect) }
+}
+
+fn Writer.callback(edit self) -> Node {
+  position = @rng.below(@parameters.size)
+  Node { line: @line("{@parameters[position]}()"), kind: :callback(position) }
 }
 
 // Picks a function that no parameter hides. At most one of them is hidden.
@@ -173,7 +175,9 @@ fn Writer.argument(edit self, depth: Int) -> List<Node> {
 
 fn Writer.attempt(edit self, depth: Int) -> Node {
   line = @line("try \{")
-  body = @block(depth)
+
+  // It's a callback inside a try that gives a signature its conditions.
+  body = if not @parameters.is_empty() and @rng.chance(0.3) { [@callback()] } else { @block(depth) }
   var clauses = List<Clause>()
   for _ in 0..@rng.between(1, 2) {
     var names = List<Int>()
