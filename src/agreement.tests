@@ -1,5 +1,5 @@
 // Checks whole reports against the model, on generated programs.
-import ./model { Deed, Model, callbacks_throwing, worst_callbacks }
+import ./model { Deed, Idle, Model, callbacks_throwing, worst_callbacks }
 import ./parser
 import ./reader { Condition }
 import ./replay { replay }
@@ -16,10 +16,6 @@ fn printed_report(text: Str) -> Text {
 }
 
 fn line_number(message: Str) -> Int { message.split(':').get(1)?.to_int() else panic("{message}") }
-
-fn between(text: Str, start: Str, end: Str) -> Str {
-  (text.cut_text(start).1 else panic("{text}")).cut_text(end).0
-}
 
 // Returns the ways for the callbacks to throw `most` exceptions or fewer in all, and the way in
 // which they throw everything.
@@ -88,37 +84,73 @@ fn check_heading(edit model: Model, id: Int, routine: Routine, heading: Str) -> 
   Charge { actions, mixes }
 }
 
+// Checks the errors for one routine, and returns whether there were any.
+fn check_errors(edit model: Model, id: Int, routine: Routine, errors: [List<Str>]) -> Bool {
+  var blamed = Set<Text>()
+  for paragraph in errors {
+    charge = check_heading(edit model, id, routine, paragraph[0])
+    for action in charge.actions { expect blamed.add(action) }
+
+    // An abridged chain can't be followed line by line.
+    if paragraph.any(line => line.ends_with("as above")) { continue }
+    for action in charge.actions {
+      for callbacks in charge.mixes {
+        expect replay(edit model, routine, callbacks, paragraph[1..].map(line_number), action)
+      }
+    }
+  }
+
+  expect blamed == model.forbidden(routine)
+  not blamed.is_empty()
+}
+
+fn warning_text(id: Int, idle: Idle) -> Text {
+  column = "} catch ".size + idle.position * "E2, ".size + 1
+  reason = if idle.is_thrown {
+    "an earlier handler gets there first"
+  } else {
+    "its try block can't throw that"
+  }
+
+  "f:{idle.line}:{column}: warning: `catch E{idle.name}` in f{id} catches nothing, since {reason}"
+}
+
+// Accounts for each paragraph of the report in turn, so that nothing else can be in it.
 fn check_sample(seed: Int, most_thrown: Int) {
   sample = samples.sample(seed)
-  var model = Model(sample), idle = List<Text>()
+  var model = Model(sample)
   output = printed_report(sample.text)
   paragraphs = output.split_text("\n\n").map(paragraph => paragraph.lines())
+
+  var warnings = List<Text>()
   expect paragraphs[0].size == sample.routines.size
   for id, routine in sample.routines {
     check_signature(edit model, id, routine, paragraphs[0][id], most_thrown)
-    var blamed = Set<Text>()
-    for paragraph in paragraphs.filter(lines => lines[0].starts_with("f:{routine.line}:")) {
-      charge = check_heading(edit model, id, routine, paragraph[0])
-      for action in charge.actions { expect blamed.add(action) }
-
-      // An abridged chain can't be followed line by line.
-      if paragraph.any(line => line.ends_with("as above")) { continue }
-      for action in charge.actions {
-        for callbacks in charge.mixes {
-          expect replay(edit model, routine, callbacks, paragraph[1..].map(line_number), action)
-        }
-      }
+    for idle in model.idle_names(routine.body, routine.parameters.size) {
+      warnings.push(warning_text(id, idle))
     }
-
-    expect blamed == model.forbidden(routine)
-    model.find_idle(routine.body, routine.parameters.size, edit idle)
   }
 
-  warnings = output.lines().filter(line => line.contains("warning:"))
-  expect warnings.map(line => "{line_number(line)} {between(line, "`catch ", "`")}") == idle
+  var rest = paragraphs[1..]
+  if not warnings.is_empty() {
+    expect rest[0].join("\n") == warnings.join("\n")
+    rest = rest[1..]
+  }
+
+  var kept = 0, broken = 0
+  for id, routine in sample.routines {
+    if routine.promise is none { continue }
+    count = rest.count(lines => lines[0].starts_with("f:{routine.line}:"))
+    if check_errors(edit model, id, routine, rest[..count]) { broken += 1 } else { kept += 1 }
+    rest = rest[count..]
+  }
+
+  expect rest.map(lines => lines.join("\n")).join("\n\n")
+    == "{sample.routines.size} functions, {kept.with_noun("promise", "promises")} kept, "
+      + "{broken} broken, {warnings.size.with_noun("warning", "warnings")}"
 }
 
-test "signatures, verdicts, chains and warnings agree with the model" (seed: u32) {
+test "signatures, verdicts, chains, warnings and totals agree with the model" (seed: u32) {
   set_time_limit(120s)
   check_sample(seed, most_thrown: 10)  // That covers every mix, for two callbacks.
 }

@@ -92,25 +92,34 @@ fn Model.learn(edit self) -> Bool {
   @known != before
 }
 
-// Adds the line and the name of each handler that catches nothing.
-pub fn Model.find_idle(edit self, nodes: [Node], arity: Int, edit idle: List<Text>) {
+// The name at `position` in the `catch` on this line catches nothing. `is_thrown` says whether its
+// try block can throw that name's exception, or a descendant, all the same.
+pub data Idle { line: Int, position: Int, name: Int, is_thrown: Bool }
+
+// Returns them in the order of the text.
+pub fn Model.idle_names(edit self, nodes: [Node], arity: Int) -> List<Idle> {
+  var idle = List<Idle>()
   for node in nodes {
     if node.kind is :call(_, arguments) {
-      for argument in arguments { @find_idle(argument, arity, edit idle) }
+      for argument in arguments { idle.append(@idle_names(argument, arity)) }
     }
 
     :attempt(body, clauses) = node.kind else continue
-    @find_idle(body, arity, edit idle)
+    idle.append(@idle_names(body, arity))
     thrown = @deeds(body, worst_callbacks(arity)).map(deed => deed.effect)
-    for position, clause in clauses {
-      taken = thrown.filter(effect => @clause_for(clauses, effect) == position)
-      for name in clause.names {
-        if not taken.any(effect => @is_under(effect, name)) { idle.push("{clause.line} E{name}") }
+    for at, clause in clauses {
+      for position, name in clause.names {
+        named = thrown.filter(effect => @is_under(effect, name))
+        if not named.any(effect => @clause_for(clauses, effect) == at) {
+          idle.push(Idle { line: clause.line, position, name, is_thrown: not named.is_empty() })
+        }
       }
 
-      @find_idle(clause.body, arity, edit idle)
+      idle.append(@idle_names(clause.body, arity))
     }
   }
+
+  idle
 }
 
 // Returns what the routine does with these callbacks, as an error words it.
