@@ -15,8 +15,6 @@ fn printed_report(text: Str) -> Text {
   output
 }
 
-fn line_number(message: Str) -> Int { message.split(':').get(1)?.to_int() else panic("{message}") }
-
 // Returns the ways for the callbacks to throw `most` exceptions or fewer in all, and the way in
 // which they throw everything.
 fn mixes_of_callbacks(arity: Int, most: Int) -> List<List<List<Deed>>> {
@@ -90,13 +88,9 @@ fn check_errors(edit model: Model, id: Int, routine: Routine, errors: [List<Str>
   for paragraph in errors {
     charge = check_heading(edit model, id, routine, paragraph[0])
     for action in charge.actions { expect blamed.add(action) }
-
-    // An abridged chain can't be followed line by line.
-    if paragraph.any(line => line.ends_with("as above")) { continue }
-    for action in charge.actions {
-      for callbacks in charge.mixes {
-        expect replay(edit model, routine, callbacks, paragraph[1..].map(line_number), action)
-      }
+    steps = paragraph[1..].map(step => "{step}")
+    for callbacks in charge.mixes {
+      expect replay(edit model, id, callbacks, steps, charge.actions)
     }
   }
 
@@ -158,4 +152,35 @@ test "signatures, verdicts, chains, warnings and totals agree with the model" (s
 test "and so do those of the first 2000 samples" {
   set_time_limit(120s)
   for seed in 0..2000 { check_sample(seed, most_thrown: 1) }
+}
+
+// Otherwise a change to the samples could leave a part of the report with nothing to compare.
+test "those samples have every kind of declaration, and their reports every kind of phrase" {
+  set_time_limit(120s)
+  var texts = List<Text>()
+  for seed in 0..2000 {
+    text = samples.sample(seed).text
+    texts.push(text + printed_report(text))
+  }
+
+  // The second is a function with no promise, and the third a parameter that hides a function.
+  phrases = [
+    "extern fn",
+    ")  \{",
+    "call f",
+    " catching ",
+    "; if ",
+    " and ",
+    "(not ",
+    ") or ",
+    "earlier handler",
+    "can't throw",
+    "declared to call",
+    "declared to throw",
+    "passed its own",
+    " catches E",
+    "as above",
+  ]
+
+  for phrase in phrases { expect texts.count(text => text.contains(phrase)) >= 5 }
 }

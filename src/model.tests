@@ -49,7 +49,7 @@ fn Model.run(edit self, nodes: [Node], callbacks: [List<Deed>]) -> List<Deed> {
       :callback(position) => deeds.extend(callbacks[position])
       :call(function, arguments) => {
         var passed = List<List<Deed>>()
-        for argument in arguments { passed.push(@run(argument, callbacks)) }
+        for argument in arguments { passed.push(@run(argument.nodes, callbacks)) }
         deeds.extend(@known.get_or_insert((function, passed), []))
       }
       :attempt(body, clauses) => {
@@ -101,7 +101,7 @@ pub fn Model.idle_names(edit self, nodes: [Node], arity: Int) -> List<Idle> {
   var idle = List<Idle>()
   for node in nodes {
     if node.kind is :call(_, arguments) {
-      for argument in arguments { idle.append(@idle_names(argument, arity)) }
+      for argument in arguments { idle.append(@idle_names(argument.nodes, arity)) }
     }
 
     :attempt(body, clauses) = node.kind else continue

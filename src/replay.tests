@@ -1,66 +1,143 @@
-// Follows a printed chain of calls through a sample, to see that it's real.
+// Follows a printed chain of calls through a sample with real closures, to see that each step is
+// one that the program can take, and is worded for what it is.
 import ./model { Deed, Model }
-import ./samples { Clause, Node, Routine, effect_count, effect_name }
+import ./reader { read_effect }
+import ./samples { Clause, Kind, Node, Routine }
 
-// A block of code, with the callbacks that it can call. One from outside has no code.
-data Closure { nodes: List<Node>, scope: List<Closure>, deeds: List<Deed> }
+type Role = body | extern_body | block_argument | name_argument | outside
 
-// Follows a chain with real closures, and returns whether it leads to the action, with no handler
-// on the way that stops it.
+// Code that's written in the function `owner`, with the callbacks of one call of that function.
+// `frame` tells the calls apart. A callback from outside has no code, but only its deeds.
+data Closure {
+  role: Role,
+  owner: Int,
+  frame: Int,
+  nodes: List<Node> = [],
+  scope: List<Closure> = [],
+  deeds: List<Deed> = [],
+}
+
+// A step that has been taken, and the position of the callback that it called, if it called one.
+data Taken { text: Text, frame: Int, callback: Int? }
+
+// `around` has the handlers that an exception from here would have to get past.
+data Walk { here: Closure, around: List<List<Clause>> = [], taken: List<Taken> = [] }
+
+// Returns whether the steps lead from the function to each of the actions, when it's given these
+// callbacks, with no handler on the way that stops one.
 pub fn replay(
   edit model: Model,
-  routine: Routine,
+  function: Int,
   given: [List<Deed>],
-  lines: [Int],
-  action: Str,
+  steps: [Text],
+  actions: [Text],
 ) -> Bool {
-  outside = given.map(deeds => Closure { nodes: [], scope: [], deeds })
-  var here = Closure { nodes: routine.body, scope: outside, deeds: [] }
-  var around = List<List<Clause>>()
-  for step, line in lines {
-    node = find_line(here.nodes, line, edit around) else return false
-    is_last = step == lines.size - 1
-    callbacks = here.scope.map(closure => closure.deeds)
-    match node.kind {
-      :effect(effect) => return is_last
-        and action == effect_name(effect)
-        and around.all(clauses => model.gets_past(clauses, effect))
-      :declared(name) => return is_last and List.filled_by(effect_count, id => id).any(effect => {
-        model.is_under(effect, name)
-          and action == effect_name(effect)
-          and around.all(clauses => model.gets_past(clauses, effect))
+  scope = given.map(deeds => Closure { role: :outside, owner: function, frame: 0, deeds })
+  here = body_of(model.sample.routines[function], function, 0, scope)
+  follow(edit model, Walk { here }, steps, actions)
+}
+
+fn body_of(routine: Routine, owner: Int, frame: Int, take scope: List<Closure>) -> Closure {
+  role: Role = if routine.is_extern { :extern_body } else { :body }
+  Closure { role, owner, frame, nodes: copy routine.body, scope }
+}
+
+fn follow(edit model: Model, take walk: Walk, steps: [Text], actions: [Text]) -> Bool {
+  step = steps.first() else return false
+  rest = steps[1..]
+  here = copy walk.here
+  parameters = copy model.sample.routines[here.owner].parameters
+
+  // An abridged step has to work when one of the earlier ways is put in its place.
+  if step.ends_with("as above") {
+    for position, name in parameters {
+      if step.cut_text(": ").1 != "{here.actor()} goes on to the callback {name}, as above" {
+        continue
+      }
+
+      for way in walk.earlier_ways(step.cut_text(": ").0, position) {
+        if follow(edit model, copy walk, way + rest, actions) { return true }
+      }
+    }
+
+    return false
+  }
+
+  line = step.split(':').get(1)?.to_int() else return false
+  node = find_line(here.nodes, line, edit walk.around) else return false
+  if step != "  f:{line}:{here.step_text(node.kind, line, parameters, actions)}" { return false }
+
+  callback = if node.kind is :callback(position) { some(position) } else { none }
+  walk.taken.push(Taken { text: step, frame: here.frame, callback })
+  callbacks = here.scope.map(closure => closure.deeds)
+  match node.kind {
+    :effect(own) | :declared(own) => return rest.is_empty()
+      and actions.map(read_effect).all(effect => {
+        (effect == own or (node.kind is :declared(_) and model.is_under(effect, own)))
+          and walk.around.all(clauses => model.gets_past(clauses, effect))
       })
-      :callback(position) => {
-        here = copy here.scope[position]
-        if is_last {
-          return here.nodes.is_empty() and action == "call {routine.parameters[here.deeds[0].by]}"
-        }
+    :callback(position) => {
+      walk.here = copy here.scope[position]
+      if walk.here.role is :outside {
+        return rest.is_empty() and actions.join(", ") == "call {parameters[position]}"
       }
-      :call(function, arguments) => {
-        var scope = List<Closure>()
-        for nodes in arguments {
-          scope.push(Closure {
-            nodes: copy nodes,
-            scope: copy here.scope,
-            deeds: model.deeds(nodes, callbacks),
-          })
-        }
+    }
+    :call(function, arguments) => {
+      var scope = List<Closure>()
+      for argument in arguments {
+        role: Role = if argument.is_name { :name_argument } else { :block_argument }
+        deeds = model.deeds(argument.nodes, callbacks)
+        scope.push(Closure { ..here, role, nodes: copy argument.nodes, deeds })
+      }
 
-        here = Closure { nodes: copy model.sample.routines[function].body, scope, deeds: [] }
-      }
-      :attempt(body, clauses) => {
-        position = clauses.find_where(clause => clause.line == line) else return false
-        thrown = model.deeds(body, callbacks)
-        if not thrown.any(deed => model.clause_for(clauses, deed.effect) == position) {
-          return false
-        }
-
-        here.nodes = copy clauses[position].body
-      }
+      walk.here = body_of(model.sample.routines[function], function, walk.taken.size, scope)
+    }
+    :attempt(body, clauses) => {
+      position = clauses.find_where(clause => clause.line == line) else return false
+      thrown = model.deeds(body, callbacks)
+      if not thrown.any(deed => model.clause_for(clauses, deed.effect) == position) { return false }
+      walk.here.nodes = copy clauses[position].body
     }
   }
 
-  false
+  follow(edit model, walk, rest, actions)
+}
+
+// Returns each run of earlier steps that went from this place to its function's callback.
+fn Walk.earlier_ways(self, place: Str, position: Int) -> List<List<Text>> {
+  var ways = List<List<Text>>()
+  for start, first in @taken {
+    if not first.text.starts_with("{place}: ") { continue }
+    later = @taken[start..]
+    end = later.find_where(step => step.frame == first.frame and step.callback == position)
+    if end is some(last) { ways.push_unique(later[..last + 1].map(step => step.text)) }
+  }
+
+  ways
+}
+
+fn Closure.actor(self) -> Text {
+  if @role is :block_argument { "the block in f{@owner}" } else { "f{@owner}" }
+}
+
+// Returns the column and the words that a step should have.
+fn Closure.step_text(self, kind: Kind, line: Int, parameters: [Text], actions: [Text]) -> Text {
+  match kind {
+    :effect(_) => "1: {@actor()} {actions.join(", ").replace(" ", "s ")}"
+    :declared(_) => "1: {@actor()} is declared to {actions.join(", ").replace(", throw", ",")}"
+    :call(function, _) if @role is :name_argument => "1: {@actor()} passed f{function} for it"
+    :call(function, _) => "1: {@actor()} calls f{function}"
+    :callback(position) => match @role {
+      :extern_body => "6: {@actor()} is declared to call its callback {parameters[position]}"
+      :block_argument => "1: {@actor()} calls f{@owner}'s callback {parameters[position]}"
+      :name_argument => "1: {@actor()} passed its own callback {parameters[position]} for it"
+      :body | :outside => "1: {@actor()} calls its callback {parameters[position]}"
+    }
+    :attempt(_, clauses) => {
+      names = clauses.filter(clause => clause.line == line).flat_map(clause => clause.names)
+      "9: {@actor()} catches {names.map(name => "E{name}").join(" or ")}"
+    }
+  }
 }
 
 // Finds the statement or the `catch` on a line, and adds the handlers around it to `around`.

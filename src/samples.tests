@@ -10,15 +10,25 @@ pub type Kind =
   | effect(Int)
   | declared(Int)  // by an extern function, so it stands for its descendants too
   | callback(Int)
-  | call(function: Int, arguments: List<List<Node>>)
+  | call(function: Int, arguments: List<Argument>)
   | attempt(body: List<Node>, clauses: List<Clause>)
 
 pub data Node { line: Int, kind: Kind }
+
+// An argument that's written as a name has one node, which calls it.
+pub data Argument { is_name: Bool, nodes: List<Node> }
+
 pub data Clause { line: Int, names: List<Int>, body: List<Node>, rethrows: Bool }
 
 pub data Promise { allowed: List<Int>, may_call: List<Int> }
 
-pub data Routine { line: Int, parameters: List<Text>, promise: Promise?, body: List<Node> }
+pub data Routine {
+  line: Int,
+  parameters: List<Text>,
+  promise: Promise?,
+  is_extern: Bool = false,
+  body: List<Node>,
+}
 
 pub data Sample { text: Text, parents: List<Int?>, routines: List<Routine> }
 
@@ -105,7 +115,7 @@ fn Writer.extern_routine(edit self, head: Str) -> Routine {
     body.push(Node { line: @line(if at < items.size - 1 { "{text}," } else { "{text}" }), kind })
   }
 
-  Routine { line, parameters: copy @parameters, promise: none, body }
+  Routine { line, parameters: copy @parameters, promise: none, is_extern: true, body }
 }
 
 fn Writer.allowance(edit self) -> Promise {
@@ -127,7 +137,7 @@ fn Writer.block(edit self, depth: Int) -> List<Node> {
 fn Writer.node(edit self, depth: Int) -> Node {
   choice = @rng.below(if depth > 0 { 10 } else { 4 })
   if choice >= 7 { return @attempt(depth - 1) }
-  if choice >= 4 { return @call(depth - 1) }
+  if choice >= 4 { return @call(@visible_function(), depth - 1) }
   if choice >= 1 and not @parameters.is_empty() { return @callback() }
 
   effect = @rng.below(effect_count)
@@ -147,30 +157,32 @@ fn Writer.visible_function(edit self) -> Int {
   }
 }
 
-fn Writer.call(edit self, depth: Int) -> Node {
-  function = @visible_function()
+fn Writer.call(edit self, function: Int, depth: Int) -> Node {
   line = @line("f{function}(")
-  var arguments = List<List<Node>>()
-  for _ in 0..@arities[function] { arguments.push(@argument(depth)) }
+  var arguments = List<Argument>()
+  for _ in 0..@arities[function] { arguments.push(@argument(function, depth)) }
   _ = @line(")")
   Node { line, kind: :call(function, arguments) }
 }
 
-fn Writer.argument(edit self, depth: Int) -> List<Node> {
+fn Writer.argument(edit self, callee: Int, depth: Int) -> Argument {
   if not @parameters.is_empty() and @rng.chance(0.4) {
     position = @rng.below(@parameters.size)
-    return [Node { line: @line("{@parameters[position]},"), kind: :callback(position) }]
+    node = Node { line: @line("{@parameters[position]},"), kind: :callback(position) }
+    return Argument { is_name: true, nodes: [node] }
   }
 
   function = @visible_function()
   if @arities[function] == 0 and @rng.chance(0.5) {
-    return [Node { line: @line("f{function},"), kind: :call(function, []) }]
+    node = Node { line: @line("f{function},"), kind: :call(function, []) }
+    return Argument { is_name: true, nodes: [node] }
   }
 
+  // A chain is abridged where it goes through the same function twice.
   _ = @line("fn \{")
-  body = @block(depth)
+  nodes = if depth > 0 and @rng.chance(0.3) { [@call(callee, depth - 1)] } else { @block(depth) }
   _ = @line("},")
-  body
+  Argument { is_name: false, nodes }
 }
 
 fn Writer.attempt(edit self, depth: Int) -> Node {
