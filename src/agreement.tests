@@ -36,7 +36,6 @@ fn check_signature(edit model: Model, id: Int, routine: Routine, line: Str, most
   }
 
   for callbacks in mixes_of_callbacks(routine.parameters.size, most_thrown) {
-    model.forget()
     real = model.deeds(routine.body, callbacks)
     expect reader.said_deeds(model, routine, signature, callbacks) == real
   }
@@ -149,9 +148,14 @@ test "signatures, verdicts, chains, warnings and totals agree with the model" (s
   check_sample(seed, most_thrown: 10)  // That covers every mix, for two callbacks.
 }
 
+test "and so do those of a sample with a great many different calls" {
+  set_time_limit(120s)
+  check_sample(42781673, most_thrown: 2)
+}
+
 test "and so do those of the first 2000 samples" {
   set_time_limit(120s)
-  for seed in 0..2000 { check_sample(seed, most_thrown: 1) }
+  for seed in 0..2000 { check_sample(seed, most_thrown: 2) }
 }
 
 // Otherwise a change to the samples could leave a part of the report with nothing to compare.

@@ -5,13 +5,18 @@ import ./samples { Clause, Node, Routine, Sample, effect_count, effect_name, fir
 // `by` is the position of the outside callback that had the effect, or -1 for the program itself.
 pub data Deed { effect: Int, by: Int }
 
-// These lists of deeds are kept sorted.
-pub type Model { pub readonly sample: Sample, known: Map<(Int, List<List<Deed>>), List<Deed>> }
+// A function, and what each of its callbacks does. These lists of deeds are kept sorted.
+type Call = (Int, List<List<Deed>>)
 
-pub fn Model.new(take sample: Sample) -> Model { Model { sample, known: Map() } }
+// `known` is what each call has been seen to do. A pass runs each call that it meets just once.
+pub type Model {
+  pub readonly sample: Sample,
+  known: Map<Call, List<Deed>> = Map(),
+  met_in_pass: Set<Call> = Set(),
+  has_learned: Bool = false,
+}
 
-// Drops what's known, since every call that's known is run again whenever a new one is met.
-pub fn Model.forget(edit self) { @known.clear() }
+pub fn Model.new(take sample: Sample) -> Model { Model { sample } }
 
 // Callbacks that do everything.
 pub fn worst_callbacks(arity: Int) -> List<List<Deed>> {
@@ -37,7 +42,6 @@ pub fn Model.gets_past(self, clauses: [Clause], effect: Int) -> Bool {
   clauses[@clause_for(clauses, effect) else return true].rethrows
 }
 
-// Runs the nodes once, taking what's known so far for each call.
 fn Model.run(edit self, nodes: [Node], callbacks: [List<Deed>]) -> List<Deed> {
   var deeds = List<Deed>()
   for node in nodes {
@@ -50,7 +54,7 @@ fn Model.run(edit self, nodes: [Node], callbacks: [List<Deed>]) -> List<Deed> {
       :call(function, arguments) => {
         var passed = List<List<Deed>>()
         for argument in arguments { passed.push(@run(argument.nodes, callbacks)) }
-        deeds.extend(@known.get_or_insert((function, passed), []))
+        deeds.extend(@run_call((function, passed)))
       }
       :attempt(body, clauses) => {
         inside = @run(body, callbacks)
@@ -67,29 +71,30 @@ fn Model.run(edit self, nodes: [Node], callbacks: [List<Deed>]) -> List<Deed> {
   tidied(deeds)
 }
 
+// A call that this pass has already met, as in a recursion, does what's known of it so far.
+fn Model.run_call(edit self, call: Call) -> List<Deed> {
+  so_far = copy @known.get_or_insert(call, [])
+  if not @met_in_pass.add(call) { return so_far }
+  deeds = tidied(@run(copy @sample.routines[call.0].body, call.1) + so_far)
+  if deeds != so_far { @has_learned = true }
+  @known[call] = copy deeds
+  deeds
+}
+
 pub fn tidied(take deeds: List<Deed>) -> List<Deed> {
   deeds.sort_by(deed => (deed.effect, deed.by))
   deeds.dedup()
   deeds
 }
 
-// Returns all that the nodes can do, once more runs teach the model nothing.
+// Returns all that the nodes can do, once another pass teaches the model nothing.
 pub fn Model.deeds(edit self, nodes: [Node], callbacks: [List<Deed>]) -> List<Deed> {
   loop {
-    known_before = @known.size
+    @met_in_pass.clear()
+    @has_learned = false
     deeds = @run(nodes, callbacks)
-    if @known.size == known_before { return deeds }
-    while @learn() {}
+    if not @has_learned { return deeds }
   }
-}
-
-fn Model.learn(edit self) -> Bool {
-  before = copy @known
-  for key, so_far in before {
-    @known[key] = tidied(@run(copy @sample.routines[key.0].body, key.1) + so_far)
-  }
-
-  @known != before
 }
 
 // The name at `position` in the `catch` on this line catches nothing. `is_thrown` says whether its
@@ -124,7 +129,6 @@ pub fn Model.idle_names(edit self, nodes: [Node], arity: Int) -> List<Idle> {
 
 // Returns what the routine does with these callbacks, as an error words it.
 pub fn Model.actions(edit self, routine: Routine, callbacks: [List<Deed>]) -> Set<Text> {
-  @forget()
   Set.of(@deeds(routine.body, callbacks).map(deed => {
     if deed.by >= 0 { "call {routine.parameters[deed.by]}" } else { effect_name(deed.effect) }
   }))
