@@ -1,6 +1,6 @@
 // A handler only runs if it catches something, which can depend on what a callback throws. These
 // are the conditions that say when.
-import ./meaning { Callbacks, callback_effects }
+import ./meaning { Callbacks, callback_deeds }
 
 // The callback at this position may throw one of the exceptions.
 pub data Condition { callback: Size, exceptions: Set<Size> }
@@ -12,7 +12,7 @@ pub data Requirement { conditions: List<Condition> = [] }
 pub data Alternatives { requirements: List<Requirement> = [] }
 
 pub spec fn holds(condition: Condition, given: Callbacks) -> Bool {
-  any effect in callback_effects(given, condition.callback) { condition.exceptions.has(effect) }
+  any deed in callback_deeds(given, condition.callback) { condition.exceptions.has(deed.effect) }
 }
 
 pub spec fn is_met(requirement: Requirement, given: Callbacks) -> Bool {

@@ -1,6 +1,6 @@
 // Finds the handlers that catch nothing, whatever callbacks are passed.
 import ./inference { misses_nothing }
-import ./meaning { Callbacks, Depth, block_effects }
+import ./meaning { Callbacks, Deed, Depth, block_deeds }
 import ./program { Caught, Handler, Program, descends, goes_to }
 import ./summary { Summary, any_predicts }
 
@@ -45,10 +45,10 @@ fn why_idle(
   proved require misses_nothing(program, summaries)
 
   // Nobody is told to drop a name that could catch something.
-  claim every depth: Depth, given: Callbacks, thrown: Size {
-    if block_effects(program, depth.levels, body, given).has(thrown)
-        and goes_to(program.effects, handlers, position, thrown)
-        and descends(program.effects, thrown, name) {
+  claim every depth: Depth, given: Callbacks, thrown: Deed {
+    if block_deeds(program, depth.levels, body, given).has(thrown)
+        and goes_to(program.effects, handlers, position, thrown.effect)
+        and descends(program.effects, thrown.effect, name) {
       result is none
     }
   }
@@ -61,8 +61,8 @@ fn why_idle(
     }
   }
 
-  prove every depth: Depth, given: Callbacks, thrown: Size {
-    if block_effects(program, depth.levels, body, given).has(thrown) {
+  prove every depth: Depth, given: Callbacks, thrown: Deed {
+    if block_deeds(program, depth.levels, body, given).has(thrown) {
       any_predicts(summaries[body].terms, given, thrown)
     }
   }

@@ -2,7 +2,7 @@
 part proofs/inference
 
 import ./agenda { Agenda }
-import ./meaning { Callbacks, Depth, block_effects }
+import ./meaning { Callbacks, Deed, Depth, block_deeds }
 import ./program { Program }
 import ./summary { Summary, Term, any_predicts, predicts }
 import ./transfer { block_predicts, follows, terms_of }
@@ -13,9 +13,9 @@ pub spec fn misses_nothing(program: Program, summaries: [Summary]) -> Bool {
 }
 
 pub spec fn misses_nothing_at(program: Program, summaries: [Summary], depth: Int) -> Bool {
-  every block: Size, given: Callbacks, effect: Size {
-    if block_effects(program, depth, block, given).has(effect) {
-      block_predicts(summaries, block, given, effect)
+  every block: Size, given: Callbacks, deed: Deed {
+    if block_deeds(program, depth, block, given).has(deed) {
+      block_predicts(summaries, block, given, deed)
     }
   }
 }
@@ -26,9 +26,9 @@ pub spec fn invents_nothing(program: Program, summaries: [Summary]) -> Bool {
 }
 
 pub spec fn invents_nothing_at(program: Program, summaries: [Summary], depth: Int) -> Bool {
-  every block: Size, given: Callbacks, effect: Size {
-    if block_predicts(summaries, block, given, effect) {
-      block_effects(program, depth, block, given).has(effect)
+  every block: Size, given: Callbacks, deed: Deed {
+    if block_predicts(summaries, block, given, deed) {
+      block_deeds(program, depth, block, given).has(deed)
     }
   }
 }
@@ -86,10 +86,8 @@ fn update(program: Program, edit summaries: [Summary], block: Size) -> Bool {
 
 // Returns the terms of the block's statements that its summary doesn't cover yet.
 fn missing_terms(program: Program, summaries: [Summary], block: Size) -> List<Term> {
-  claim every given: Callbacks, effect: Size {
-    if any_predicts(result, given, effect) {
-      block_follows(program, summaries, block, given, effect)
-    }
+  claim every given: Callbacks, deed: Deed {
+    if any_predicts(result, given, deed) { block_follows(program, summaries, block, given, deed) }
   }
 
   claim if result.is_empty() { is_block_closed(program, summaries, block) }
@@ -97,9 +95,9 @@ fn missing_terms(program: Program, summaries: [Summary], block: Size) -> List<Te
   var missing = List<Term>()
   statements = program.blocks[block].statements
   for statement in statements {
-    invariant every given: Callbacks, effect: Size {
-      if any_predicts(missing, given, effect) {
-        block_follows(program, summaries, block, given, effect)
+    invariant every given: Callbacks, deed: Deed {
+      if any_predicts(missing, given, deed) {
+        block_follows(program, summaries, block, given, deed)
       }
     }
 

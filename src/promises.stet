@@ -1,6 +1,6 @@
 // Decides whether a function keeps its promise.
 import ./inference { invents_nothing, misses_nothing }
-import ./meaning { Callbacks, Depth, block_effects, callback_effects }
+import ./meaning { Callbacks, Deed, Depth, block_deeds, callback_deeds }
 import ./program { Effects, Program, Promise, descends }
 import ./summary { Action, Summary, predicts }
 
@@ -37,17 +37,17 @@ pub fn breaches(
 
   // A function that's accepted as pure can reach no unhandled effect, whatever it's passed.
   claim if result.is_empty() and promise.effects.is_empty() and promise.callbacks.is_empty() {
-    every depth: Depth, given: Callbacks, effect: Size {
-      not block_effects(program, depth.levels, function, given).has(effect)
+    every depth: Depth, given: Callbacks, deed: Deed {
+      not block_deeds(program, depth.levels, function, given).has(deed)
     }
   }
 
-  // Any accepted function has only the effects that it lists, or that a listed callback has.
+  // Any accepted function has only the effects that it lists, apart from a listed callback's own.
   claim if result.is_empty() {
-    every depth: Depth, given: Callbacks, effect: Size {
-      if block_effects(program, depth.levels, function, given).has(effect) {
-        is_listed(program.effects, promise, effect)
-          or any callback in promise.callbacks { callback_effects(given, callback).has(effect) }
+    every depth: Depth, given: Callbacks, deed: Deed {
+      if block_deeds(program, depth.levels, function, given).has(deed) {
+        (deed.by is none and is_listed(program.effects, promise, deed.effect))
+          or any callback in promise.callbacks { callback_deeds(given, callback).has(deed) }
       }
     }
   }
@@ -59,10 +59,10 @@ pub fn breaches(
   }
 
   claim every position in result {
-    every given: Callbacks, effect: Size {
-      if predicts(summaries[function].terms[position], given, effect) {
+    every given: Callbacks, deed: Deed {
+      if predicts(summaries[function].terms[position], given, deed) {
         any depth: Depth {
-          block_effects(program, depth.levels, function, given).has(effect)
+          block_deeds(program, depth.levels, function, given).has(deed)
         }
       }
     }

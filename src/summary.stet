@@ -1,7 +1,7 @@
 // What a block may do, in terms of its function's callbacks. Each call fills in its own callbacks,
 // which is what keeps one caller's effects away from another.
 import ./conditions { Alternatives, Condition, Requirement, any_is_met, is_met }
-import ./meaning { Callbacks, callback_effects }
+import ./meaning { Callbacks, Deed, callback_deeds, own_deed }
 
 pub type Action =
   | effect(Size)
@@ -28,21 +28,21 @@ pub type Subject = effect(Size) | callback(Size)
 
 pub type Summary { pub readonly terms: List<Term>, by_subject: Map<Subject, List<Size>> }
 
-pub spec fn has_effect(action: Action, given: Callbacks, effect: Size) -> Bool {
+pub spec fn has_deed(action: Action, given: Callbacks, deed: Deed) -> Bool {
   match action {
-    :effect(own) => own == effect
+    :effect(own) => deed == own_deed(own)
     :callback(position, caught) =>
-      callback_effects(given, position).has(effect) and not caught.has(effect)
+      callback_deeds(given, position).has(deed) and not caught.has(deed.effect)
   }
 }
 
-pub spec fn predicts(term: Term, given: Callbacks, effect: Size) -> Bool {
-  is_met(term.requirement, given) and has_effect(term.action, given, effect)
+pub spec fn predicts(term: Term, given: Callbacks, deed: Deed) -> Bool {
+  is_met(term.requirement, given) and has_deed(term.action, given, deed)
 }
 
-// Whether a block with these terms is said to have the effect, when it's given these callbacks.
-pub spec fn any_predicts(terms: [Term], given: Callbacks, effect: Size) -> Bool {
-  any term in terms { predicts(term, given, effect) }
+// Whether a block with these terms is said to do the deed, when it's given these callbacks.
+pub spec fn any_predicts(terms: [Term], given: Callbacks, deed: Deed) -> Bool {
+  any term in terms { predicts(term, given, deed) }
 }
 
 pub fn Action.subject(self) -> Subject {
@@ -54,9 +54,9 @@ pub fn Action.subject(self) -> Subject {
 
 // Returns what's left of the action once the exceptions have been caught.
 pub fn Action.without(self, exceptions: Set<Size>) -> Action? {
-  claim every given: Callbacks, effect: Size {
-    (result is some(rest) and has_effect(rest, given, effect))
-      == (has_effect(self, given, effect) and not exceptions.has(effect))
+  claim every given: Callbacks, deed: Deed {
+    (result is some(rest) and has_deed(rest, given, deed))
+      == (has_deed(self, given, deed) and not exceptions.has(deed.effect))
   }
 
   match self {
@@ -69,8 +69,8 @@ pub fn Summary.new() -> Summary { Summary { terms: [], by_subject: Map() } }
 
 // Whether the summary already allows all that the term does.
 pub fn Summary.covers(self, term: Term) -> Bool {
-  claim every given: Callbacks, effect: Size {
-    if result and predicts(term, given, effect) { any_predicts(@terms, given, effect) }
+  claim every given: Callbacks, deed: Deed {
+    if result and predicts(term, given, deed) { any_predicts(@terms, given, deed) }
   }
 
   candidates = @by_subject.get(term.action.subject()) else return false
@@ -99,9 +99,9 @@ fn Term.passes(self, exception: Size) -> Bool {
 }
 
 pub fn Summary.add(edit self, take term: Term) {
-  claim every given: Callbacks, effect: Size {
-    any_predicts(@terms, given, effect)
-      == (any_predicts(old @terms, given, effect) or predicts(old term, given, effect))
+  claim every given: Callbacks, deed: Deed {
+    any_predicts(@terms, given, deed)
+      == (any_predicts(old @terms, given, deed) or predicts(old term, given, deed))
   }
 
   if @covers(term) { return }
@@ -110,9 +110,9 @@ pub fn Summary.add(edit self, take term: Term) {
 }
 
 pub fn Summary.add_all(edit self, added: [Term]) {
-  claim every given: Callbacks, effect: Size {
-    any_predicts(@terms, given, effect)
-      == (any_predicts(old @terms, given, effect) or any_predicts(added, given, effect))
+  claim every given: Callbacks, deed: Deed {
+    any_predicts(@terms, given, deed)
+      == (any_predicts(old @terms, given, deed) or any_predicts(added, given, deed))
   }
 
   for term in added { @add(term) }
@@ -120,13 +120,13 @@ pub fn Summary.add_all(edit self, added: [Term]) {
 
 // Returns the terms that the summary doesn't cover.
 pub fn Summary.uncovered(self, take terms: List<Term>) -> List<Term> {
-  claim every given: Callbacks, effect: Size {
-    if any_predicts(result, given, effect) { any_predicts(old terms, given, effect) }
+  claim every given: Callbacks, deed: Deed {
+    if any_predicts(result, given, deed) { any_predicts(old terms, given, deed) }
   }
 
-  claim every given: Callbacks, effect: Size {
-    if result.is_empty() and any_predicts(old terms, given, effect) {
-      any_predicts(@terms, given, effect)
+  claim every given: Callbacks, deed: Deed {
+    if result.is_empty() and any_predicts(old terms, given, deed) {
+      any_predicts(@terms, given, deed)
     }
   }
 
@@ -136,8 +136,8 @@ pub fn Summary.uncovered(self, take terms: List<Term>) -> List<Term> {
 
 // Whether the block may throw one of the exceptions, given suitable callbacks.
 pub fn Summary.may_throw(self, exceptions: Set<Size>) -> Bool {
-  claim every given: Callbacks, effect: Size {
-    if exceptions.has(effect) and any_predicts(@terms, given, effect) { result }
+  claim every given: Callbacks, deed: Deed {
+    if exceptions.has(deed.effect) and any_predicts(@terms, given, deed) { result }
   }
 
   @terms.any(term => term.when_throws(exceptions) is not none)
@@ -146,7 +146,9 @@ pub fn Summary.may_throw(self, exceptions: Set<Size>) -> Bool {
 // Returns when the block may throw one of the exceptions.
 pub fn Summary.when_throws(self, exceptions: Set<Size>) -> Alternatives {
   claim every given: Callbacks {
-    any_is_met(result, given) == any effect in exceptions { any_predicts(@terms, given, effect) }
+    any_is_met(result, given) == any deed: Deed {
+      exceptions.has(deed.effect) and any_predicts(@terms, given, deed)
+    }
   }
 
   var alternatives = Alternatives {}
@@ -160,11 +162,14 @@ pub fn Summary.when_throws(self, exceptions: Set<Size>) -> Alternatives {
 fn Term.when_throws(self, exceptions: Set<Size>) -> Requirement? {
   claim every given: Callbacks {
     (result is some(requirement) and is_met(requirement, given))
-      == any effect in exceptions { predicts(self, given, effect) }
+      == any deed: Deed { exceptions.has(deed.effect) and predicts(self, given, deed) }
   }
 
   match @action {
-    :effect(effect) => if exceptions.has(effect) { @requirement } else { none }
+    :effect(effect) => {
+      prove every given: Callbacks { has_deed(@action, given, own_deed(effect)) }
+      if exceptions.has(effect) { @requirement } else { none }
+    }
     :callback(position, caught) => {
       condition = Condition { callback: position, exceptions: exceptions.difference(caught) }
       if condition.exceptions.is_empty() { return none }

@@ -1,6 +1,6 @@
 // Works out what one statement may do, from the summaries of the blocks that it runs.
 import ./conditions { Alternatives, Condition, Requirement, any_is_met, is_met }
-import ./meaning { Callbacks, callback_effects }
+import ./meaning { Callbacks, Deed, callback_deeds, own_deed }
 import ./program { Handler, Operation, Program, Statement, goes_to, is_removed }
 import ./summary { Action, Summary, Term, TermId, Trail, any_predicts, predicts }
 
@@ -8,30 +8,30 @@ pub spec fn block_predicts(
   summaries: [Summary],
   block: Size,
   given: Callbacks,
-  effect: Size,
+  deed: Deed,
 ) -> Bool {
-  block < summaries.size and any_predicts(summaries[block].terms, given, effect)
+  block < summaries.size and any_predicts(summaries[block].terms, given, deed)
 }
 
-// Whether the operation has the effect, supposing that the summaries are right.
+// Whether the operation does the deed, supposing that the summaries are right.
 pub spec fn follows(
   program: Program,
   summaries: [Summary],
   operation: Operation,
   given: Callbacks,
-  effect: Size,
+  deed: Deed,
 ) -> Bool {
   match operation {
-    :effect(own) => own == effect
-    :callback(position) => callback_effects(given, position).has(effect)
+    :effect(own) => deed == own_deed(own)
+    :callback(position) => callback_deeds(given, position).has(deed)
     :call(callee, arguments) => callee < summaries.size and any term in summaries[callee].terms {
-      predicts_at_call(summaries, arguments, term, given, effect)
+      predicts_at_call(summaries, arguments, term, given, deed)
     }
-    :attempt(body, handlers) => (block_predicts(summaries, body, given, effect)
-        and not is_removed(program.effects, handlers, effect))
+    :attempt(body, handlers) => (block_predicts(summaries, body, given, deed)
+        and not is_removed(program.effects, handlers, deed.effect))
       or any position in 0..handlers.size {
         handler_runs(program, summaries, body, handlers, position, given)
-          and block_predicts(summaries, handlers[position].body, given, effect)
+          and block_predicts(summaries, handlers[position].body, given, deed)
       }
   }
 }
@@ -44,8 +44,8 @@ pub spec fn handler_runs(
   position: Int,
   given: Callbacks,
 ) -> Bool {
-  any thrown: Size {
-    goes_to(program.effects, handlers, position, thrown)
+  any thrown: Deed {
+    goes_to(program.effects, handlers, position, thrown.effect)
       and block_predicts(summaries, body, given, thrown)
   }
 }
@@ -55,15 +55,15 @@ pub spec fn predicts_at_call(
   arguments: [Size],
   term: Term,
   given: Callbacks,
-  effect: Size,
+  deed: Deed,
 ) -> Bool {
   (every condition in term.requirement.conditions {
     argument_throws(summaries, arguments, condition, given)
   })
     and match term.action {
-      :effect(own) => own == effect
-      :callback(position, caught) =>
-        argument_predicts(summaries, arguments, position, given, effect) and not caught.has(effect)
+      :effect(own) => deed == own_deed(own)
+      :callback(position, caught) => argument_predicts(summaries, arguments, position, given, deed)
+        and not caught.has(deed.effect)
     }
 }
 
@@ -73,8 +73,9 @@ pub spec fn argument_throws(
   condition: Condition,
   given: Callbacks,
 ) -> Bool {
-  any thrown in condition.exceptions {
-    argument_predicts(summaries, arguments, condition.callback, given, thrown)
+  any thrown: Deed {
+    condition.exceptions.has(thrown.effect)
+      and argument_predicts(summaries, arguments, condition.callback, given, thrown)
   }
 }
 
@@ -83,15 +84,15 @@ pub spec fn argument_predicts(
   arguments: [Size],
   position: Size,
   given: Callbacks,
-  effect: Size,
+  deed: Deed,
 ) -> Bool {
-  position < arguments.size and block_predicts(summaries, arguments[position], given, effect)
+  position < arguments.size and block_predicts(summaries, arguments[position], given, deed)
 }
 
 pub fn terms_of(program: Program, summaries: [Summary], statement: Statement) -> List<Term> {
-  claim every given: Callbacks, effect: Size {
-    any_predicts(result, given, effect)
-      == follows(program, summaries, statement.operation, given, effect)
+  claim every given: Callbacks, deed: Deed {
+    any_predicts(result, given, deed)
+      == follows(program, summaries, statement.operation, given, deed)
   }
 
   direct = Trail { at: statement.at }
@@ -106,17 +107,17 @@ pub fn terms_of(program: Program, summaries: [Summary], statement: Statement) ->
 // Restates the callee's summary in the caller's terms, with the arguments in place of callbacks.
 fn call_terms(summaries: [Summary], callee: Size, arguments: [Size], at: Size) -> List<Term> {
   claim callee < summaries.size
-  claim every given: Callbacks, effect: Size {
-    any_predicts(result, given, effect) == any term in summaries[callee].terms {
-      predicts_at_call(summaries, arguments, term, given, effect)
+  claim every given: Callbacks, deed: Deed {
+    any_predicts(result, given, deed) == any term in summaries[callee].terms {
+      predicts_at_call(summaries, arguments, term, given, deed)
     }
   }
 
   var terms = List<Term>()
   for position, term in summaries[callee].terms {
-    invariant every given: Callbacks, effect: Size {
-      any_predicts(terms, given, effect) == any done in 0..position {
-        predicts_at_call(summaries, arguments, summaries[callee].terms[done], given, effect)
+    invariant every given: Callbacks, deed: Deed {
+      any_predicts(terms, given, deed) == any done in 0..position {
+        predicts_at_call(summaries, arguments, summaries[callee].terms[done], given, deed)
       }
     }
 
@@ -144,17 +145,17 @@ fn argument_terms(
   callee: TermId,
   call_trail: Trail,
 ) -> List<Term> {
-  claim every given: Callbacks, effect: Size {
-    any_predicts(result, given, effect)
-      == (block_predicts(summaries, argument, given, effect) and not caught.has(effect))
+  claim every given: Callbacks, deed: Deed {
+    any_predicts(result, given, deed)
+      == (block_predicts(summaries, argument, given, deed) and not caught.has(deed.effect))
   }
 
   var terms = List<Term>()
   for position, term in summaries[argument].terms {
-    invariant every given: Callbacks, effect: Size {
-      any_predicts(terms, given, effect)
-        == (not caught.has(effect)
-          and any done in 0..position { predicts(summaries[argument].terms[done], given, effect) })
+    invariant every given: Callbacks, deed: Deed {
+      any_predicts(terms, given, deed)
+        == (not caught.has(deed.effect)
+          and any done in 0..position { predicts(summaries[argument].terms[done], given, deed) })
     }
 
     action = term.action.without(caught) else continue
@@ -193,20 +194,20 @@ fn attempt_terms(
   body: Size,
   handlers: [Handler],
 ) -> List<Term> {
-  claim every given: Callbacks, effect: Size {
-    any_predicts(result, given, effect)
-      == follows(program, summaries, :attempt(body, handlers), given, effect)
+  claim every given: Callbacks, deed: Deed {
+    any_predicts(result, given, deed)
+      == follows(program, summaries, :attempt(body, handlers), given, deed)
   }
 
   var terms = escaping_terms(summaries[body], program.effects.removed_by(handlers))
   for position, handler in handlers {
-    invariant every given: Callbacks, effect: Size {
-      any_predicts(terms, given, effect)
-        == ((block_predicts(summaries, body, given, effect)
-            and not is_removed(program.effects, handlers, effect))
+    invariant every given: Callbacks, deed: Deed {
+      any_predicts(terms, given, deed)
+        == ((block_predicts(summaries, body, given, deed)
+            and not is_removed(program.effects, handlers, deed.effect))
           or any done in 0..position {
             handler_runs(program, summaries, body, handlers, done, given)
-              and block_predicts(summaries, handlers[done].body, given, effect)
+              and block_predicts(summaries, handlers[done].body, given, deed)
           })
     }
 
@@ -222,9 +223,9 @@ fn attempt_terms(
 }
 
 fn escaping_terms(summary: Summary, caught: Set<Size>) -> List<Term> {
-  claim every given: Callbacks, effect: Size {
-    any_predicts(result, given, effect)
-      == (any_predicts(summary.terms, given, effect) and not caught.has(effect))
+  claim every given: Callbacks, deed: Deed {
+    any_predicts(result, given, deed)
+      == (any_predicts(summary.terms, given, deed) and not caught.has(deed.effect))
   }
 
   var terms = List<Term>()
@@ -237,8 +238,8 @@ fn escaping_terms(summary: Summary, caught: Set<Size>) -> List<Term> {
 
 // Returns what the handler does once it has caught something.
 fn handler_terms(summaries: [Summary], handler: Handler) -> List<Term> {
-  claim every given: Callbacks, effect: Size {
-    any_predicts(result, given, effect) == block_predicts(summaries, handler.body, given, effect)
+  claim every given: Callbacks, deed: Deed {
+    any_predicts(result, given, deed) == block_predicts(summaries, handler.body, given, deed)
   }
 
   inner = summaries[handler.body].terms
@@ -260,27 +261,27 @@ fn unconditional(take action: Action, take trail: Trail) -> Term {
 
 // Adds the new terms, but only for when the gate is met as well as their own requirements.
 fn add_gated(edit terms: List<Term>, added: [Term], gate: Alternatives) {
-  claim every given: Callbacks, effect: Size {
-    any_predicts(terms, given, effect)
-      == (any_predicts(old terms, given, effect)
-        or (any_is_met(gate, given) and any_predicts(added, given, effect)))
+  claim every given: Callbacks, deed: Deed {
+    any_predicts(terms, given, deed)
+      == (any_predicts(old terms, given, deed)
+        or (any_is_met(gate, given) and any_predicts(added, given, deed)))
   }
 
   for way, requirement in gate.requirements {
-    invariant every given: Callbacks, effect: Size {
-      any_predicts(terms, given, effect)
-        == (any_predicts(old terms, given, effect)
-          or (any_predicts(added, given, effect)
+    invariant every given: Callbacks, deed: Deed {
+      any_predicts(terms, given, deed)
+        == (any_predicts(old terms, given, deed)
+          or (any_predicts(added, given, deed)
             and any done in 0..way { is_met(gate.requirements[done], given) }))
     }
 
     spec before = terms
     for at, term in added {
-      invariant every given: Callbacks, effect: Size {
-        any_predicts(terms, given, effect)
-          == (any_predicts(before, given, effect)
+      invariant every given: Callbacks, deed: Deed {
+        any_predicts(terms, given, deed)
+          == (any_predicts(before, given, deed)
             or (is_met(requirement, given)
-              and any done in 0..at { predicts(added[done], given, effect) }))
+              and any done in 0..at { predicts(added[done], given, deed) }))
       }
 
       terms.push(Term { ..term, requirement: requirement.along_with(term.requirement) })

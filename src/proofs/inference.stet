@@ -2,9 +2,9 @@
 // is in them. They invent nothing because each update only adds what follows from the ones before.
 part of inference
 
-import ../meaning { callback_effects, operation_effects, passed }
+import ../meaning { callback_deeds, handler_deeds, operation_deeds, passed }
 import ../program { Handler, Operation, goes_to, is_removed }
-import ../summary { has_effect }
+import ../summary { has_deed }
 import ../transfer { argument_predicts, argument_throws, handler_runs, predicts_at_call }
 
 spec fn block_follows(
@@ -12,17 +12,17 @@ spec fn block_follows(
   summaries: [Summary],
   block: Size,
   given: Callbacks,
-  effect: Size,
+  deed: Deed,
 ) -> Bool {
   block < program.blocks.size and any statement in program.blocks[block].statements {
-    follows(program, summaries, statement.operation, given, effect)
+    follows(program, summaries, statement.operation, given, deed)
   }
 }
 
 spec fn is_block_closed(program: Program, summaries: [Summary], block: Size) -> Bool {
-  every given: Callbacks, effect: Size {
-    if block_follows(program, summaries, block, given, effect) {
-      block_predicts(summaries, block, given, effect)
+  every given: Callbacks, deed: Deed {
+    if block_follows(program, summaries, block, given, deed) {
+      block_predicts(summaries, block, given, deed)
     }
   }
 }
@@ -32,10 +32,10 @@ spec fn is_closed(program: Program, summaries: [Summary]) -> Bool {
 }
 
 spec fn is_update(program: Program, before: [Summary], after: [Summary], updated: Size) -> Bool {
-  every block: Size, given: Callbacks, effect: Size {
-    if block_predicts(after, block, given, effect) {
-      block_predicts(before, block, given, effect)
-        or (block == updated and block_follows(program, before, block, given, effect))
+  every block: Size, given: Callbacks, deed: Deed {
+    if block_predicts(after, block, given, deed) {
+      block_predicts(before, block, given, deed)
+        or (block == updated and block_follows(program, before, block, given, deed))
     }
   }
 }
@@ -62,17 +62,17 @@ proof fn closed_misses_nothing_at(program: Program, summaries: [Summary], depth:
 
   if depth <= 0 { return }
   closed_misses_nothing_at(program, summaries, depth - 1)
-  prove every block: Size, given: Callbacks, effect: Size {
-    if block_effects(program, depth, block, given).has(effect) {
-      block_predicts(summaries, block, given, effect)
+  prove every block: Size, given: Callbacks, deed: Deed {
+    if block_deeds(program, depth, block, given).has(deed) {
+      block_predicts(summaries, block, given, deed)
     }
   } by {
     prove every statement in program.blocks[block].statements {
-      if operation_effects(program, depth - 1, statement.operation, given).has(effect) {
-        follows(program, summaries, statement.operation, given, effect)
+      if operation_deeds(program, depth - 1, statement.operation, given).has(deed) {
+        follows(program, summaries, statement.operation, given, deed)
       }
     } by {
-      real_effect_follows(program, summaries, depth - 1, statement.operation, given, effect)
+      real_effect_follows(program, summaries, depth - 1, statement.operation, given, deed)
     }
   }
 }
@@ -83,29 +83,27 @@ proof fn real_effect_follows(
   depth: Int,
   operation: Operation,
   given: Callbacks,
-  effect: Size,
+  deed: Deed,
 ) {
   require misses_nothing_at(program, summaries, depth)
-  require operation_effects(program, depth, operation, given).has(effect)
-  claim follows(program, summaries, operation, given, effect)
+  require operation_deeds(program, depth, operation, given).has(deed)
+  claim follows(program, summaries, operation, given, deed)
 
   match operation {
     :effect(_) | :callback(_) => {}
     :call(callee, arguments) => {
       inner = passed(program, depth, arguments, given)
-      prove every position: Size, thrown: Size {
-        if callback_effects(inner, position).has(thrown) {
+      prove every position: Size, thrown: Deed {
+        if callback_deeds(inner, position).has(thrown) {
           argument_predicts(summaries, arguments, position, given, thrown)
         }
       }
 
       prove every term in summaries[callee].terms {
-        if predicts(term, inner, effect) {
-          predicts_at_call(summaries, arguments, term, given, effect)
-        }
+        if predicts(term, inner, deed) { predicts_at_call(summaries, arguments, term, given, deed) }
       }
     }
-    :attempt(body, handlers) => attempt_is_its_parts(program, depth, body, handlers, given, effect)
+    :attempt(body, handlers) => attempt_is_its_parts(program, depth, body, handlers, given, deed)
   }
 }
 
@@ -115,16 +113,32 @@ proof fn attempt_is_its_parts(
   body: Size,
   handlers: [Handler],
   given: Callbacks,
-  effect: Size,
+  deed: Deed,
 ) {
-  claim operation_effects(program, depth, :attempt(body, handlers), given).has(effect)
-    == ((block_effects(program, depth, body, given).has(effect)
-        and not is_removed(program.effects, handlers, effect))
+  claim operation_deeds(program, depth, :attempt(body, handlers), given).has(deed)
+    == ((block_deeds(program, depth, body, given).has(deed)
+        and not is_removed(program.effects, handlers, deed.effect))
       or any position in 0..handlers.size {
-        (any thrown in block_effects(program, depth, body, given) {
-          goes_to(program.effects, handlers, position, thrown)
-        }) and block_effects(program, depth, handlers[position].body, given).has(effect)
+        (any thrown in block_deeds(program, depth, body, given) {
+          goes_to(program.effects, handlers, position, thrown.effect)
+        }) and block_deeds(program, depth, handlers[position].body, given).has(deed)
       })
+
+  // Without these steps, the proof takes a long search.
+  inside = block_deeds(program, depth, body, given)
+  positions = range_list(0, handlers.size)
+  handled = positions.flat_map(position => {
+    handler_deeds(program, depth, inside, handlers, position, given)
+  })
+
+  prove every position in 0..handlers.size { positions.has(position) }
+  prove handled.has(deed) == any position in 0..handlers.size {
+    handler_deeds(program, depth, inside, handlers, position, given).has(deed)
+  }
+
+  prove operation_deeds(program, depth, :attempt(body, handlers), given).has(deed)
+    == ((inside.has(deed) and not is_removed(program.effects, handlers, deed.effect))
+      or handled.has(deed))
 }
 
 proof fn real_invents_nothing(program: Program, summaries: [Summary], least: Int) {
@@ -149,17 +163,17 @@ proof fn update_is_real(
   prove every depth: Depth {
     if depth.levels >= least + 1 { invents_nothing_at(program, after, depth.levels) }
   } by {
-    prove every given: Callbacks, effect: Size {
-      if block_follows(program, before, updated, given, effect) {
-        block_effects(program, depth.levels, updated, given).has(effect)
+    prove every given: Callbacks, deed: Deed {
+      if block_follows(program, before, updated, given, deed) {
+        block_deeds(program, depth.levels, updated, given).has(deed)
       }
     } by {
       prove every statement in program.blocks[updated].statements {
-        if follows(program, before, statement.operation, given, effect) {
-          operation_effects(program, depth.levels - 1, statement.operation, given).has(effect)
+        if follows(program, before, statement.operation, given, deed) {
+          operation_deeds(program, depth.levels - 1, statement.operation, given).has(deed)
         }
       } by {
-        what_follows_is_real(program, before, depth.levels - 1, statement.operation, given, effect)
+        what_follows_is_real(program, before, depth.levels - 1, statement.operation, given, deed)
       }
     }
   }
@@ -171,11 +185,11 @@ proof fn what_follows_is_real(
   depth: Int,
   operation: Operation,
   given: Callbacks,
-  effect: Size,
+  deed: Deed,
 ) {
   require invents_nothing_at(program, summaries, depth)
-  require follows(program, summaries, operation, given, effect)
-  claim operation_effects(program, depth, operation, given).has(effect)
+  require follows(program, summaries, operation, given, deed)
+  claim operation_deeds(program, depth, operation, given).has(deed)
 
   match operation {
     :effect(_) | :callback(_) => {}
@@ -183,11 +197,9 @@ proof fn what_follows_is_real(
       inner = passed(program, depth, arguments, given)
 
       prove every term in summaries[callee].terms {
-        if predicts_at_call(summaries, arguments, term, given, effect) {
-          predicts(term, inner, effect)
-        }
+        if predicts_at_call(summaries, arguments, term, given, deed) { predicts(term, inner, deed) }
       }
     }
-    :attempt(body, handlers) => attempt_is_its_parts(program, depth, body, handlers, given, effect)
+    :attempt(body, handlers) => attempt_is_its_parts(program, depth, body, handlers, given, deed)
   }
 }
