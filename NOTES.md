@@ -4,6 +4,8 @@
 - **Is a function that only calls its callback pure?** Here it isn't, since it can reach whatever
   the callback does, and the spec says that a pure function reaches nothing. It can promise
   `only call f`, which leaves the callback's effects to each caller.
+- **Does `only call f` cover a `throw E` in a handler that caught `E` from `f`?** Here it doesn't,
+  since that exception is the function's own. With `rethrow` it's still the callback's.
 - **Does a handler around a callback "catch nothing" if no caller in the file passes one that
   throws?** Here it isn't reported, since another caller could. A handler is reported only if it
   catches nothing whatever is passed.
@@ -17,7 +19,8 @@
    `only` can reach none beyond its list.
 2. A handler removes only the exceptions that it names and their descendants.
 3. Passing a noisy callback at one call never makes another caller impure. A function is only
-   blamed for what it can really do, with the callbacks that it passes.
+   blamed for what it can really do, with the callbacks that it passes, so one that keeps its
+   promise is accepted.
 4. Every broken promise comes with a chain of calls that really leads to the effect.
 5. A handler is reported as catching nothing exactly when its `try` block can throw nothing that
    would go to it.
@@ -32,7 +35,8 @@
 - Blocks may be nested 1,000 deep, which keeps the parser within its stack. Calls have no limit.
 - Writing a resource and reading it are separate effects, and neither allows the other.
 - Callers go by what a function does, and not by what it promises.
-- A promise has to hold for any callbacks, and not only for those that the file passes.
+- A promise has to hold for any callbacks, and not only for those that the file passes. They may
+  even have effects that the file doesn't declare, so only `call f` can cover a call of `f`.
 - Each name in a `catch` is judged by itself, and as if its `try` were reached.
 - A broken promise gets one chain for each forbidden effect or callback. It's a short one, but in a
   recursion it may not be the shortest.

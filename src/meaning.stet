@@ -2,6 +2,9 @@
 // interpreter that follows every call. It's only for proofs, and is never run.
 import ./program { Handler, Operation, Program, goes_to, is_removed }
 
+// How many values a Size can have.
+const size_count = (1 << 56) + 1
+
 // An effect, and whose it is. `by` is none for a statement of the program, and otherwise stands for
 // a callback from outside. A promise depends on that: an exception that a handler rethrows is still
 // the callback's, but the same exception from a `throw` in that handler is the function's own.
@@ -17,6 +20,30 @@ pub spec data Depth { levels: Int }
 
 pub spec fn callback_deeds(given: Callbacks, position: Int) -> [Deed] {
   if 0 <= position < given.deeds.size { given.deeds[position] } else { [] }
+}
+
+// Each of these callbacks has every effect that there could be, declared in the file or not.
+pub spec fn worst_callbacks() -> Callbacks {
+  opaque
+
+  claim every position: Size, deed: Deed {
+    callback_deeds(result, position).has(deed) == (deed.by == position)
+  }
+
+  Callbacks { deeds: range_list(0, size_count).map(position => all_deeds_by(Size(position))) }
+}
+
+spec fn all_deeds_by(callback: Size) -> [Deed] {
+  opaque
+
+  claim every deed: Deed { result.has(deed) == (deed.by == callback) }
+
+  deeds = range_list(0, size_count).map(effect => Deed { effect: Size(effect), by: callback })
+  prove every deed: Deed {
+    if deed.by == callback { deeds[deed.effect] == deed }
+  }
+
+  deeds
 }
 
 // The effects that can escape from a block, in the runs that nest at most `depth` blocks deep.

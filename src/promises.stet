@@ -1,11 +1,28 @@
 // Decides whether a function keeps its promise.
+part proofs/promises
+
 import ./inference { invents_nothing, misses_nothing }
 import ./meaning { Callbacks, Deed, Depth, block_deeds, callback_deeds }
 import ./program { Effects, Program, Promise, descends }
-import ./summary { Action, Summary, predicts }
+import ./summary { Action, Summary, Term, predicts }
 
 spec fn is_listed(effects: Effects, promise: Promise, effect: Size) -> Bool {
   any allowed in promise.effects { descends(effects, effect, allowed) }
+}
+
+// A promise allows the function's own effects that it lists, and whatever a listed callback does.
+spec fn is_promised(effects: Effects, promise: Promise, given: Callbacks, deed: Deed) -> Bool {
+  (deed.by is none and is_listed(effects, promise, deed.effect))
+    or any callback in promise.callbacks { callback_deeds(given, callback).has(deed) }
+}
+
+// Whether all that the function can do, with any callbacks, is what it promised.
+pub spec fn keeps_promise(program: Program, function: Size, promise: Promise) -> Bool {
+  every depth: Depth, given: Callbacks, deed: Deed {
+    if block_deeds(program, depth.levels, function, given).has(deed) {
+      is_promised(program.effects, promise, given, deed)
+    }
+  }
 }
 
 // A callback can do anything, so a promise has to list each one that may be called.
@@ -25,6 +42,14 @@ spec fn is_allowed(effects: Effects, promise: Promise, action: Action) -> Bool {
   }
 }
 
+spec fn is_real_breach(program: Program, function: Size, promise: Promise, term: Term) -> Bool {
+  any depth: Depth, given: Callbacks, deed: Deed {
+    predicts(term, given, deed)
+      and block_deeds(program, depth.levels, function, given).has(deed)
+      and not is_promised(program.effects, promise, given, deed)
+  }
+}
+
 // Returns the positions of the terms that break the function's promise. A term with a requirement
 // counts too, since the promise is made to every caller.
 pub fn breaches(
@@ -34,6 +59,9 @@ pub fn breaches(
   promise: Promise,
 ) -> List<Size> {
   proved require misses_nothing(program, summaries), invents_nothing(program, summaries)
+
+  // It's accepted if it keeps its promise, and not otherwise.
+  claim result.is_empty() == keeps_promise(program, function, promise)
 
   // A function that's accepted as pure can reach no unhandled effect, whatever it's passed.
   claim if result.is_empty() and promise.effects.is_empty() and promise.callbacks.is_empty() {
@@ -68,6 +96,11 @@ pub fn breaches(
     }
   }
 
+  // There are callbacks with which each term that it's blamed for really breaks the promise.
+  claim every position in result {
+    is_real_breach(program, function, promise, summaries[function].terms[position])
+  }
+
   var found = List<Size>()
   terms = summaries[function].terms
   for position, term in terms {
@@ -75,11 +108,16 @@ pub fn breaches(
       each < position and not is_allowed(program.effects, promise, terms[each].action)
     }
 
+    invariant every each in found { is_real_breach(program, function, promise, terms[each]) }
+    invariant if not found.is_empty() { not keeps_promise(program, function, promise) }
     invariant if found.is_empty() {
       every done in 0..position { is_allowed(program.effects, promise, terms[done].action) }
     }
 
-    if not allows(program.effects, promise, term.action) { found.push(position) }
+    if not allows(program.effects, promise, term.action) {
+      proof forbidden_term_is_real(program, summaries, function, promise, position)
+      found.push(position)
+    }
   }
 
   found

@@ -57,6 +57,17 @@ test "a promise has to hold for any callback" {
     == "error: f promises only to call a, but may write log"
 }
 
+test "a rethrown exception is still the callback's, and one that's thrown anew isn't" {
+  expect headings(`fn f(a) only call a { try { a() } catch Io { rethrow } }`) == ""
+  expect headings(`fn f(a) only call a { try { a() } catch Io { throw Io } }`)
+    == "error: f promises only to call a, but may throw Io if a throws Io"
+}
+
+test "a callback has to be listed even if all that the file declares is listed or caught" {
+  promise = "only read disk, read log, write disk, write log"
+  expect headings("fn f(a) {promise} \{ try \{ a() } catch Error \{} }").ends_with("may call a")
+}
+
 // Returns the steps of the chains, without their places.
 fn steps(program_text: Str) -> List<Text> {
   lines = findings(program_text).lines().filter(line => line.starts_with("  "))

@@ -171,10 +171,10 @@ fn Term.when_throws(self, exceptions: Set<Size>) -> Requirement? {
       if exceptions.has(effect) { @requirement } else { none }
     }
     :callback(position, caught) => {
-      condition = Condition { callback: position, exceptions: exceptions.difference(caught) }
-      if condition.exceptions.is_empty() { return none }
+      escaping = exceptions.difference(caught)
+      if escaping.is_empty() { return none }
       var requirement = copy @requirement
-      requirement.add(condition)
+      requirement.add(Condition { callback: position, exceptions: escaping })
       requirement
     }
   }
