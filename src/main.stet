@@ -6,6 +6,7 @@ import io
 import printf
 import ./parser
 import ./program { Program }
+import ./promises { every_promise_holds }
 import ./report
 import ./resolver
 import ./source { Source }
@@ -36,6 +37,12 @@ fn input_name(file: cli.FileOrDash?) -> Text {
 
 // Bytes that aren't UTF-8 are a mistake like any other, so they don't hide an earlier one.
 fn load(source: Source) -> Program {
+  claim if succeeds {
+    Source.encoding_mistake returned none
+      and parser.parse never failed
+      and resolver.resolve never failed
+  }
+
   bad_bytes = source.encoding_mistake()
   program = resolver.resolve(parser.parse(source.text())) catch mistake {
     fail if bad_bytes is some(earlier) and earlier.at <= mistake.at { earlier } else { mistake }
@@ -46,6 +53,24 @@ fn load(source: Source) -> Program {
 }
 
 fn main() -> u8 {
+  // Exit code 0 means that every promise holds, apart from a request for help. 1 means that one
+  // doesn't.
+  claim if result == 0 and cli.read<Options> never failed {
+    any load(_) returned program { every_promise_holds(program) }
+  }
+
+  claim if result == 1 {
+    any load(_) returned program { not every_promise_holds(program) }
+  }
+
+  // A valid program gets one of those two, unless its report was lost.
+  claim if load returned _ {
+    if io.with_stdout failed _ { result == 3 } else { result == 0 or result == 1 }
+  }
+
+  // A file with a mistake never gets a verdict.
+  claim if load failed _ { result == 2 and io.with_stdout never called }
+
   options = cli.read<Options>("effects") catch e { return cli.report(e) }
   contents = read_input(options.file) catch e { return io.report(exit_bad_input, "effects: {e}") }
   source = Source(input_name(options.file), contents)

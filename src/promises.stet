@@ -25,6 +25,19 @@ pub spec fn keeps_promise(program: Program, function: Size, promise: Promise) ->
   }
 }
 
+// Whether the function makes a promise, and keeps it or breaks it as `is_kept` says.
+pub spec fn has_promise(program: Program, function: Int, is_kept: Bool) -> Bool {
+  0 <= function < program.functions.size
+    and program.functions[function].promise is some(promise)
+    and keeps_promise(program, Size(function), promise) == is_kept
+}
+
+pub spec fn every_promise_holds(program: Program) -> Bool {
+  every id, function in program.functions {
+    if function.promise is some(promise) { keeps_promise(program, id, promise) }
+  }
+}
+
 // A callback can do anything, so a promise has to list each one that may be called.
 fn allows(effects: Effects, promise: Promise, action: Action) -> Bool {
   claim result == is_allowed(effects, promise, action)

@@ -3,7 +3,7 @@ import ./chains { Step }
 import ./handlers { IdleHandler }
 import ./inference
 import ./program { Function, Program, Promise }
-import ./promises
+import ./promises { every_promise_holds, has_promise }
 import ./signature { requirement_text, signature }
 import ./source { Source }
 import ./summary { Action, Subject, Summary, TermId }
@@ -16,8 +16,20 @@ type Report { source: read Source, program: read Program, summaries: List<Summar
 // exception that has descendants.
 type Breach { actions: List<Action>, requirement: Text, chain: List<Step> }
 
+// Whether the totals count the promises that the first `done` functions really keep and break.
+spec fn counts_promises(totals: Totals, program: Program, done: Int) -> Bool {
+  totals.kept_promises == range_list(0, done).count(id => has_promise(program, id, is_kept: true))
+    and totals.broken_promises
+      == range_list(0, done).count(id => has_promise(program, id, is_kept: false))
+}
+
 // Passes the report to `print` a line at a time, since it can be much larger than the program.
 pub fn write_report<E>(source: Source, program: Program, print: fn(Str) fails E) -> Totals {
+  claim if succeeds { counts_promises(result, program, program.functions.size) }
+  claim if succeeds {
+    (result.broken_promises > 0) == not every_promise_holds(program)
+  }
+
   report = Report { source, program, summaries: inference.infer(program) }
   for id, function in program.functions {
     print(signature(program.effects, function, report.summaries[id]))
@@ -29,6 +41,11 @@ pub fn write_report<E>(source: Source, program: Program, print: fn(Str) fails E)
 
   var totals = Totals { idle_handlers: idle.size }
   for id, function in program.functions {
+    invariant counts_promises(totals, program, id)
+    invariant totals.broken_promises >= 0
+    invariant (totals.broken_promises > 0)
+      == any done in 0..id { has_promise(program, done, is_kept: false) }
+
     promise = function.promise else continue
     breaches = promises.breaches(program, report.summaries, id, promise)
     if breaches.is_empty() { totals.kept_promises += 1 } else { totals.broken_promises += 1 }
