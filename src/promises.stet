@@ -117,11 +117,6 @@ pub fn breaches(
   var found = List<Size>()
   terms = summaries[function].terms
   for position, term in terms {
-    invariant every each in found {
-      each < position and not is_allowed(program.effects, promise, terms[each].action)
-    }
-
-    invariant every each in found { is_real_breach(program, function, promise, terms[each]) }
     invariant if not found.is_empty() { not keeps_promise(program, function, promise) }
     invariant if found.is_empty() {
       every done in 0..position { is_allowed(program.effects, promise, terms[done].action) }

@@ -42,7 +42,6 @@ pub fn write_report<E>(source: Source, program: Program, print: fn(Str) fails E)
   var totals = Totals { idle_handlers: idle.size }
   for id, function in program.functions {
     invariant counts_promises(totals, program, id)
-    invariant totals.broken_promises >= 0
     invariant (totals.broken_promises > 0)
       == any done in 0..id { has_promise(program, done, is_kept: false) }
 

@@ -212,6 +212,8 @@ fn attempt_terms(
     }
 
     gate = summaries[body].when_throws(program.effects.taken_by(handlers, position))
+
+    // The gate is met just when the try block throws something that goes to this handler.
     prove every given: Callbacks {
       any_is_met(gate, given) == handler_runs(program, summaries, body, handlers, position, given)
     }
