@@ -12,7 +12,7 @@
 - **Can a callback take callbacks of its own?** Here it can't, which keeps the answers exact. To
   pass `each`, wrap it in a block that supplies its argument, as in `run(fn { each(log) })`.
 - **Which mistake is the first, if one of them breaks the grammar?** Here it's that one, wherever it
-  is. Names can't be looked up until all of the file has been read, since they may be declared later.
+  is. Names can't be looked up until the whole file is read, since they may be declared later.
 
 ## Rules that must always hold
 1. A function that's accepted as pure can reach no unhandled effect, and one that's accepted with

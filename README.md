@@ -89,7 +89,7 @@ Semicolons are optional, and `//` begins a comment.
 - An exception goes to the first handler that names it or one of its ancestors. A handler's own
   effects count only if it can catch something, and `rethrow` lets out what it caught.
 - `pure` promises no effects, and `only` none but those listed. There `throw IoError` covers its
-  descendants, and `call f` covers whatever the callback `f` does.
+  descendants, and `call f` covers whatever the callback `f` does, even if a handler rethrows it.
 - An `extern` function has no body, and is trusted. It may do all that it declares, and throw any
   descendant of an exception that it declares.
 
@@ -98,22 +98,50 @@ In a signature, an effect such as `throw IoError` is exactly that exception. Aft
 
 ## What's proved, and what's tested
 
+### Proved
+
 The proofs start from the program once its names have been looked up, and compare the checker with
 the plain interpreter in src/meaning.stet. They hold for every program, all callbacks and any depth
-of recursion, whenever the checker returns an answer.
+of recursion, whenever the checker returns an answer. They stop short of the report's words.
 
 - A function that's accepted as pure can reach no unhandled effect. One that's accepted with `only`
   has no effects but those that it lists, and those of the callbacks that it lists.
+- A function that keeps its promise is accepted. For each thing that a function is blamed for, there
+  are callbacks with which it really does that, against its promise. They needn't be in the file,
+  and may have effects that it doesn't declare.
 - A handler removes only the exceptions that it names and their descendants.
 - The inferred effects are exact: none is missed, and each one can really happen with the callbacks
   of the call in question. So a noisy callback at one call never makes another caller impure.
-- A name in a `catch` is judged to catch nothing only if nothing that its `try` block throws can go
-  to it.
+- A name in a `catch` is judged to catch nothing exactly when its `try` block can throw nothing that
+  would go to it, with any callbacks. No handler is overlooked.
+- The counts of promises kept and broken are right.
+- Exit code 0 means that every promise holds, unless you only asked for help, and 1 means that one
+  doesn't. A valid program gets one of the two, or 3 if its report was lost.
+- If a mistake is found in the file, the exit code is 2 and no report is written. Finding the
+  mistakes is only tested.
 
-The rest is only tested: parsing, looking up names, expanding `extern` declarations, the chains,
-finding every handler that catches nothing, the report's words and exit code, and that inference
-ends. src/agreement.tests compares reports on thousands of generated programs with a separate slow
-model, and replays their chains with real closures, apart from any that are abridged.
+### Only tested
+
+That leaves parsing, looking up names, expanding `extern` declarations, which mistake is reported,
+the chains, a warning's reason, and all of the report's words and places.
+
+src/agreement.tests compares every line of the report with a separate slow model, on over 2,000
+generated programs. Those have up to seven functions, with up to two callbacks each, and include
+`extern` functions, functions with no promise, and parameters that hide functions.
+
+- Each signature is read back, and has to say just what the model does when the callbacks throw
+  nothing, any one or two exceptions, or all of them. Some programs are tried with every mix.
+- An error's condition has to be enough for its effect, and is only there if one is needed.
+- Each chain is followed with real closures, and with the weakest callbacks that meet its error's
+  condition. A step that says "as above" has to work when earlier steps are put in its place.
+- The warnings, with their reasons, and the last line have to match word for word.
+
+Mistakes are tested by examples, and by every pair from a list of faulty declarations. That a chain
+is short and a signature has no needless clause rests on examples alone.
+
+It isn't proved that the checker ends, or that it never panics. test/large.sh runs it on the largest
+shapes. Indexes and arithmetic are checked at run time where the compiler can't prove them, and a
+failed check exits with 101, which is never a verdict.
 
 ## Speed
 
