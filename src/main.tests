@@ -30,6 +30,13 @@ test "a broken promise gives exit code 1, and a warning doesn't" with scenarios 
   })
 }
 
+test "a comment ends at a carriage return, and hides nothing after it" with scenarios {
+  with_tool(() => {
+    outcome = run_command("", input: "// note\rresource log\rfn f() pure \{ write log }\r")
+    expect outcome.exit_code == 1 and outcome.stdout.contains("<stdin>:3:15: f writes log")
+  })
+}
+
 test "bad input gets a message, exit code 2 and no verdict" with scenarios {
   with_tool(() => {
     expect run_command("x")
