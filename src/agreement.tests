@@ -10,8 +10,9 @@ import ./source { Source }
 
 fn printed_report(text: Str) -> Text {
   var output = ""
-  program = resolver.resolve(parser.parse(text))
-  _ = report.write_report(Source("f", text), program, line => output.add("{line}\n"))
+  source = Source("f", text)
+  program = resolver.resolve(parser.parse(source.text()))
+  _ = report.write_report(source, program, line => output.add("{line}\n"))
   output
 }
 
@@ -187,4 +188,33 @@ test "those samples have every kind of declaration, and their reports every kind
   ]
 
   for phrase in phrases { expect texts.count(text => text.contains(phrase)) >= 5 }
+}
+
+table LineBreak | text: Str {
+  lf            | "\n"
+  cr_lf         | "\r\n"
+  cr            | "\r"
+}
+
+// What may stand between the code on a line and the next line.
+data LineEnd { has_spaces: Bool, comment: Text?, line_break: LineBreak }
+
+type LineEnds = List<LineEnd> where not it.is_empty()
+
+fn LineEnd.text(self) -> Text {
+  spaces = if @has_spaces { " \t" } else { "" }
+  comment = if @comment is some(words) {
+    "//{words.replace("\r", "").replace("\n", "")}"
+  } else {
+    ""
+  }
+
+  "{spaces}{comment}{@line_break.text}"
+}
+
+test "comments and line breaks of any kind change nothing in a report" (seed: u32, ends: LineEnds) {
+  plain = samples.sample(seed).text
+  var dressed = ""
+  for at, line in plain.lines() { dressed.add("{line}{ends[at % ends.size].text()}") }
+  expect printed_report(dressed) == printed_report(plain)
 }
