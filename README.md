@@ -80,7 +80,7 @@ that writes. And `subtotal` doesn't write the log, since its job never throws `T
     argument    = name | "fn" block
     names       = name {"," name}
 
-Semicolons are optional, and `//` begins a comment.
+Semicolons are optional, and `//` begins a comment. A line ends with LF, CR LF or CR.
 
 - There are no values or conditions. Each statement is something that *may* happen, so one that
   follows a `throw` still counts.

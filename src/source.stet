@@ -1,18 +1,26 @@
 // The text of a file, and the names of places in it.
 import ./syntax { Mistake }
 
-pub type Source { name: Text, bytes: [u8], line_starts: List<Size> }
+pub type Source { name: Text, bytes: List<u8>, line_starts: List<Size> }
 
 const byte_order_mark: [u8; 3] = [0xEF, 0xBB, 0xBF]
 
 pub fn Source.new(name: Str, contents: [u8]) -> Source {
-  bytes = contents.strip_prefix(byte_order_mark) else contents
+  bytes = with_line_feeds(contents.strip_prefix(byte_order_mark) else contents)
   var line_starts: List<Size> = [0]
   for at, byte in bytes {
     if byte == '\n' { line_starts.push(at + 1) }
   }
 
   Source { name, bytes, line_starts }
+}
+
+// A CR with no LF after it ends a line too. This puts an LF in its place, so that comments and line
+// numbers need only look for that.
+fn with_line_feeds(bytes: [u8]) -> List<u8> {
+  List.filled_by(bytes.size, at => {
+    if bytes[at] == '\r' and bytes.get(at + 1) != '\n' { '\n' } else { bytes[at] }
+  })
 }
 
 // Bytes that aren't UTF-8 are replaced, so offsets are only right up to the first of them.
