@@ -48,3 +48,11 @@ check 1 '  in:1001:1: the block in top writes disk' '
   print "write disk"
   for (i = 1; i < 1000; i++) print "})"
   print "}"'
+
+# One try with 5,000 handlers.
+check 0 'top(): pure' '
+  print "exception Error extern fn risky() may throw Error"
+  for (i = 0; i < 5000; i++) print "exception E" i " extends Error"
+  print "fn top() pure { try { risky() }"
+  for (i = 0; i < 5000; i++) print "catch E" i " {}"
+  print "catch Error {} }"'
