@@ -106,7 +106,8 @@ fn why_idle(
   }
 
   effects = program.effects
-  taken = effects.taken_by(handlers, position).filter(effect => effects.is_a(effect, name))
+  is_named = effects.families([name])
+  taken = Set.of(effects.taken_by(handlers, position).filter(effect => is_named[effect]))
   prove every thrown: Size {
     if goes_to(effects, handlers, position, thrown) and descends(effects, thrown, name) {
       taken.has(thrown)

@@ -5,10 +5,10 @@ import ./syntax { Name, Verb }
 // Such as `write disk`. Only exceptions have parents.
 pub data Effect { verb: Verb, target: Text, parent: Size? = none }
 
-// A parent comes before its children, so the hierarchy has no cycles.
+// A parent is an exception and comes before its children, so the hierarchy has no cycles.
 pub data Effects { list: List<Effect> }
   where every id, effect in list {
-    if effect.parent is some(parent) { parent < id }
+    if effect.parent is some(parent) { parent < id and list[parent].verb is :throw }
   }
 
 // `callbacks` are positions among the function's parameters.
@@ -45,6 +45,10 @@ pub fn Effects.text(self, effect: Size) -> Text {
 // Whether `effect` is `ancestor`, or descends from it.
 pub spec fn descends(effects: Effects, effect: Int, ancestor: Int) -> Bool {
   claim if result { ancestor <= effect }
+  claim if result and effect != ancestor {
+    0 <= ancestor < effects.list.size and effects.list[ancestor].verb is :throw
+  }
+
   decreases max(effect, 0)
 
   if effect == ancestor { return true }
@@ -52,21 +56,43 @@ pub spec fn descends(effects: Effects, effect: Int, ancestor: Int) -> Bool {
   effects.list[effect].parent is some(parent) and descends(effects, parent, ancestor)
 }
 
-pub fn Effects.is_a(self, effect: Size, ancestor: Size) -> Bool {
-  claim result == descends(self, effect, ancestor)
+// Returns a flag for each effect: whether it's one of the ancestors, or descends from one. This
+// takes one pass, where walking up from each effect would take as many as the hierarchy is deep.
+pub fn Effects.families(self, ancestors: [Size]) -> List<Bool> {
+  claim result.size == @list.size
+  claim every effect in 0..@list.size {
+    result[effect] == any ancestor in ancestors { descends(self, effect, ancestor) }
+  }
 
-  var current = effect
-  while current > ancestor { current = @list[current].parent else return false }
+  var is_member = List.filled(@list.size, false)
+  for ancestor in ancestors { is_member[ancestor] = true }
+  exceptions = ancestors.filter(ancestor => @list[ancestor].verb is :throw)
+  for effect in (exceptions.min() else @list.size)..@list.size {
+    invariant is_member.size == @list.size
+    invariant every other in 0..@list.size {
+      is_member[other]
+        == if other < effect {
+          any ancestor in ancestors { descends(self, other, ancestor) }
+        } else {
+          ancestors.has(other)
+        }
+    }
 
-  current == ancestor
+    if @list[effect].parent is some(parent) and is_member[parent] { is_member[effect] = true }
+  }
+
+  is_member
 }
 
 // Returns the effect and its descendants.
 pub fn Effects.family(self, ancestor: Size) -> List<Size> {
-  var family: List<Size> = [ancestor]
-  if @list[ancestor].verb is not :throw { return family }
-  for effect in ancestor + 1..@list.size {
-    if @is_a(effect, ancestor) { family.push(effect) }
+  claim every effect in 0..@list.size { result.has(effect) == descends(self, effect, ancestor) }
+
+  if @list[ancestor].verb is not :throw { return [ancestor] }
+  var family = List<Size>()
+  is_member = @families([ancestor])
+  for effect in ancestor..@list.size {
+    if is_member[effect] { family.push(effect) }
   }
 
   family
@@ -92,21 +118,35 @@ pub spec fn is_removed(effects: Effects, handlers: [Handler], effect: Size) -> B
   }
 }
 
-fn Effects.matches(self, handler: Handler, effect: Size) -> Bool {
-  claim result == names_cover(self, handler, effect)
+// Returns a flag for each effect: whether one of the handlers names it or an ancestor of it.
+fn Effects.named_by(self, handlers: [Handler]) -> List<Bool> {
+  claim result.size == @list.size
+  claim every effect in 0..@list.size {
+    result[effect] == any handler in handlers {
+      any name in handler.names { descends(self, effect, name.exception) }
+    }
+  }
 
-  @list[effect].verb is :throw and handler.names.any(name => @is_a(effect, name.exception))
+  @families(handlers.flat_map(handler => handler.names.map(name => name.exception)))
 }
 
 // Returns the exceptions that go to the handler at `position`, since no earlier one matches them.
-pub fn Effects.taken_by(self, handlers: [Handler], position: Size) -> Set<Size> {
+pub fn Effects.taken_by(self, handlers: [Handler], position: Size) -> List<Size> {
   claim every effect: Size {
     result.has(effect) == goes_to(self, handlers, position, effect)
   }
 
-  var taken = Set<Size>()
+  is_named = @named_by(handlers[position..position + 1])
+  is_named_earlier = @named_by(handlers[..position])
+  var taken = List<Size>()
   for effect in 0..@list.size {
-    if @handler_for(handlers, effect) == position { taken.add(effect) }
+    invariant every other: Size {
+      taken.has(other) == (other < effect and goes_to(self, handlers, position, other))
+    }
+
+    if is_named[effect] and not is_named_earlier[effect] and @list[effect].verb is :throw {
+      taken.push(effect)
+    }
   }
 
   taken
@@ -124,25 +164,11 @@ pub fn Effects.removed_by(self, handlers: [Handler]) -> Set<Size> {
   }
 
   var removed = Set<Size>()
-  for effect in 0..@list.size {
-    invariant every other: Size {
-      removed.has(other) == (other < effect and is_removed(self, handlers, other))
-    }
-
-    if @handler_for(handlers, effect) is some(position) and not handlers[position].rethrows {
-      removed.add(effect)
-    }
+  for position, handler in handlers {
+    if not handler.rethrows { removed.extend(@taken_by(handlers, position)) }
   }
 
   removed
-}
-
-fn Effects.handler_for(self, handlers: [Handler], effect: Size) -> Size? {
-  claim every position: Size {
-    (result == position) == goes_to(self, handlers, position, effect)
-  }
-
-  handlers.find_where(handler => @matches(handler, effect))
 }
 
 // Returns the blocks that the operation may run, apart from a callback.

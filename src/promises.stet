@@ -39,15 +39,6 @@ pub spec fn every_promise_holds(program: Program) -> Bool {
 }
 
 // A callback can do anything, so a promise has to list each one that may be called.
-fn allows(effects: Effects, promise: Promise, action: Action) -> Bool {
-  claim result == is_allowed(effects, promise, action)
-
-  match action {
-    :effect(effect) => promise.effects.any(allowed => effects.is_a(effect, allowed))
-    :callback(position, _) => promise.callbacks.has(position)
-  }
-}
-
 spec fn is_allowed(effects: Effects, promise: Promise, action: Action) -> Bool {
   match action {
     :effect(effect) => is_listed(effects, promise, effect)
@@ -116,13 +107,19 @@ pub fn breaches(
 
   var found = List<Size>()
   terms = summaries[function].terms
+  listed = program.effects.families(promise.effects)
   for position, term in terms {
     invariant if not found.is_empty() { not keeps_promise(program, function, promise) }
     invariant if found.is_empty() {
       every done in 0..position { is_allowed(program.effects, promise, terms[done].action) }
     }
 
-    if not allows(program.effects, promise, term.action) {
+    is_on_list = match term.action {
+      :effect(effect) => listed[effect]
+      :callback(callback, _) => promise.callbacks.has(callback)
+    }
+
+    if not is_on_list {
       proof forbidden_term_is_real(program, summaries, function, promise, position)
       found.push(position)
     }

@@ -211,7 +211,7 @@ fn attempt_terms(
           })
     }
 
-    gate = summaries[body].when_throws(program.effects.taken_by(handlers, position))
+    gate = summaries[body].when_throws(Set.of(program.effects.taken_by(handlers, position)))
 
     // The gate is met just when the try block throws something that goes to this handler.
     prove every given: Callbacks {
