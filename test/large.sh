@@ -56,3 +56,11 @@ check 0 'top(): pure' '
   print "fn top() pure { try { risky() }"
   for (i = 0; i < 5000; i++) print "catch E" i " {}"
   print "catch Error {} }"'
+
+# One of the 100,000 functions of a recursion calls all of the others.
+check 0 'dispatch(): read disk, write disk' '
+  print "resource disk fn f0() { read disk; f1(); dispatch() }"
+  for (i = 1; i < 100000; i++) print "fn f" i "() { f" i - 1 "(); f" i + 1 "() }"
+  print "fn f100000() { write disk; f99999() } fn dispatch() {"
+  for (i = 0; i < 100000; i++) print "f" i "()"
+  print "}"'
