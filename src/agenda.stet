@@ -2,7 +2,8 @@
 //
 // Blocks that use one another form a group. Each group is finished before the ones that use it are
 // started, so a block that's in no recursion is looked at just once. Within a group, the blocks
-// that are due are taken in rounds, callees first.
+// that are due are taken in rounds, callees first. Only the statements that use a changed block
+// are looked at again, since a recursion can take as many rounds as it has blocks.
 import graph { Graph }
 import ./program { Block }
 
@@ -10,10 +11,19 @@ data Turn { group: u32, round: Int, rank: Int, block: Size }
 
 Turn is Ordered
 
-// `turns` has each block's latest turn.
-pub type Agenda { users: Graph, turns: List<Turn>, is_due: List<Bool>, queue: Heap<Turn> }
+// A statement, by its block and its position there.
+data User { block: Size, position: Size }
 
-// Every block is due at first.
+// For each block, these have the statements that run it, its latest turn, and the positions of its
+// own statements that are due. A block that has any of those is in the queue.
+pub type Agenda {
+  users: List<List<User>>,
+  turns: List<Turn>,
+  due: List<List<Size>>,
+  queue: Heap<Turn>,
+}
+
+// Every statement is due at first.
 pub fn Agenda.new(blocks: [Block]) -> Agenda {
   uses = Graph.of(blocks, (edit edges, block) => {
     for statement in block.statements { edges.add_all(statement.operation.blocks()) }
@@ -30,23 +40,37 @@ pub fn Agenda.new(blocks: [Block]) -> Agenda {
     queue.push(turns[block], is_earlier)
   }
 
-  Agenda { users: uses.reversed(), turns, is_due: List.filled(blocks.size, true), queue }
+  var users = List.filled(blocks.size, List<User>())
+  for id, block in blocks {
+    for position, statement in block.statements {
+      for used in statement.operation.blocks() { users[used].push(User { block: id, position }) }
+    }
+  }
+
+  due = blocks.map(block => List.filled_by(block.statements.size, position => Size(position)))
+  Agenda { users, turns, due, queue }
 }
 
-pub fn Agenda.next(edit self) -> Size? {
+// Returns a block, and the positions of its statements that are due, in order.
+pub fn Agenda.next(edit self) -> (Size, List<Size>)? {
   turn = try @queue.pop(is_earlier)
-  @is_due[turn.block] = false
-  turn.block
+  var positions = replace(edit @due[turn.block], [])
+  positions.sort()
+  positions.dedup()
+  (turn.block, positions)
 }
 
 // Makes the block's users due again: in this round if it hasn't passed them, or else in the next.
 pub fn Agenda.note_change(edit self, block: Size) {
   now = @turns[block]
-  for user in @users.successors(block) {
-    if @is_due[user] { continue }
-    @is_due[user] = true
-    @turns[user].round = if @turns[user].rank > now.rank { now.round } else { now.round + 1 }
-    @queue.push(@turns[user], is_earlier)
+  for user in @users[block] {
+    if @due[user.block].is_empty() {
+      edit turn = @turns[user.block]
+      turn.round = if turn.rank > now.rank { now.round } else { now.round + 1 }
+      @queue.push(turn, is_earlier)
+    }
+
+    @due[user.block].push(user.position)
   }
 }
 

@@ -45,12 +45,12 @@ pub fn infer(program: Program) -> List<Summary> {
   // The agenda leaves nothing for a second pass, but this way the answer doesn't rest on that.
   while not is_complete(program, summaries) {
     var agenda = Agenda(program.blocks)
-    while agenda.next() is some(block) {
+    while agenda.next() is some((block, positions)) {
       // Each update can only add effects that are one block deeper than the ones before.
       invariant updates >= 0 and is_real_from(program, summaries, updates)
 
       spec before = summaries
-      if update(program, edit summaries, block) { agenda.note_change(block) }
+      if update(program, edit summaries, block, positions) { agenda.note_change(block) }
       proof update_is_real(program, before, summaries, block, updates)
       spec updates += 1
     }
@@ -65,17 +65,37 @@ fn is_complete(program: Program, summaries: [Summary]) -> Bool {
   claim if result { is_closed(program, summaries) }
 
   for block in 0..program.blocks.size {
-    if not missing_terms(program, summaries, block).is_empty() { return false }
+    if not is_block_complete(program, summaries, block) { return false }
   }
 
   true
 }
 
-// Returns whether the block's summary grew.
-fn update(program: Program, edit summaries: [Summary], block: Size) -> Bool {
+fn is_block_complete(program: Program, summaries: [Summary], block: Size) -> Bool {
+  claim if result { is_block_closed(program, summaries, block) }
+
+  statements = program.blocks[block].statements
+  for position, statement in statements {
+    invariant every given: Callbacks, deed: Deed {
+      every done in 0..position {
+        if follows(program, summaries, statements[done].operation, given, deed) {
+          block_predicts(summaries, block, given, deed)
+        }
+      }
+    }
+
+    terms = terms_of(program, summaries, statement)
+    if not summaries[block].uncovered(terms).is_empty() { return false }
+  }
+
+  true
+}
+
+// Looks at the block's statements at these positions, and returns whether its summary grew.
+fn update(program: Program, edit summaries: [Summary], block: Size, positions: [Size]) -> Bool {
   claim is_update(program, old summaries, summaries, block)
 
-  var missing = missing_terms(program, summaries, block)
+  var missing = missing_terms(program, summaries, block, positions)
 
   // The first term to be added covers its equals, so its chain is the one that's shown.
   missing.sort_by(term => (term.requirement.conditions.size, term.trail.length))
@@ -84,24 +104,27 @@ fn update(program: Program, edit summaries: [Summary], block: Size) -> Bool {
   not missing.is_empty()
 }
 
-// Returns the terms of the block's statements that its summary doesn't cover yet.
-fn missing_terms(program: Program, summaries: [Summary], block: Size) -> List<Term> {
+// Returns the terms of those statements that the block's summary doesn't cover yet.
+fn missing_terms(
+  program: Program,
+  summaries: [Summary],
+  block: Size,
+  positions: [Size],
+) -> List<Term> {
   claim every given: Callbacks, deed: Deed {
     if any_predicts(result, given, deed) { block_follows(program, summaries, block, given, deed) }
   }
 
-  claim if result.is_empty() { is_block_closed(program, summaries, block) }
-
   var missing = List<Term>()
   statements = program.blocks[block].statements
-  for statement in statements {
+  for position in positions {
     invariant every given: Callbacks, deed: Deed {
       if any_predicts(missing, given, deed) {
         block_follows(program, summaries, block, given, deed)
       }
     }
 
-    missing.append(summaries[block].uncovered(terms_of(program, summaries, statement)))
+    missing.append(summaries[block].uncovered(terms_of(program, summaries, statements[position])))
   }
 
   missing
