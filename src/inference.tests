@@ -1,3 +1,4 @@
+import tasks
 import ./parser
 import ./resolver
 import ./samples
@@ -11,4 +12,20 @@ test "one pass of the agenda leaves nothing missing" (seed: u32) {
   }
 
   expect is_complete(program, summaries)
+}
+
+// Returns the number of terms for the last function, which has to be worked out within 16 MB. It
+// can use 400 exceptions, which `risky` throws.
+fn terms_in_little_memory(function: Str) -> Int {
+  names = List.filled_by(399, id => "E{id}").join(", ")
+  text =
+    "exception Error exception {names} extends Error extern fn risky() may throw Error {function}"
+  tasks.isolated(limits: tasks.Limits { memory: 16 << 20 }, () => {
+    program = resolver.resolve(parser.parse(text))
+    infer(program)[program.functions.size - 1].terms.size
+  })
+}
+
+test "calling a function 2,000 times takes little memory" {
+  expect terms_in_little_memory("fn f() \{ {"risky() ".repeat(2000)} }") == 400
 }
