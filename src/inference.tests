@@ -29,3 +29,19 @@ fn terms_in_little_memory(function: Str) -> Int {
 test "calling a function 2,000 times takes little memory" {
   expect terms_in_little_memory("fn f() \{ {"risky() ".repeat(2000)} }") == 400
 }
+
+test "saying the same thing again takes little memory, however it's said" {
+  set_time_limit(120s)
+  helpers = `fn wrap(g) { g(); risky() } fn guard(g) { try { g() } catch E0 { risky() } }`
+  (start, repeated, end, terms) = each(
+    (`fn f() {`, `risky()`, "}", 400),
+    (`fn f() {`, `wrap(fn {})`, "}", 400),
+    (`fn f(g) {`, `wrap(g)`, "}", 401),
+    (`fn f(g) {`, `guard(g)`, "}", 401),
+    (`fn f() {`, `f() wrap(fn {})`, "}", 400),
+    (`extern fn f() may`, `throw Error,`, "throw E0", 400),
+  )
+
+  function = "{start} {"{repeated} ".repeat(1000)} {end}"
+  expect terms_in_little_memory("{helpers} {function}") == terms
+}
