@@ -7,6 +7,9 @@ import ./program { Program }
 import ./summary { Summary, Term, any_predicts, predicts }
 import ./transfer { block_predicts, follows, terms_of }
 
+// Repeated terms aren't worth weeding out until there may be this many.
+const spare_terms = 4096
+
 // The summaries predict every effect that any block can have, with any callbacks.
 pub spec fn misses_nothing(program: Program, summaries: [Summary]) -> Bool {
   every depth: Depth { misses_nothing_at(program, summaries, depth.levels) }
@@ -95,12 +98,8 @@ fn is_block_complete(program: Program, summaries: [Summary], block: Size) -> Boo
 fn update(program: Program, edit summaries: [Summary], block: Size, positions: [Size]) -> Bool {
   claim is_update(program, old summaries, summaries, block)
 
-  var missing = missing_terms(program, summaries, block, positions)
-
-  // The first term to be added covers its equals, so its chain is the one that's shown.
-  missing.sort_by(term => (term.requirement.conditions.size, term.trail.length))
-
-  summaries[block].add_all(missing)
+  missing = missing_terms(program, summaries, block, positions)
+  summaries[block].add_all(best_first(missing))
   not missing.is_empty()
 }
 
@@ -115,7 +114,7 @@ fn missing_terms(
     if any_predicts(result, given, deed) { block_follows(program, summaries, block, given, deed) }
   }
 
-  var missing = List<Term>()
+  var missing = List<Term>(), room = spare_terms
   statements = program.blocks[block].statements
   for position in positions {
     invariant every given: Callbacks, deed: Deed {
@@ -125,7 +124,21 @@ fn missing_terms(
     }
 
     missing.append(summaries[block].uncovered(terms_of(program, summaries, statements[position])))
+
+    // Statements may repeat one another, so their terms mustn't pile up until the end.
+    if missing.size > room {
+      var distinct = Summary.new()
+      distinct.add_all(best_first(missing))
+      missing = distinct.terms
+      room = 2 * missing.size + spare_terms
+    }
   }
 
   missing
+}
+
+// The first term to be added to a summary covers its equals, so its chain is the one that's shown.
+fn best_first(take terms: List<Term>) -> List<Term> {
+  terms.sort_by(term => (term.requirement.conditions.size, term.trail.length))
+  terms
 }

@@ -125,11 +125,13 @@ fn Resolver.promise(self, scope: Scope, allowance: syntax.Allowance) -> program.
 
 // An extern function does all that it declares, and may throw any descendant of its exceptions.
 fn Resolver.extern_statements(self, scope: Scope, allowance: syntax.Allowance) -> List<Statement> {
-  var effects = List<Statement>(), calls = List<Statement>()
+  var effects = List<Statement>(), calls = List<Statement>(), declared = Set<Size>()
   for item in allowance.items {
     match item {
       :effect(effect) => for id in @effects.family(@effect_id(effect.verb, effect.target)) {
-        effects.push(Statement { operation: :effect(id), at: effect.at })
+        if declared.add(id) {
+          effects.push(Statement { operation: :effect(id), at: effect.at })
+        }
       }
       :call(name) =>
         calls.push(Statement { operation: :callback(scope.parameter_id(name)), at: name.at })
