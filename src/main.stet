@@ -41,6 +41,11 @@ fn load(source: Source) -> Program {
     Source.encoding_mistake returned none
       and parser.parse never failed
       and resolver.resolve never failed
+      and resolver.resolve returned result
+  }
+
+  claim if fails {
+    Source.encoding_mistake returned some(_) or parser.parse failed _ or resolver.resolve failed _
   }
 
   bad_bytes = source.encoding_mistake()
@@ -53,15 +58,18 @@ fn load(source: Source) -> Program {
 }
 
 fn main() -> u8 {
-  // Exit code 0 means that every promise holds, apart from a request for help. 1 means that one
-  // doesn't.
-  claim if result == 0 and cli.read<Options> never failed {
+  // Exit code 0 means that every promise holds, and 1 that one doesn't. A request for help ends the
+  // program inside `cli.read`, so main doesn't return.
+  claim if result == 0 {
     any load(_) returned program { every_promise_holds(program) }
   }
 
   claim if result == 1 {
     any load(_) returned program { not every_promise_holds(program) }
   }
+
+  // It doesn't give up before looking at the program, unless it couldn't get that far.
+  claim cli.read<Options> failed _ or read_input failed _ or load called
 
   // A valid program gets one of those two, unless its report was lost.
   claim if load returned _ {
