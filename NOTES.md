@@ -1,6 +1,12 @@
 # Notes
 
 ## Open questions about the spec
+- **May the checker give up, or round up, on a program that's too costly to check exactly?** Here it
+  does neither, so a file of 1 KB can keep it busy for minutes (see "Speed" in README.md). A limit
+  on conditions would refuse some valid programs. Dropping conditions past a limit would blame some
+  callers for handlers that their callbacks never reach, against rule 3.
+- **If a handler breaks a promise, should the chain also show where its exception came from?** Here
+  it doesn't: it says "f catches E", and goes on into the handler.
 - **Is a function that only calls its callback pure?** Here it isn't, since it can reach whatever
   the callback does, and the spec says that a pure function reaches nothing. It can promise
   `only call f`, which leaves the callback's effects to each caller.

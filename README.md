@@ -8,7 +8,8 @@ for every broken promise.
     tmp/main examples/shop.fx    # with no file, or with -, it reads standard input
 
 It exits with 0 if every promise is kept, 1 if one is broken, 2 if the input can't be read or isn't
-a valid program, and 3 if the output was lost. A warning doesn't change the exit code.
+a valid program, and 3 if the output was lost. A warning doesn't change the exit code. As with other
+tools, a reader that goes away, such as `head`, ends it quietly with 141.
 
 ## An example
 
@@ -115,15 +116,17 @@ of recursion, whenever the checker returns an answer. They stop short of the rep
 - A name in a `catch` is judged to catch nothing exactly when its `try` block can throw nothing that
   would go to it, with any callbacks. No handler is overlooked.
 - The counts of promises kept and broken are right.
-- Exit code 0 means that every promise holds, unless you only asked for help, and 1 means that one
-  doesn't. A valid program gets one of the two, or 3 if its report was lost.
+- Exit code 0 means that every promise holds, and 1 means that one doesn't. If the input could be
+  read and no mistake is found in it, it gets one of the two, or 3 if its report was lost. This
+  leaves out a run that's ended early: by `--help` (0), a closed pipe (141), a panic (101) or a lack
+  of memory (102).
 - If a mistake is found in the file, the exit code is 2 and no report is written. Finding the
-  mistakes is only tested.
+  mistakes, and finding none in a valid program, is only tested.
 
 ### Only tested
 
-That leaves parsing, looking up names, expanding `extern` declarations, which mistake is reported,
-the chains, a warning's reason, and all of the report's words and places.
+That leaves reading the input, parsing, looking up names, expanding `extern` declarations, which
+mistake is reported, the chains, a warning's reason, and all of the report's words and places.
 
 src/agreement.tests compares every line of the report with a separate slow model, on over 2,000
 generated programs. Those have up to seven functions, with up to two callbacks each, and include
@@ -135,20 +138,28 @@ generated programs. Those have up to seven functions, with up to two callbacks e
 - Each chain is followed with real closures, and with the weakest callbacks that meet its error's
   condition. A step that says "as above" has to work when earlier steps are put in its place.
 - The warnings, with their reasons, and the last line have to match word for word.
+- Adding comments, or changing how the lines end, has to leave the report as it was.
 
 Mistakes are tested by examples, and by every pair from a list of faulty declarations. That a chain
 is short and a signature has no needless clause rests on examples alone.
 
-It isn't proved that the checker ends, or that it never panics. test/large.sh runs it on the largest
-shapes. Indexes and arithmetic are checked at run time where the compiler can't prove them, and a
-failed check exits with 101, which is never a verdict.
+It isn't proved that the checker ends, or that it never panics. The scripts in test/ run it on large
+programs, recursions and hierarchies. Indexes and arithmetic are checked at run time where the
+compiler can't prove them, and a failed check exits with 101, which is never a verdict.
 
 ## Speed
 
-A chain or a recursion of 100,000 functions takes under a second. Time and memory grow with the
-number of blocks times the effects of each, so a single recursion through most of 20,000 functions,
-with 140 effects, takes about 5 seconds and 1.3 GB.
+A chain or a recursion of 100,000 functions takes under a second.
 
-An exact signature can be exponentially long, if handlers that each depend on a callback call one
-another. Twelve such levels, each with two handlers that lead to the next, take 2 seconds, and
-fourteen take over 40.
+- Memory grows with the number of blocks times the effects of each, and time with the number of
+  statements times theirs. So a single recursion through 20,000 functions, with 140 effects, takes 3
+  to 5 seconds and over 1 GB.
+- Each name in a `catch` costs a pass over the declared effects. 4,000 handlers that each cover
+  4,000 exceptions take 2 seconds.
+- In a recursion, a statement is worked out again whenever a block that it runs changes. One call
+  that passes 4,000 of the recursion's functions as arguments takes 3 seconds.
+- Time can be exponential where handlers that depend on a callback lead to one another, since each
+  way through them is kept as a condition of its own. Twelve functions, each with two handlers that
+  call the next, take 3 seconds, and fourteen take about a minute and have a report of 7 MB. That
+  can happen even if the signature is short: ten levels of such handlers in one function of 1 KB
+  can take half a minute.
