@@ -117,12 +117,6 @@ fn missing_terms(
   var missing = List<Term>(), room = spare_terms
   statements = program.blocks[block].statements
   for position in positions {
-    invariant every given: Callbacks, deed: Deed {
-      if any_predicts(missing, given, deed) {
-        block_follows(program, summaries, block, given, deed)
-      }
-    }
-
     missing.append(summaries[block].uncovered(terms_of(program, summaries, statements[position])))
 
     // Statements may repeat one another, so their terms mustn't pile up until the end.

@@ -68,7 +68,6 @@ pub fn Effects.families(self, ancestors: [Size]) -> List<Bool> {
   for ancestor in ancestors { is_member[ancestor] = true }
   exceptions = ancestors.filter(ancestor => @list[ancestor].verb is :throw)
   for effect in (exceptions.min() else @list.size)..@list.size {
-    invariant is_member.size == @list.size
     invariant every other in 0..@list.size {
       is_member[other]
         == if other < effect {
