@@ -1,50 +1,60 @@
 # Notes
 
 ## Open questions about the spec
-- **May the checker give up, or round up, on a program that's too costly to check exactly?** Here it
-  does neither, so a file of 1 KB can keep it busy for minutes (see "Speed" in README.md). A limit
-  on conditions would refuse some valid programs. Dropping conditions past a limit would blame some
-  callers for handlers that their callbacks never reach, against rule 3.
-- **If a handler breaks a promise, should the chain also show where its exception came from?** Here
-  it doesn't: it says "f catches E", and goes on into the handler.
-- **Is a function that only calls its callback pure?** Here it isn't, since it can reach whatever
-  the callback does, and the spec says that a pure function reaches nothing. It can promise
-  `only call f`, which leaves the callback's effects to each caller.
-- **Does `only call f` cover a `throw E` in a handler that caught `E` from `f`?** Here it doesn't,
-  since that exception is the function's own. With `rethrow` it's still the callback's.
-- **Does a handler around a callback "catch nothing" if no caller in the file passes one that
-  throws?** Here it isn't reported, since another caller could. A handler is reported only if it
-  catches nothing whatever is passed.
-- **Can a callback take callbacks of its own?** Here it can't, which keeps the answers exact. To
-  pass `each`, wrap it in a block that supplies its argument, as in `run(fn { each(log) })`.
-- **Which mistake is the first, if one of them breaks the grammar?** Here it's that one, wherever it
-  is. Names can't be looked up until the whole file is read, since they may be declared later.
+- **Should an error's condition name exceptions that the callback's limit rules out?** Here it
+  doesn't. With `job only throw Timeout`, an effect in a `catch Error` is reported "if job throws
+  Timeout", while the signature still says "if job throws Error".
+- **Is a condition needed if it only repeats what a limited callback is blamed for?** Here it's
+  shown whenever the chain goes through a handler that depends on it. So a function that calls `job`
+  again in a `catch Timeout` "may throw Timeout if job throws Timeout".
 
 ## Rules that must always hold
-1. A function that's accepted as pure can reach no unhandled effect, and one that's accepted with
-   `only` can reach none beyond its list.
+1. With callbacks within its limits, a function that's accepted as pure can reach no unhandled
+   effect, and one that's accepted with `only` can reach none beyond its list.
 2. A handler removes only the exceptions that it names and their descendants.
-3. Passing a noisy callback at one call never makes another caller impure. A function is only
-   blamed for what it can really do, with the callbacks that it passes, so one that keeps its
-   promise is accepted.
-4. Every broken promise comes with a chain of calls that really leads to the effect.
+3. Passing a noisy callback at one call never makes another caller impure. A promise or an argument
+   is only blamed for what it can really do, with the callbacks that it passes and with its
+   function's own callbacks within their limits. So one that stays within its list is accepted.
+4. Every error for a promise or an argument comes with a chain of calls that really leads to the
+   effect.
 5. A handler is reported as catching nothing exactly when its `try` block can throw nothing that
-   would go to it.
+   would go to it, with callbacks within its function's limits.
 6. A file with a mistake in it gets a message that says where, and never a verdict.
+7. If the exit code is 0, and a function is started with callbacks within its limits, then it keeps
+   its promise, and no limited parameter is ever given a callback that can go beyond its limit,
+   however many functions pass it on.
+8. The checker is exact. It neither gives up nor rounds up, however long that takes.
+9. A file with no limits pays nothing for them: its report doesn't mention them, and is no slower.
 
 ## Other rules
-- Only the first mistake in a file is reported, which is the one nearest its start, apart from the
-  open question above. If a name is declared twice, the second declaration is the mistake.
+- Only the first mistake in a file is reported, which is the one nearest its start. But a mistake of
+  grammar comes before any in the names, wherever it is, and `call` in a limit is one of grammar. If
+  a name is declared twice, the second declaration is the mistake.
 - An exception has to be declared after its parent. Otherwise declarations may come in any order.
 - Names are ASCII letters, digits and underscores, and can't be keywords. Resources, exceptions and
   functions have separate names, and a parameter hides a function of the same name.
 - Blocks may be nested 1,000 deep, which keeps the parser within its stack. Calls have no limit.
+- A callback can't take callbacks of its own. To pass `each`, wrap it in a block that supplies its
+  argument, as in `run(fn { each(log) })`.
 - Writing a resource and reading it are separate effects, and neither allows the other.
-- Callers go by what a function does, and not by what it promises.
-- A promise has to hold for any callbacks, and not only for those that the file passes. They may
-  even have effects that the file doesn't declare, so only `call f` can cover a call of `f`.
-- Each name in a `catch` is judged by itself, and as if its `try` were reached.
-- A broken promise gets one chain for each forbidden effect or callback. It's a short one, but in a
-  recursion it may not be the shortest.
+- Callers go by what a function does, and not by what it promises. They also go by what they really
+  pass, whether that's less than a limit allows or more.
+- A promise has to hold for any callbacks within its function's limits, and not only for those that
+  the file passes. A callback with no limit may even have effects that the file doesn't declare, so
+  a function that calls it isn't pure, only `call f` can cover that call, and no limit can.
+- `only call f` doesn't cover a `throw E` in a handler that caught `E` from `f`, since that
+  exception is the function's own. With `rethrow` it's still the callback's.
+- Every argument for a limited parameter is checked, even if it's never called or its call is never
+  reached. Handlers inside the argument count, but not those around the call or in the callee.
+- Each name in a `catch` is judged by itself, and as if its `try` were reached. It isn't reported
+  just because no caller in the file passes a callback that throws it.
+- A broken promise or a refused argument gets one chain for each forbidden effect or callback, and
+  exceptions that share a chain share an error. It's a short chain, but in a recursion it may not be
+  the shortest.
+- Errors for refused arguments come after those for broken promises, ordered by where each argument
+  begins. An argument counts once in the last line, however many errors it has.
+- If a limited callback of the function at fault is to blame, the error names its effects. The chain
+  ends at the first item in the limit that allows them.
+- A chain through a handler says "f catches E", and doesn't show where the exception came from.
 - If a chain takes the same way from a function to its callback twice, the second time is abridged
   to one line that ends with "as above".
