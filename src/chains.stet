@@ -58,7 +58,7 @@ pub fn Step.text(self, program: Program, actions: [Action]) -> Text {
       if is_passed { "{name} passed {callee_name} for it" } else { "{actor} calls {callee_name}" }
     }
     :calls_callback(position) => {
-      callback = "callback {function.parameters[position]}"
+      callback = "callback {function.parameters[position].name}"
       match block.role {
         :body => "{name} calls its {callback}"
         :extern_body => "{name} is declared to call its {callback}"
@@ -67,7 +67,7 @@ pub fn Step.text(self, program: Program, actions: [Action]) -> Text {
       }
     }
     :calls_callback_as_above(position) =>
-      "{actor} goes on to the callback {function.parameters[position]}, as above"
+      "{actor} goes on to the callback {function.parameters[position].name}, as above"
     :catches(exceptions) =>
       "{actor} catches {exceptions.map(id => program.effects.list[id].target).join(" or ")}"
     :has_effect => {

@@ -36,16 +36,36 @@ pub fn parse(source: Str) -> syntax.File {
 
 fn parse_extern(edit input: Scanner) -> syntax.Function {
   name = parse_name(edit input)
-  parameters = parse_parenthesized(edit input, (edit rest) => parse_name(edit rest))
+  parameters = parse_parenthesized(edit input, (edit rest) => parse_parameter(edit rest))
   allowance = parse_allowance(edit input, "may") else fail expected(input, "`pure` or `may`")
   syntax.Function { name, parameters, definition: :external(allowance) }
 }
 
 fn parse_function(edit input: Scanner) -> syntax.Function {
   name = parse_name(edit input)
-  parameters = parse_parenthesized(edit input, (edit rest) => parse_name(edit rest))
+  parameters = parse_parenthesized(edit input, (edit rest) => parse_parameter(edit rest))
   promise = parse_allowance(edit input, "only")
   syntax.Function { name, parameters, definition: :written(promise, parse_block(edit input, 1)) }
+}
+
+fn parse_parameter(edit input: Scanner) -> syntax.Parameter {
+  name = parse_name(edit input)
+  syntax.Parameter { name, limit: parse_limit(edit input) }
+}
+
+// Reads `pure`, or `only` and a list of effects. Returns none if neither comes next.
+fn parse_limit(edit input: Scanner) -> List<Effect>? {
+  var limit = List<Effect>()
+  if eat_keyword(edit input, "pure") { return limit }
+  if not eat_keyword(edit input, "only") { return none }
+  loop {
+    limit.push(parse_effect(edit input) else fail expected(input, "`read`, `write` or `throw`"))
+
+    // A comma may also lead to the next parameter, but that can't begin with a keyword.
+    var ahead = copy input
+    if not ahead.eat_token(",") or not keywords.has(next_word(ahead)) { return limit }
+    expect_token(edit input, ",")
+  }
 }
 
 // Reads `pure`, or `keyword` and a list. Returns none if neither comes next.

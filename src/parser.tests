@@ -13,13 +13,34 @@ test "declarations are read in order, around comments and semicolons" {
 
 test "a function has parameters, a promise and a body" {
   [function] = parse(`fn f(g) only write log, call g { g(h, fn {}) }`).functions else panic("one")
-  expect function.parameters == [Name { text: "g", at: 5 }]
+  expect function.parameters == [syntax.Parameter { name: Name { text: "g", at: 5 }, limit: none }]
   expect function.definition is :written(some(promise), [:call(callee, [:named(_), :block([])])])
     and promise.items == [
       :effect(Effect { verb: :write, target: Name { text: "log", at: 19 }, at: 13 }),
       :call(Name { text: "g", at: 29 }),
     ]
     and callee == Name { text: "g", at: 33 }
+}
+
+test "a limit ends where the next parameter begins" {
+  source = each(
+    `fn f(a only write db, throw E, reader, c pure, d only read db,) pure {}`,
+    `extern fn f(a only write db,throw E,reader,c pure,d only read db) pure`,
+    "fn f(a only write db // one\n, // two\n throw E, reader, c pure, d only read db) \{}",
+  )
+
+  parameters = parse(source).functions[0].parameters
+  expect parameters.map(each => each.name.text).join(" ") == "a reader c d"
+  expect parameters.map(each => each.limit?.size) == [some(2), none, some(0), some(1)]
+}
+
+test "a limit lists only effects" {
+  wanted = "expected `read`, `write` or `throw`, but found"
+  expect mistake_in("fn f(a, b only call a)") == "15: {wanted} the keyword `call`"
+  expect mistake_in("fn f(a, b only read x, call a)") == "23: {wanted} the keyword `call`"
+  expect mistake_in("fn f(a only)") == "11: {wanted} `)`"
+  expect mistake_in("fn f(a pure, read x)") == "13: expected a name, but found the keyword `read`"
+  expect mistake_in("fn f(a only read x b)") == "19: expected `,` or `)`, but found `b`"
 }
 
 test "a try has handlers, which may end with rethrow" {

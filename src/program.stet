@@ -14,7 +14,12 @@ pub data Effects { list: List<Effect> }
 // `callbacks` are positions among the function's parameters.
 pub data Promise { effects: List<Size>, callbacks: List<Size> }
 
-pub data Function { name: Name, parameters: List<Text>, promise: Promise? }
+// What a callback may do, as it was written. An exception stands for its descendants too.
+pub data Limit { items: List<LimitItem> }
+pub data LimitItem { effect: Size, at: Size }
+
+pub data Parameter { name: Text, limit: Limit? }
+pub data Function { name: Name, parameters: List<Parameter>, promise: Promise? }
 
 pub data Caught { exception: Size, at: Size }
 pub data Handler { names: List<Caught>, body: Size, rethrows: Bool }
@@ -41,6 +46,8 @@ pub data Program { effects: Effects, functions: List<Function>, blocks: List<Blo
 pub fn Effects.text(self, effect: Size) -> Text {
   "{@list[effect].verb.name} {@list[effect].target}"
 }
+
+pub fn Limit.effects(self) -> List<Size> { @items.map(item => item.effect) }
 
 // Whether `effect` is `ancestor`, or descends from it.
 pub spec fn descends(effects: Effects, effect: Int, ancestor: Int) -> Bool {

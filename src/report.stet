@@ -96,10 +96,10 @@ fn Report.breach_heading(self, function: Function, promise: Promise, breach: Bre
   effects = @program.effects
   actions = breach.actions.map(action => match action {
     :effect(effect) => effects.text(effect)
-    :callback(position, _) => "call {function.parameters[position]}"
+    :callback(position, _) => "call {function.parameters[position].name}"
   })
 
-  allowed = promise.callbacks.map(position => "call {function.parameters[position]}")
+  allowed = promise.callbacks.map(position => "call {function.parameters[position].name}")
     + promise.effects.map(effect => effects.text(effect))
   promised = if allowed.is_empty() { "to be pure" } else { "only to {allowed.join(", ")}" }
   condition = if breach.requirement.is_empty() { "" } else { " {breach.requirement}" }

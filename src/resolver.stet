@@ -34,7 +34,8 @@ pub fn resolve(file: syntax.File) -> Program {
 
   var functions = List<program.Function>()
   for id, function in file.functions {
-    parameter_ids = number_names(function.parameters, "parameter", edit mistakes)
+    parameter_names = function.parameters.map(parameter => parameter.name)
+    parameter_ids = number_names(parameter_names, "parameter", edit mistakes)
     defined = resolver.define(Scope { function: id, parameter_ids }, function) catch e {
       mistakes.push(e)
       break
@@ -94,6 +95,7 @@ fn number_names(names: [Name], noun: Str, edit mistakes: List<Mistake>) -> Map<T
 // This and its helpers stop at a mistake, so they have to look names up in the order of the text.
 fn Resolver.define(edit self, scope: Scope, function: syntax.Function) -> program.Function {
   id = scope.function
+  parameters = function.parameters.map(parameter => @parameter(parameter))
   var promise: program.Promise? = none
   match function.definition {
     :written(allowance, body) => {
@@ -107,8 +109,17 @@ fn Resolver.define(edit self, scope: Scope, function: syntax.Function) -> progra
     }
   }
 
-  parameters = function.parameters.map(parameter => parameter.text)
   program.Function { name: function.name, parameters, promise }
+}
+
+fn Resolver.parameter(self, parameter: syntax.Parameter) -> program.Parameter {
+  name = parameter.name.text
+  written = parameter.limit else return program.Parameter { name, limit: none }
+  items = written.map(effect => {
+    program.LimitItem { effect: @effect_id(effect.verb, effect.target), at: effect.at }
+  })
+
+  program.Parameter { name, limit: program.Limit { items } }
 }
 
 fn Resolver.promise(self, scope: Scope, allowance: syntax.Allowance) -> program.Promise {

@@ -38,6 +38,8 @@ test "a name has to be declared" {
   expect mistake_in(`resource x fn f() { throw x }`) == "26: no exception is named `x`"
   expect mistake_in(`fn f() { try {} catch A {} }`) == "22: no exception is named `A`"
   expect mistake_in(`fn f() only call f {}`) == "17: no parameter is named `f`"
+  expect mistake_in(`fn f(g only read x) {}`) == "17: no resource is named `x`"
+  expect mistake_in(`extern fn f(g only throw A) pure`) == "25: no exception is named `A`"
   expect mistake_in("exception A extends B") == "20: no exception is named `B`"
 }
 
@@ -78,6 +80,9 @@ const faulty_declarations: List<Text> = [
   `exception E# extends ^Later# exception Later#`,
   `fn f#() {} fn ^f#(a, a) { nope() }`,
   `fn f#(a, ^a) only read nope { nope() }`,
+  `fn f#(a only read ^nope, throw Nope, a) only read nope { nope() }`,
+  `fn f#(a pure, ^a only read nope) {}`,
+  `extern fn f#(a, b only throw ^Nope) may call nope`,
   `fn f#() only call ^nope, read nope { nope() }`,
   `fn f#() only read ^nope, call nope { nope() }`,
   `extern fn f#() may call ^nope, throw Nope`,

@@ -1,6 +1,6 @@
 // Puts a function's summary into words.
 import ./conditions { Condition, Requirement }
-import ./program { Effects, Function }
+import ./program { Effects, Function, Parameter }
 import ./summary { Summary, Term }
 
 // Returns a line such as "retry(job): call job; if job throws Timeout: write log".
@@ -17,7 +17,14 @@ pub fn signature(effects: Effects, function: Function, summary: Summary) -> Text
   })
 
   inferred = if clauses.is_empty() { "pure" } else { clauses.join("; ") }
-  "{function.name.text}({function.parameters.join(", ")}): {inferred}"
+  parameters = function.parameters.map(parameter => parameter_text(effects, parameter))
+  "{function.name.text}({parameters.join(", ")}): {inferred}"
+}
+
+fn parameter_text(effects: Effects, parameter: Parameter) -> Text {
+  limit = parameter.limit else return parameter.name
+  items = limit.items.map(item => effects.text(item.effect))
+  "{parameter.name} {if items.is_empty() { "pure" } else { "only {items.join(", ")}" }}"
 }
 
 // A summary only grows, so it may hold terms that later ones cover. This leaves those out, and
@@ -44,7 +51,7 @@ fn actions_text(effects: Effects, function: Function, terms: [Term]) -> Text {
   }
 
   calls = stopped.keys().sorted().map(position => {
-    call = "call {function.parameters[position]}"
+    call = "call {function.parameters[position].name}"
     caught = stopped[position]
     if caught.is_empty() { call } else { "{call} catching {exceptions_text(effects, caught)}" }
   })
@@ -60,7 +67,7 @@ pub fn requirement_text(effects: Effects, function: Function, requirement: Requi
 }
 
 fn condition_text(effects: Effects, function: Function, condition: Condition) -> Text {
-  callback = function.parameters[condition.callback]
+  callback = function.parameters[condition.callback].name
   "{callback} throws {exceptions_text(effects, condition.exceptions)}"
 }
 

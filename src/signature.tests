@@ -108,3 +108,10 @@ test "a set of exceptions may have a hole, and a member below that" {
   expect last_signature("fn f(g) \{ try \{ {inner} } catch Error \{ noisy(); rethrow } }")
     == "f(g): call g catching Io (not Missing); if g throws Error (not Io) or Missing: write disk"
 }
+
+test "a limit is shown as it was written, and what's inferred is still for any callbacks" {
+  expect last_signature(`fn f(a only throw Io,write log , throw Io, b, c  pure) { c() }`)
+    == "f(a only throw Io, write log, throw Io, b, c pure): call c"
+  expect last_signature(`fn f(a pure) { try { a() } catch Io { write log } }`)
+    == "f(a pure): call a catching Io; if a throws Io: write log"
+}

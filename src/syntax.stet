@@ -30,7 +30,10 @@ pub data Allowance { items: List<Item> = [] }
 
 pub type Definition = written(promise: Allowance?, body: List<Statement>) | external(Allowance)
 
-pub data Function { name: Name, parameters: List<Name>, definition: Definition }
+// The limit is the list after `only`, or the empty list for `pure`.
+pub data Parameter { name: Name, limit: List<Effect>? }
+
+pub data Function { name: Name, parameters: List<Parameter>, definition: Definition }
 pub data Exception { name: Name, parent: Name? }
 
 pub data File {
