@@ -1,8 +1,9 @@
-// Finds the handlers that catch nothing, whatever callbacks are passed.
+// Finds the handlers that catch nothing, whatever callbacks are passed within their limits.
 import ./inference { invents_nothing, misses_nothing }
+import ./limits { Limits, describes, is_within_limits, leads_to }
 import ./meaning { Callbacks, Deed, Depth, block_deeds }
 import ./program { Caught, Handler, Operation, Program, descends, goes_to }
-import ./summary { Summary, any_predicts }
+import ./summary { Action, Summary }
 
 pub table Reason | text: Str {
   not_thrown     | "its try block can't throw that"
@@ -12,32 +13,46 @@ pub table Reason | text: Str {
 // Each name in a `catch` is judged by itself.
 pub data IdleHandler { function: Size, name: Caught, reason: Reason }
 
-// Whether the try block can throw the named exception or a descendant, with some callbacks, and it
-// goes to the handler at `position`.
+// Whether the try block can throw the named exception or a descendant, with some callbacks within
+// the function's limits, and it goes to the handler at `position`.
 spec fn can_catch(
   program: Program,
+  function: Size,
   body: Size,
   handlers: [Handler],
   position: Int,
   name: Size,
 ) -> Bool {
   any depth: Depth, given: Callbacks, thrown: Deed {
-    block_deeds(program, depth.levels, body, given).has(thrown)
+    is_within_limits(program, function, given)
+      and block_deeds(program, depth.levels, body, given).has(thrown)
       and descends(program.effects, thrown.effect, name)
       and goes_to(program.effects, handlers, position, thrown.effect)
   }
 }
 
 // Whether the name is in one of the statement's handlers, and can catch nothing there.
-spec fn is_idle_in(program: Program, operation: Operation, name: Caught) -> Bool {
+spec fn is_idle_in(program: Program, function: Size, operation: Operation, name: Caught) -> Bool {
   operation is :attempt(body, handlers) and any position in 0..handlers.size {
     handlers[position].names.has(name)
-      and not can_catch(program, body, handlers, position, name.exception)
+      and not can_catch(program, function, body, handlers, position, name.exception)
   }
 }
 
 spec fn is_reported(idle: [IdleHandler], name: Caught) -> Bool {
   any handler in idle { handler.name == name }
+}
+
+// Whether the actions lead to just the effects that the block can have within the limits.
+spec fn are_actions_of(program: Program, limits: Limits, block: Size, actions: [Action]) -> Bool {
+  every effect: Size {
+    (any action in actions { leads_to(limits, action, effect) })
+      == any depth: Depth, given: Callbacks, deed: Deed {
+        is_within_limits(program, limits.function, given)
+          and block_deeds(program, depth.levels, block, given).has(deed)
+          and deed.effect == effect
+      }
+  }
 }
 
 // Returns them in the order of the source.
@@ -47,14 +62,20 @@ pub fn idle_handlers(program: Program, summaries: [Summary]) -> List<IdleHandler
   // A name is reported if it can catch nothing, and not otherwise.
   claim every name: Caught {
     is_reported(result, name) == any block in program.blocks {
-      any statement in block.statements { is_idle_in(program, statement.operation, name) }
+      any statement in block.statements {
+        is_idle_in(program, block.function, statement.operation, name)
+      }
     }
   }
 
   var idle = List<IdleHandler>()
+  first = program.blocks.first() else return idle
+  var limits = Limits(program, first.function)
   for block in program.blocks {
     for statement in block.statements {
-      idle.append(idle_in(program, summaries, block.function, statement.operation))
+      if statement.operation is not :attempt(_, _) { continue }
+      if limits.function != block.function { limits = Limits(program, block.function) }
+      idle.append(idle_in(program, summaries, limits, statement.operation))
     }
   }
 
@@ -64,20 +85,23 @@ pub fn idle_handlers(program: Program, summaries: [Summary]) -> List<IdleHandler
 fn idle_in(
   program: Program,
   summaries: [Summary],
-  function: Size,
+  limits: Limits,
   operation: Operation,
 ) -> List<IdleHandler> {
   proved require misses_nothing(program, summaries), invents_nothing(program, summaries)
+  proved require describes(limits, program)
   claim every name: Caught {
-    is_reported(result, name) == is_idle_in(program, operation, name)
+    is_reported(result, name) == is_idle_in(program, limits.function, operation, name)
   }
 
   var idle = List<IdleHandler>()
   :attempt(body, handlers) = operation else return idle
+  actions = limits.possible_actions(summaries[body])
   for position, handler in handlers {
     for name in handler.names {
-      reason = why_idle(program, summaries, body, handlers, position, name.exception) else continue
-      idle.push(IdleHandler { function, name, reason })
+      reason =
+        why_idle(program, limits, body, actions, handlers, position, name.exception) else continue
+      idle.push(IdleHandler { function: limits.function, name, reason })
     }
   }
 
@@ -87,18 +111,20 @@ fn idle_in(
 // Judges one of the names of the handler at `position`, whose try block is `body`.
 fn why_idle(
   program: Program,
-  summaries: [Summary],
+  limits: Limits,
   body: Size,
+  actions: [Action],
   handlers: [Handler],
   position: Size,
   name: Size,
 ) -> Reason? {
-  proved require misses_nothing(program, summaries), invents_nothing(program, summaries)
-  claim (result is none) == can_catch(program, body, handlers, position, name)
+  proved require are_actions_of(program, limits, body, actions)
+  claim (result is none) == can_catch(program, limits.function, body, handlers, position, name)
 
   // Nobody is told to drop a name that could catch something.
   claim every depth: Depth, given: Callbacks, thrown: Deed {
-    if block_deeds(program, depth.levels, body, given).has(thrown)
+    if is_within_limits(program, limits.function, given)
+        and block_deeds(program, depth.levels, body, given).has(thrown)
         and goes_to(program.effects, handlers, position, thrown.effect)
         and descends(program.effects, thrown.effect, name) {
       result is none
@@ -114,12 +140,6 @@ fn why_idle(
     }
   }
 
-  prove every depth: Depth, given: Callbacks, thrown: Deed {
-    if block_deeds(program, depth.levels, body, given).has(thrown) {
-      any_predicts(summaries[body].terms, given, thrown)
-    }
-  }
-
-  if summaries[body].may_throw(taken) { return none }
-  if summaries[body].may_throw(Set.of(effects.family(name))) { :taken_earlier } else { :not_thrown }
+  if limits.may_throw(actions, taken) { return none }
+  if limits.may_throw(actions, Set.of(effects.family(name))) { :taken_earlier } else { :not_thrown }
 }

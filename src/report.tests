@@ -161,3 +161,25 @@ test "a handler around a callback is needed, unless an inner one leaves it nothi
   expect headings(`fn f(a) { try { try { a() } catch Error {} } catch Io {} }`)
     == "warning: `catch Io` in f catches nothing, since its try block can't throw that"
 }
+
+test "a handler is judged for callbacks within their limits" {
+  unthrown = "warning: `catch Io` in f catches nothing, since its try block can't throw that"
+  handled = `{ try { a() } catch Io {} }`
+  expect headings("fn f(a {each("pure", "only throw Timeout", "only read log")}) {handled}")
+    == unthrown
+  expect headings("fn f(a {each("only throw Io", "only throw Error")}) {handled}") == ""
+  expect headings("fn g(a pure) \{ try \{ throw Io } catch Io \{} } fn f(b pure, a) {handled}")
+    == ""
+  expect headings(`fn run(b) { b() } fn f(a pure) { run(fn { try { run(a) } catch Io {} }) }`)
+    == unthrown
+}
+
+test "a limit decides whether an inner handler runs, and the reason for a warning" {
+  nested = `{ try { try { a() } catch Timeout { throw Io } } catch Io {} }`
+  expect headings("fn f(a only throw Timeout) {nested}") == ""
+  expect headings("fn f(a pure) {nested}").lines().size == 2
+
+  shadowed = `{ try { a() } catch Error {} catch Io {} }`
+  expect headings("fn f(a only throw Io) {shadowed}").ends_with("gets there first")
+  expect headings("fn f(a only throw Timeout) {shadowed}").ends_with("can't throw that")
+}

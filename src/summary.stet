@@ -1,9 +1,7 @@
 // What a block may do, in terms of its function's callbacks. Each call fills in its own callbacks,
 // which is what keeps one caller's effects away from another.
-import ./conditions {
-  Alternatives, Condition, Requirement, any_is_met, is_met, worst_callbacks_meet,
-}
-import ./meaning { Callbacks, Deed, callback_deeds, own_deed, worst_callbacks }
+import ./conditions { Alternatives, Condition, Requirement, any_is_met, is_met }
+import ./meaning { Callbacks, Deed, callback_deeds, own_deed }
 
 pub type Action =
   | effect(Size)
@@ -134,25 +132,6 @@ pub fn Summary.uncovered(self, take terms: List<Term>) -> List<Term> {
 
   terms.retain(term => not @covers(term))
   terms
-}
-
-// Whether the block may throw one of the exceptions, given suitable callbacks.
-pub fn Summary.may_throw(self, exceptions: Set<Size>) -> Bool {
-  claim every given: Callbacks, deed: Deed {
-    if exceptions.has(deed.effect) and any_predicts(@terms, given, deed) { result }
-  }
-
-  claim if result {
-    any deed: Deed {
-      exceptions.has(deed.effect) and any_predicts(@terms, worst_callbacks(), deed)
-    }
-  }
-
-  prove every requirement: Requirement { is_met(requirement, worst_callbacks()) } by {
-    worst_callbacks_meet(requirement)
-  }
-
-  @terms.any(term => term.when_throws(exceptions) is not none)
 }
 
 // Returns when the block may throw one of the exceptions.

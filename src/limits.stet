@@ -1,0 +1,120 @@
+// What a function's callbacks may do. A summary describes any callbacks, so a function is judged by
+// the part of it that callbacks within its limits can bring about.
+import ./conditions { Requirement }
+import ./meaning { Callbacks, Deed, callback_deeds }
+import ./program { Effects, Limit, Program, descends }
+import ./summary { Action, Summary }
+
+pub spec fn allows(effects: Effects, limit: Limit, effect: Size) -> Bool {
+  any item in limit.items { descends(effects, effect, item.effect) }
+}
+
+pub spec fn limit_of(program: Program, function: Size, position: Size) -> Limit? {
+  if function >= program.functions.size { return none }
+  parameters = program.functions[function].parameters
+  if position < parameters.size { parameters[position].limit } else { none }
+}
+
+// A callback with no limit may have any effect, even one that the file doesn't declare.
+pub spec fn may_have(program: Program, function: Size, position: Size, effect: Size) -> Bool {
+  if limit_of(program, function, position) is some(limit) {
+    allows(program.effects, limit, effect)
+  } else {
+    true
+  }
+}
+
+pub spec fn is_within_limits(program: Program, function: Size, given: Callbacks) -> Bool {
+  every position: Size, deed: Deed {
+    if callback_deeds(given, position).has(deed) {
+      may_have(program, function, position, deed.effect)
+    }
+  }
+}
+
+// One function's limits. `allowed` has a flag for each effect, by the position of each parameter
+// that has a limit. Those take a pass over the effects, so callers keep them while they can.
+pub type Limits { pub readonly function: Size, pub readonly allowed: Map<Size, List<Bool>> }
+
+pub spec fn admits(limits: Limits, position: Size, effect: Size) -> Bool {
+  if limits.allowed.get(position) is some(flags) {
+    effect < flags.size and flags[effect]
+  } else {
+    true
+  }
+}
+
+// Whether these are the limits that their function has in the program.
+pub spec fn describes(limits: Limits, program: Program) -> Bool {
+  (every position: Size {
+    limits.allowed.has(position) == (limit_of(program, limits.function, position) is not none)
+  })
+    and every position: Size, effect: Size {
+      admits(limits, position, effect) == may_have(program, limits.function, position, effect)
+    }
+}
+
+// Whether callbacks within the limits can meet the requirement.
+pub spec fn is_possible(limits: Limits, requirement: Requirement) -> Bool {
+  every condition in requirement.conditions {
+    any exception in condition.exceptions { admits(limits, condition.callback, exception) }
+  }
+}
+
+// Whether the action can have the effect, with callbacks within the limits.
+pub spec fn leads_to(limits: Limits, action: Action, effect: Size) -> Bool {
+  match action {
+    :effect(own) => effect == own
+    :callback(position, caught) => admits(limits, position, effect) and not caught.has(effect)
+  }
+}
+
+pub fn Limits.new(program: Program, function: Size) -> Limits {
+  claim result.function == function and describes(result, program)
+
+  var allowed = Map<Size, List<Bool>>()
+  for position, parameter in program.functions[function].parameters {
+    if parameter.limit is some(limit) {
+      allowed[position] = program.effects.families(limit.effects())
+    }
+  }
+
+  Limits { function, allowed }
+}
+
+fn Limits.admit(self, position: Size, effect: Size) -> Bool {
+  claim result == admits(self, position, effect)
+
+  if @allowed.get(position) is some(flags) { flags[effect] } else { true }
+}
+
+pub fn Limits.can_meet(self, requirement: Requirement) -> Bool {
+  claim result == is_possible(self, requirement)
+
+  requirement.conditions.all(condition => {
+    condition.exceptions.any(exception => @admit(condition.callback, exception))
+  })
+}
+
+// Returns the actions that a block can take with callbacks within the limits.
+pub fn Limits.possible_actions(self, summary: Summary) -> List<Action> {
+  var actions = List<Action>()
+  for term in summary.terms {
+    if @can_meet(term.requirement) { actions.push(term.action) }
+  }
+
+  actions
+}
+
+// Whether one of the actions can throw one of the exceptions, with callbacks within the limits.
+pub fn Limits.may_throw(self, actions: [Action], exceptions: Set<Size>) -> Bool {
+  claim result == any effect in exceptions {
+    any action in actions { leads_to(self, action, effect) }
+  }
+
+  actions.any(action => match action {
+    :effect(effect) => exceptions.has(effect)
+    :callback(position, caught) =>
+      exceptions.any(effect => @admit(position, effect) and not caught.has(effect))
+  })
+}
