@@ -1,6 +1,7 @@
 // Follows a term's trail, to find the chain of calls behind it.
 import ./program { Program }
-import ./summary { Action, Summary, TermId }
+import ./summary { Subject, Summary, TermId }
+import ./syntax { Verb }
 
 pub type Event =
   | calls(function: Size)
@@ -8,6 +9,7 @@ pub type Event =
   | calls_callback_as_above(position: Size)
   | catches(exceptions: List<Size>)
   | has_effect
+  | is_allowed(position: Size)  // by the limit of the callback that was just called
 
 pub data Step { block: Size, at: Size, event: Event }
 
@@ -45,8 +47,8 @@ pub fn chain(summaries: [Summary], start: TermId) -> List<Step> {
   steps
 }
 
-// `actions` are what the step's chain leads to.
-pub fn Step.text(self, program: Program, actions: [Action]) -> Text {
+// `subjects` are what the step's chain leads to.
+pub fn Step.text(self, program: Program, subjects: [Subject]) -> Text {
   block = program.blocks[@block]
   function = program.functions[block.function]
   name = function.name.text
@@ -71,12 +73,7 @@ pub fn Step.text(self, program: Program, actions: [Action]) -> Text {
     :catches(exceptions) =>
       "{actor} catches {exceptions.map(id => program.effects.list[id].target).join(" or ")}"
     :has_effect => {
-      effects = actions.filter_map(action => {
-        if action is :effect(id) { program.effects.list[id] } else { none }
-      })
-
-      verb = effects[0].verb
-      targets = effects.map(effect => effect.target).join(", ")
+      (verb, targets) = verb_and_targets(program, subjects)
       phrase = if block.role is :extern_body {
         "is declared to {verb.name}"
       } else {
@@ -85,5 +82,18 @@ pub fn Step.text(self, program: Program, actions: [Action]) -> Text {
 
       "{actor} {phrase} {targets}"
     }
+    :is_allowed(position) => {
+      (verb, targets) = verb_and_targets(program, subjects)
+      "{function.parameters[position].name} is allowed to {verb.name} {targets}"
+    }
   }
+}
+
+// Effects that share a chain have the same verb.
+fn verb_and_targets(program: Program, subjects: [Subject]) -> (Verb, Text) {
+  effects = subjects.filter_map(subject => {
+    if subject is :effect(id) { program.effects.list[id] } else { none }
+  })
+
+  (effects[0].verb, effects.map(effect => effect.target).join(", "))
 }

@@ -1,6 +1,6 @@
 // What a function's callbacks may do. A summary describes any callbacks, so a function is judged by
 // the part of it that callbacks within its limits can bring about.
-import ./conditions { Requirement }
+import ./conditions { Condition, Requirement }
 import ./meaning { Callbacks, Deed, callback_deeds }
 import ./program { Effects, Limit, Program, descends }
 import ./summary { Action, Summary }
@@ -94,6 +94,19 @@ pub fn Limits.can_meet(self, requirement: Requirement) -> Bool {
   requirement.conditions.all(condition => {
     condition.exceptions.any(exception => @admit(condition.callback, exception))
   })
+}
+
+// Returns the requirement without the exceptions that the limits rule out. They have to let it be
+// met.
+pub fn Limits.narrowed(self, requirement: Requirement) -> Requirement {
+  var narrowed = Requirement {}
+  for condition in requirement.conditions {
+    var exceptions = condition.exceptions
+    exceptions.retain(exception => @admit(condition.callback, exception))
+    narrowed.add(Condition { callback: condition.callback, exceptions })
+  }
+
+  narrowed
 }
 
 // Returns the actions that a block can take with callbacks within the limits.

@@ -49,6 +49,19 @@ pub fn Effects.text(self, effect: Size) -> Text {
 
 pub fn Limit.effects(self) -> List<Size> { @items.map(item => item.effect) }
 
+// Returns, for each effect, the place of the first item that allows it.
+pub fn Limit.allowing_places(self, effects: Effects) -> List<Size?> {
+  var places = List<Size?>.filled(effects.list.size, none)
+  for item in reverse @items { places[item.effect] = item.at }
+  for id, effect in effects.list {
+    if effect.parent is some(parent) and places[parent] is some(inherited) {
+      places[id] = min(places[id] else inherited, inherited)
+    }
+  }
+
+  places
+}
+
 // Whether `effect` is `ancestor`, or descends from it.
 pub spec fn descends(effects: Effects, effect: Int, ancestor: Int) -> Bool {
   claim if result { ancestor <= effect }

@@ -1,25 +1,29 @@
 // Decides whether a function keeps its promise.
-part proofs/promises
-
 import ./inference { invents_nothing, misses_nothing }
+import ./limits { Limits, describes, is_possible, is_within_limits, leads_to, limit_of }
 import ./meaning { Callbacks, Deed, Depth, block_deeds, callback_deeds }
 import ./program { Effects, Program, Promise, descends }
-import ./summary { Action, Summary, Term, predicts }
+import ./summary { Action, Subject, Summary, Term, predicts }
 
-spec fn is_listed(effects: Effects, promise: Promise, effect: Size) -> Bool {
+// The term at `position` in a block's summary does these things, against a promise. They're its own
+// subject, or else the effects of a callback that has a limit.
+pub data Fault { position: Size, subjects: List<Subject> }
+
+pub spec fn is_listed(effects: Effects, promise: Promise, effect: Size) -> Bool {
   any allowed in promise.effects { descends(effects, effect, allowed) }
 }
 
-// A promise allows the function's own effects that it lists, and whatever a listed callback does.
-spec fn is_promised(effects: Effects, promise: Promise, given: Callbacks, deed: Deed) -> Bool {
-  (deed.by is none and is_listed(effects, promise, deed.effect))
+// A promise allows the effects that it lists, and whatever a listed callback does.
+pub spec fn is_promised(effects: Effects, promise: Promise, given: Callbacks, deed: Deed) -> Bool {
+  is_listed(effects, promise, deed.effect)
     or any callback in promise.callbacks { callback_deeds(given, callback).has(deed) }
 }
 
-// Whether all that the function can do, with any callbacks, is what it promised.
-pub spec fn keeps_promise(program: Program, function: Size, promise: Promise) -> Bool {
+// Whether all that the block can do, with callbacks within the function's limits, is promised.
+pub spec fn keeps_promise(program: Program, function: Size, block: Size, promise: Promise) -> Bool {
   every depth: Depth, given: Callbacks, deed: Deed {
-    if block_deeds(program, depth.levels, function, given).has(deed) {
+    if is_within_limits(program, function, given)
+        and block_deeds(program, depth.levels, block, given).has(deed) {
       is_promised(program.effects, promise, given, deed)
     }
   }
@@ -29,101 +33,168 @@ pub spec fn keeps_promise(program: Program, function: Size, promise: Promise) ->
 pub spec fn has_promise(program: Program, function: Int, is_kept: Bool) -> Bool {
   0 <= function < program.functions.size
     and program.functions[function].promise is some(promise)
-    and keeps_promise(program, Size(function), promise) == is_kept
+    and keeps_promise(program, Size(function), Size(function), promise) == is_kept
 }
 
 pub spec fn every_promise_holds(program: Program) -> Bool {
   every id, function in program.functions {
-    if function.promise is some(promise) { keeps_promise(program, id, promise) }
+    if function.promise is some(promise) { keeps_promise(program, id, id, promise) }
   }
 }
 
-// A callback can do anything, so a promise has to list each one that may be called.
-spec fn is_allowed(effects: Effects, promise: Promise, action: Action) -> Bool {
-  match action {
-    :effect(effect) => is_listed(effects, promise, effect)
-    :callback(position, _) => promise.callbacks.has(position)
+// Whether the action is to be blamed for the subject. A callback with no limit can do anything, so
+// a promise has to list it, but for one with a limit it's enough to list what that allows.
+spec fn is_forbidden(
+  effects: Effects,
+  limits: Limits,
+  promise: Promise,
+  action: Action,
+  subject: Subject,
+) -> Bool {
+  match (action, subject) {
+    (:effect(own), :effect(effect)) => effect == own and not is_listed(effects, promise, effect)
+    (:effect(_), :callback(_)) => false
+    (:callback(position, _), :effect(effect)) => not promise.callbacks.has(position)
+      and limits.allowed.has(position)
+      and leads_to(limits, action, effect)
+      and not is_listed(effects, promise, effect)
+    (:callback(position, _), :callback(blamed)) => blamed == position
+      and not promise.callbacks.has(position)
+      and not limits.allowed.has(position)
   }
 }
 
-spec fn is_real_breach(program: Program, function: Size, promise: Promise, term: Term) -> Bool {
+// Whether there are callbacks within the limits with which the block really does what the term
+// predicts, against the promise, and that deed is the one that the subject names.
+spec fn is_real_breach(
+  program: Program,
+  function: Size,
+  block: Size,
+  promise: Promise,
+  term: Term,
+  subject: Subject,
+) -> Bool {
   any depth: Depth, given: Callbacks, deed: Deed {
-    predicts(term, given, deed)
-      and block_deeds(program, depth.levels, function, given).has(deed)
+    is_within_limits(program, function, given)
+      and predicts(term, given, deed)
+      and block_deeds(program, depth.levels, block, given).has(deed)
       and not is_promised(program.effects, promise, given, deed)
+      and match subject {
+        :effect(effect) => deed.effect == effect
+        :callback(position) => deed.by == position
+      }
   }
 }
 
-// Returns the positions of the terms that break the function's promise. A term with a requirement
-// counts too, since the promise is made to every caller.
+// Returns the ways in which the block breaks the promise, given its function's limits. A term with
+// a requirement counts too if the limits let it be met, since the promise is made to every caller.
 pub fn breaches(
   program: Program,
   summaries: [Summary],
-  function: Size,
+  limits: Limits,
+  block: Size,
   promise: Promise,
-) -> List<Size> {
+) -> List<Fault> {
   proved require misses_nothing(program, summaries), invents_nothing(program, summaries)
+  proved require describes(limits, program)
 
   // It's accepted if it keeps its promise, and not otherwise.
-  claim result.is_empty() == keeps_promise(program, function, promise)
+  claim result.is_empty() == keeps_promise(program, limits.function, block, promise)
 
-  // A function that's accepted as pure can reach no unhandled effect, whatever it's passed.
+  // What's accepted as pure can reach no unhandled effect, whatever it's passed within the limits.
   claim if result.is_empty() and promise.effects.is_empty() and promise.callbacks.is_empty() {
     every depth: Depth, given: Callbacks, deed: Deed {
-      not block_deeds(program, depth.levels, function, given).has(deed)
+      if is_within_limits(program, limits.function, given) {
+        not block_deeds(program, depth.levels, block, given).has(deed)
+      }
     }
   }
 
-  // Any accepted function has only the effects that it lists, apart from a listed callback's own.
+  // Whatever is accepted has only the effects that it lists, apart from a listed callback's own. It
+  // can't get even those from a callback that has no limit and isn't listed.
   claim if result.is_empty() {
     every depth: Depth, given: Callbacks, deed: Deed {
-      if block_deeds(program, depth.levels, function, given).has(deed) {
-        (deed.by is none and is_listed(program.effects, promise, deed.effect))
-          or any callback in promise.callbacks { callback_deeds(given, callback).has(deed) }
+      if is_within_limits(program, limits.function, given)
+          and block_deeds(program, depth.levels, block, given).has(deed) {
+        (any callback in promise.callbacks { callback_deeds(given, callback).has(deed) })
+          or (is_listed(program.effects, promise, deed.effect)
+            and (deed.by is none or any callback: Size {
+              limit_of(program, limits.function, callback) is not none
+                and callback_deeds(given, callback).has(deed)
+            }))
       }
     }
   }
 
   // It's only blamed for what it didn't list, and can really do with the callbacks in question.
-  claim every position in result {
-    position < summaries[function].terms.size
-      and not is_allowed(program.effects, promise, summaries[function].terms[position].action)
+  claim every fault in result {
+    fault.position < summaries[block].terms.size
+      and not fault.subjects.is_empty()
+      and every subject in fault.subjects {
+        is_forbidden(
+          program.effects,
+          limits,
+          promise,
+          summaries[block].terms[fault.position].action,
+          subject,
+        )
+      }
   }
 
-  claim every position in result {
+  claim every fault in result {
     every given: Callbacks, deed: Deed {
-      if predicts(summaries[function].terms[position], given, deed) {
-        any depth: Depth {
-          block_deeds(program, depth.levels, function, given).has(deed)
-        }
+      if predicts(summaries[block].terms[fault.position], given, deed) {
+        any depth: Depth { block_deeds(program, depth.levels, block, given).has(deed) }
       }
     }
   }
 
-  // There are callbacks with which each term that it's blamed for really breaks the promise.
-  claim every position in result {
-    is_real_breach(program, function, promise, summaries[function].terms[position])
+  // Each thing that it's blamed for really breaks the promise, with callbacks within the limits.
+  claim every fault in result {
+    every subject in fault.subjects {
+      is_real_breach(
+        program,
+        limits.function,
+        block,
+        promise,
+        summaries[block].terms[fault.position],
+        subject,
+      )
+    }
   }
 
-  var found = List<Size>()
-  terms = summaries[function].terms
+  var found = List<Fault>()
+  terms = summaries[block].terms
   listed = program.effects.families(promise.effects)
   for position, term in terms {
-    invariant if not found.is_empty() { not keeps_promise(program, function, promise) }
-    invariant if found.is_empty() {
-      every done in 0..position { is_allowed(program.effects, promise, terms[done].action) }
-    }
-
-    is_on_list = match term.action {
-      :effect(effect) => listed[effect]
-      :callback(callback, _) => promise.callbacks.has(callback)
-    }
-
-    if not is_on_list {
-      proof forbidden_term_is_real(program, summaries, function, promise, position)
-      found.push(position)
-    }
+    if not limits.can_meet(term.requirement) { continue }
+    subjects = forbidden_subjects(limits, promise, listed, term.action)
+    if not subjects.is_empty() { found.push(Fault { position, subjects }) }
   }
 
   found
+}
+
+// `listed` has a flag for each effect: whether the promise covers it.
+fn forbidden_subjects(
+  limits: Limits,
+  promise: Promise,
+  listed: [Bool],
+  action: Action,
+) -> List<Subject> {
+  match action {
+    :effect(effect) => if listed[effect] { [] } else { [:effect(effect)] }
+    :callback(position, caught) => {
+      if promise.callbacks.has(position) { return [] }
+      allowed = limits.allowed.get(position) else return [:callback(position)]
+      var subjects = List<Subject>()
+      for effect, is_allowed in allowed {
+        if is_allowed and not listed[effect] and not caught.has(effect) {
+          subjects.push(:effect(effect))
+        }
+      }
+
+      subjects
+    }
+  }
 }

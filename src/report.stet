@@ -1,20 +1,17 @@
 // Writes out all that was found in a program.
-import ./chains { Step }
+import ./blame
 import ./handlers { IdleHandler }
 import ./inference
+import ./limits { Limits }
 import ./program { Function, Program, Promise }
-import ./promises { every_promise_holds, has_promise }
-import ./signature { requirement_text, signature }
+import ./promises { Fault, every_promise_holds, has_promise }
+import ./signature { signature }
 import ./source { Source }
-import ./summary { Action, Subject, Summary, TermId }
+import ./summary { Subject, Summary }
 
 pub data Totals { kept_promises: Int = 0, broken_promises: Int = 0, idle_handlers: Int = 0 }
 
 type Report { source: read Source, program: read Program, summaries: List<Summary> }
-
-// The actions that one chain leads to. There are several if an extern function declares an
-// exception that has descendants.
-type Breach { actions: List<Action>, requirement: Text, chain: List<Step> }
 
 // Whether the totals count the promises that the first `done` functions really keep and break.
 spec fn counts_promises(totals: Totals, program: Program, done: Int) -> Bool {
@@ -46,14 +43,13 @@ pub fn write_report<E>(source: Source, program: Program, print: fn(Str) fails E)
       == any done in 0..id { has_promise(program, done, is_kept: false) }
 
     promise = function.promise else continue
-    breaches = promises.breaches(program, report.summaries, id, promise)
-    if breaches.is_empty() { totals.kept_promises += 1 } else { totals.broken_promises += 1 }
-    for breach in report.explain(id, breaches) {
-      print("")
-      print(report.breach_heading(function, promise, breach))
-      for step in breach.chain {
-        print("  {source.place(step.at)}: {step.text(program, breach.actions)}")
-      }
+    limits = Limits(program, id)
+    faults = promises.breaches(program, report.summaries, limits, id, promise)
+    if faults.is_empty() {
+      totals.kept_promises += 1
+    } else {
+      totals.broken_promises += 1
+      report.write_errors(report.promise_opening(function, promise), limits, id, faults, print)
     }
   }
 
@@ -69,42 +65,43 @@ fn Report.warning(self, handler: IdleHandler) -> Text {
     + "since {handler.reason.text}"
 }
 
-fn Report.explain(self, function: Size, breaches: [Size]) -> List<Breach> {
-  var by_chain = Map<(Text, List<Step>), List<Action>>()
-  for position in one_for_each_subject(@summaries[function], breaches) {
-    term = @summaries[function].terms[position]
-    requirement = requirement_text(@program.effects, @program.functions[function], term.requirement)
-    chain = chains.chain(@summaries, TermId { block: function, position })
-    by_chain.get_or_insert((requirement, chain), []).push(copy term.action)
+// Prints an error for each way in which the block is at fault. `opening` is how they all begin.
+fn Report.write_errors<E>(
+  self,
+  opening: Str,
+  limits: Limits,
+  block: Size,
+  faults: [Fault],
+  print: fn(Str) fails E,
+) {
+  function = @program.functions[limits.function]
+  for breach in blame.explain(@program, @summaries, limits, block, faults) {
+    actions = breach.subjects.map(subject => @subject_text(function, subject))
+    condition = if breach.requirement.is_empty() { "" } else { " {breach.requirement}" }
+    print("")
+    print("{opening} {actions.join(", ")}{condition}")
+    for step in breach.chain {
+      print("  {@source.place(step.at)}: {step.text(@program, breach.subjects)}")
+    }
   }
-
-  by_chain.map((key, actions) => Breach { actions, requirement: key.0, chain: key.1 })
 }
 
-// One way to reach each effect or callback is enough, and the one with the fewest conditions is
-// the easiest to follow.
-fn one_for_each_subject(summary: Summary, breaches: [Size]) -> List<Size> {
-  var chosen = Map<Subject, Size>()
-  for position in breaches.sorted_by(at => summary.terms[at].requirement.conditions.size) {
-    _ = chosen.get_or_insert(summary.terms[position].action.subject(), position)
-  }
-
-  chosen.values()
+fn Report.promise_opening(self, function: Function, promise: Promise) -> Text {
+  "{@source.place(function.name.at)}: error: {function.name.text} promises "
+    + "{@promise_text(function, promise)}, but may"
 }
 
-fn Report.breach_heading(self, function: Function, promise: Promise, breach: Breach) -> Text {
-  effects = @program.effects
-  actions = breach.actions.map(action => match action {
-    :effect(effect) => effects.text(effect)
-    :callback(position, _) => "call {function.parameters[position].name}"
-  })
+fn Report.promise_text(self, function: Function, promise: Promise) -> Text {
+  allowed = promise.callbacks.map(position => @subject_text(function, :callback(position)))
+    + promise.effects.map(effect => @subject_text(function, :effect(effect)))
+  if allowed.is_empty() { "to be pure" } else { "only to {allowed.join(", ")}" }
+}
 
-  allowed = promise.callbacks.map(position => "call {function.parameters[position].name}")
-    + promise.effects.map(effect => effects.text(effect))
-  promised = if allowed.is_empty() { "to be pure" } else { "only to {allowed.join(", ")}" }
-  condition = if breach.requirement.is_empty() { "" } else { " {breach.requirement}" }
-  "{@source.place(function.name.at)}: error: {function.name.text} promises {promised}, "
-    + "but may {actions.join(", ")}{condition}"
+fn Report.subject_text(self, function: Function, subject: Subject) -> Text {
+  match subject {
+    :effect(effect) => @program.effects.text(effect)
+    :callback(position) => "call {function.parameters[position].name}"
+  }
 }
 
 fn totals_text(program: Program, totals: Totals) -> Text {

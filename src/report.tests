@@ -183,3 +183,63 @@ test "a limit decides whether an inner handler runs, and the reason for a warnin
   expect headings("fn f(a only throw Io) {shadowed}").ends_with("gets there first")
   expect headings("fn f(a only throw Timeout) {shadowed}").ends_with("can't throw that")
 }
+
+test "a promise is judged for callbacks within their limits" {
+  expect headings(`fn apply(f pure) pure { f() }`) == ""
+  expect headings(`fn f(a only throw Io, read log) only read log, throw Error { a() }`) == ""
+  expect headings(`fn f(a only throw Io, read log) only call a { a() }`) == ""
+  expect headings(`fn f(a only throw Io) pure { try { a() } catch Io {} }`) == ""
+  expect headings(`fn f(a pure, b) pure { a(); b() }`)
+    == "error: f promises to be pure, but may call b"
+}
+
+test "a caller goes by what it passes, and not by the limit" {
+  helper = `fn run(a only write log) { a() }`
+  expect headings(helper + `fn f() pure { run(fn {}) }`) == ""
+  expect headings(helper + `fn f() only write log { run(fn { read disk }) }`)
+    .starts_with("error: f promises only to write log, but may read disk")
+}
+
+test "a limited callback is blamed by its effects, at the first item that allows each" {
+  expect findings(`fn f(a only throw Io, write log, throw Error, read log) only read log { a() }`)
+    .starts_with("""
+      f:2:4: error: f promises only to read log, but may throw Io
+        f:2:73: f calls its callback a
+        f:2:13: a is allowed to throw Io
+
+      f:2:4: error: f promises only to read log, but may write log
+        f:2:73: f calls its callback a
+        f:2:23: a is allowed to write log
+
+      f:2:4: error: f promises only to read log, but may throw Error, throw Timeout
+        f:2:73: f calls its callback a
+        f:2:34: a is allowed to throw Error, Timeout
+      """)
+  expect steps(`fn f(a only throw Error, throw Io) pure { a() }`)
+    == ["f calls its callback a", "a is allowed to throw Error, Io, Timeout"]
+}
+
+test "an exception's chain avoids a call of the callback that handles it" {
+  helper = `fn run(b) { b() }`
+  expect steps(helper + `fn f(a only throw Error) pure { try { a() } catch Io {}; run(a) }`) == [
+    "f calls its callback a",
+    "a is allowed to throw Error, Timeout",
+    "f calls run",
+    "run calls its callback b",
+    "f passed its own callback a for it",
+    "a is allowed to throw Io",
+  ]
+}
+
+test "an effect gets one chain, the shortest, however many callbacks are allowed it" {
+  head = `fn f(a only write log, b only write log) pure`
+  expect steps(head + `{ a(); b() }`) == ["f calls its callback a", "a is allowed to write log"]
+  expect steps(head + `{ a(); write log; b() }`) == ["f writes log"]
+}
+
+test "an error's condition has only the exceptions that the limit allows" {
+  expect headings(`fn f(a only throw Io) pure { try { a() } catch Error { write log } }`)
+    == "error: f promises to be pure, but may write log if a throws Io"
+  expect headings(`fn f(a only throw Timeout) pure { try { a() } catch Timeout { a() } }`)
+    == "error: f promises to be pure, but may throw Timeout if a throws Timeout"
+}

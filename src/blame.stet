@@ -1,0 +1,101 @@
+// Chooses the errors for a block's faults, with one chain for each forbidden effect or callback.
+import ./chains { Step }
+import ./conditions { Requirement }
+import ./limits { Limits }
+import ./program { Program }
+import ./promises { Fault }
+import ./signature { requirement_text }
+import ./summary { Subject, Summary, TermId }
+
+// What one chain leads to. There are several subjects if an extern function declares, or a limit
+// allows, an exception that has descendants.
+pub data Breach { subjects: List<Subject>, requirement: Text, chain: List<Step> }
+
+// One way to reach the subjects: a term's chain, and then any step at an item in a limit.
+type Route {
+  term: TermId,
+  limit_step: Step? = none,
+  length: Int,
+  requirement: Requirement,
+  subjects: List<Subject>,
+}
+
+pub fn explain(
+  program: Program,
+  summaries: [Summary],
+  limits: Limits,
+  block: Size,
+  faults: [Fault],
+) -> List<Breach> {
+  var routes = faults.flat_map(fault => routes_of(program, summaries, limits, block, fault))
+  routes.sort_by(route => route.requirement.conditions.size)
+
+  var by_chain = Map<(Text, List<Step>), List<Subject>>()
+  function = program.functions[limits.function]
+  for chosen, subjects in one_for_each_subject(routes) {
+    route = routes[chosen]
+    requirement = requirement_text(program.effects, function, route.requirement)
+    var chain = chains.chain(summaries, route.term)
+    if route.limit_step is some(step) { chain.push(step) }
+    by_chain.get_or_insert((requirement, chain), []).extend(subjects)
+  }
+
+  by_chain.map((key, subjects) => Breach { subjects, requirement: key.0, chain: key.1 })
+}
+
+// A callback that has a limit gets a route for each item that's to blame, in the limit's order.
+fn routes_of(
+  program: Program,
+  summaries: [Summary],
+  limits: Limits,
+  block: Size,
+  fault: Fault,
+) -> List<Route> {
+  term = summaries[block].terms[fault.position]
+  route = Route {
+    term: TermId { block, position: fault.position },
+    length: term.trail.length,
+    requirement: limits.narrowed(term.requirement),
+    subjects: [],
+  }
+
+  :callback(position, _) = term.action else return [Route { ..route, subjects: fault.subjects }]
+  limit = program.functions[limits.function].parameters[position].limit
+    else return [Route { ..route, subjects: fault.subjects }]
+
+  places = limit.allowing_places(program.effects)
+  by_place = fault.subjects.group_by(subject => {
+    :effect(effect) = subject else panic("a callback with a limit is blamed for its effects")
+    places[effect] else panic("it's only blamed for what the limit allows")
+  })
+
+  by_place.keys().sorted().map(at => Route {
+    ..route,
+    limit_step: Step { block, at, event: :is_allowed(position) },
+    length: route.length.saturating_add(1),
+    subjects: by_place[at],
+  })
+}
+
+// One way to reach each effect or callback is enough, and the one with the fewest conditions is
+// the easiest to follow, so those come first. Returns the subjects that each route was chosen for.
+fn one_for_each_subject(routes: [Route]) -> Map<Size, List<Subject>> {
+  var chosen = Map<Subject, Size>()
+  for at, route in routes {
+    for subject in route.subjects {
+      edit best = chosen.get_or_insert(subject, at)
+      if route.overtakes(routes[best]) { best = at }
+    }
+  }
+
+  var by_route = Map<Size, List<Subject>>()
+  for subject, at in chosen { by_route.get_or_insert(at, []).push(subject) }
+  by_route
+}
+
+// A summary has its short chains first, but the step at a limit can make one longer than the next.
+fn Route.overtakes(self, earlier: Route) -> Bool {
+  earlier.limit_step is not none
+    and @requirement.conditions.size == earlier.requirement.conditions.size
+    and @length < earlier.length
+}
