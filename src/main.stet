@@ -4,6 +4,7 @@
 import cli
 import io
 import printf
+import ./arguments { every_argument_fits }
 import ./parser
 import ./program { Program }
 import ./promises { every_promise_holds }
@@ -11,11 +12,11 @@ import ./report
 import ./resolver
 import ./source { Source }
 
-const exit_broken_promise: u8 = 1
+const exit_errors_found: u8 = 1
 const exit_bad_input: u8 = 2
 const exit_output_lost: u8 = 3
 
-// Infers what each function may read, write or throw, and checks its promises.
+// Infers what each function may read, write or throw, and checks its promises and limits.
 data Options {
   file: cli.FileOrDash?,  // the program to check, or else standard input
 }
@@ -58,14 +59,18 @@ fn load(source: Source) -> Program {
 }
 
 fn main() -> u8 {
-  // Exit code 0 means that every promise holds, and 1 that one doesn't. A request for help ends the
-  // program inside `cli.read`, so main doesn't return.
+  // Exit code 0 means that every promise holds and every argument is within its limit, and 1 that
+  // this isn't so. A request for help ends the program inside `cli.read`, so main doesn't return.
   claim if result == 0 {
-    any load(_) returned program { every_promise_holds(program) }
+    any load(_) returned program {
+      every_promise_holds(program) and every_argument_fits(program)
+    }
   }
 
   claim if result == 1 {
-    any load(_) returned program { not every_promise_holds(program) }
+    any load(_) returned program {
+      not every_promise_holds(program) or not every_argument_fits(program)
+    }
   }
 
   // It doesn't give up before looking at the program, unless it couldn't get that far.
@@ -94,5 +99,5 @@ fn main() -> u8 {
     return io.report(exit_output_lost, "effects: the output is incomplete: {e}")
   }
 
-  if totals.broken_promises > 0 { exit_broken_promise } else { 0 }
+  if totals.broken_promises > 0 or totals.refused_arguments > 0 { exit_errors_found } else { 0 }
 }

@@ -149,7 +149,8 @@ fn parse_handler(edit input: Scanner, depth: Int) -> Handler {
 }
 
 fn parse_argument(edit input: Scanner, depth: Int) -> Argument {
-  if eat_keyword(edit input, "fn") { return :block(parse_block(edit input, depth + 1)) }
+  at = next_offset(edit input)
+  if eat_keyword(edit input, "fn") { return :block(parse_block(edit input, depth + 1), at) }
   :named(parse_name(edit input))
 }
 

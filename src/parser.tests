@@ -14,7 +14,8 @@ test "declarations are read in order, around comments and semicolons" {
 test "a function has parameters, a promise and a body" {
   [function] = parse(`fn f(g) only write log, call g { g(h, fn {}) }`).functions else panic("one")
   expect function.parameters == [syntax.Parameter { name: Name { text: "g", at: 5 }, limit: none }]
-  expect function.definition is :written(some(promise), [:call(callee, [:named(_), :block([])])])
+  expect function.definition
+      is :written(some(promise), [:call(callee, [:named(_), :block([], 38)])])
     and promise.items == [
       :effect(Effect { verb: :write, target: Name { text: "log", at: 19 }, at: 13 }),
       :call(Name { text: "g", at: 29 }),

@@ -37,11 +37,21 @@ pub data Statement { operation: Operation, at: Size }
 // the block around them.
 pub type Role = body | extern_body | literal_argument | named_argument
 
-// A block can call the parameters of the function that it's written in.
-pub data Block { function: Size, role: Role, statements: List<Statement> }
+// A block can call the parameters of the function that it's written in. If it's an argument,
+// `argument_at` is where that begins.
+pub data Block {
+  function: Size,
+  role: Role,
+  statements: List<Statement>,
+  argument_at: Size? = none,
+}
 
 // The body of function number n is block number n.
 pub data Program { effects: Effects, functions: List<Function>, blocks: List<Block> }
+
+pub fn Program.has_limits(self) -> Bool {
+  @functions.any(function => function.parameters.any(parameter => parameter.limit is not none))
+}
 
 pub fn Effects.text(self, effect: Size) -> Text {
   "{@list[effect].verb.name} {@list[effect].target}"

@@ -1,7 +1,8 @@
 // Writes out all that was found in a program.
+import ./arguments { Argument, every_argument_fits }
 import ./blame
 import ./handlers { IdleHandler }
-import ./inference
+import ./inference { invents_nothing, misses_nothing }
 import ./limits { Limits }
 import ./program { Function, Program, Promise }
 import ./promises { Fault, every_promise_holds, has_promise }
@@ -9,7 +10,13 @@ import ./signature { signature }
 import ./source { Source }
 import ./summary { Subject, Summary }
 
-pub data Totals { kept_promises: Int = 0, broken_promises: Int = 0, idle_handlers: Int = 0 }
+pub data Totals {
+  kept_promises: Int = 0,
+  broken_promises: Int = 0,
+  idle_handlers: Int = 0,
+  checked_arguments: Int = 0,
+  refused_arguments: Int = 0,
+}
 
 type Report { source: read Source, program: read Program, summaries: List<Summary> }
 
@@ -25,6 +32,10 @@ pub fn write_report<E>(source: Source, program: Program, print: fn(Str) fails E)
   claim if succeeds { counts_promises(result, program, program.functions.size) }
   claim if succeeds {
     (result.broken_promises > 0) == not every_promise_holds(program)
+  }
+
+  claim if succeeds {
+    (result.refused_arguments > 0) == not every_argument_fits(program)
   }
 
   report = Report { source, program, summaries: inference.infer(program) }
@@ -53,9 +64,33 @@ pub fn write_report<E>(source: Source, program: Program, print: fn(Str) fails E)
     }
   }
 
+  limited = arguments.limited_arguments(program)
+  totals.checked_arguments = limited.size
+  totals.refused_arguments = report.write_refusals(limited, print)
+
   if not program.functions.is_empty() { print("") }
   print(totals_text(program, totals))
   totals
+}
+
+// Prints the errors for the arguments that go beyond their limits, and returns how many of them do.
+fn Report.write_refusals<E>(self, limited: [Argument], print: fn(Str) fails E) -> Int {
+  proved require misses_nothing(@program, @summaries), invents_nothing(@program, @summaries)
+  claim if succeeds {
+    result == limited.count(argument => not arguments.fits(@program, argument))
+  }
+
+  first = limited.first() else return 0
+  var limits = Limits(@program, first.function), refused = 0
+  for argument in limited {
+    if limits.function != argument.function { limits = Limits(@program, argument.function) }
+    faults = arguments.excesses(@program, @summaries, limits, argument)
+    if faults.is_empty() { continue }
+    refused += 1
+    @write_errors(@argument_opening(argument), limits, argument.block, faults, print)
+  }
+
+  refused
 }
 
 fn Report.warning(self, handler: IdleHandler) -> Text {
@@ -91,6 +126,14 @@ fn Report.promise_opening(self, function: Function, promise: Promise) -> Text {
     + "{@promise_text(function, promise)}, but may"
 }
 
+fn Report.argument_opening(self, argument: Argument) -> Text {
+  callee = @program.functions[argument.callee]
+  needed = @promise_text(callee, argument.promise(@program))
+  "{@source.place(argument.at(@program))}: error: {callee.name.text} needs "
+    + "{argument.parameter(@program).name} {needed}, "
+    + "but {@program.functions[argument.function].name.text} passes one that may"
+}
+
 fn Report.promise_text(self, function: Function, promise: Promise) -> Text {
   allowed = promise.callbacks.map(position => @subject_text(function, :callback(position)))
     + promise.effects.map(effect => @subject_text(function, :effect(effect)))
@@ -108,5 +151,8 @@ fn totals_text(program: Program, totals: Totals) -> Text {
   functions = program.functions.size.with_noun("function", "functions")
   kept = totals.kept_promises.with_noun("promise", "promises")
   warnings = totals.idle_handlers.with_noun("warning", "warnings")
-  "{functions}, {kept} kept, {totals.broken_promises.with_commas()} broken, {warnings}"
+  line = "{functions}, {kept} kept, {totals.broken_promises.with_commas()} broken, {warnings}"
+  if not program.has_limits() { return line }
+  checked = totals.checked_arguments.with_noun("argument", "arguments")
+  "{line}, {checked} checked, {totals.refused_arguments.with_commas()} refused"
 }

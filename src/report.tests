@@ -243,3 +243,30 @@ test "an error's condition has only the exceptions that the limit allows" {
   expect headings(`fn f(a only throw Timeout) pure { try { a() } catch Timeout { a() } }`)
     == "error: f promises to be pure, but may throw Timeout if a throws Timeout"
 }
+
+test "a refused argument counts once, and an outer one comes before those inside it" {
+  helper = `fn memo(a pure, b, c only read log) {}`
+  call = `memo(fn { memo(g, g, g); read disk; throw Io }, g, fn {})`
+  program_text = "{helper} fn f() \{ {call} } fn g() \{ write log }"
+  expect headings(program_text) == """
+    error: memo needs a to be pure, but f passes one that may read disk
+    error: memo needs a to be pure, but f passes one that may throw Io
+    error: memo needs a to be pure, but f passes one that may write log
+    error: memo needs c only to read log, but f passes one that may write log
+    """
+  expect findings(program_text).ends_with("0 warnings, 4 arguments checked, 3 refused")
+}
+
+test "no limit covers a callback that has none, even if all that's declared is listed or caught" {
+  helper = `fn keep(a only read disk, read log, write disk, write log) {}`
+  expect headings(helper + `fn f(b) { keep(fn { try { b() } catch Error {} }) }`)
+    .ends_with("but f passes one that may call b")
+}
+
+test "a callback is checked each time that it's passed on, even to the same function" {
+  expect headings(`fn f(a only throw Io, b only throw Error) { f(a, a) }`) == ""
+  expect headings(`fn f(a only throw Io, b only throw Error) { f(b, a) }`)
+    == "error: f needs a only to throw Io, but f passes one that may throw Error, throw Timeout"
+  expect headings(`extern fn memo(a pure) pure fn via(b) { memo(b) } fn f(c pure) { via(c) }`)
+    == "error: memo needs a to be pure, but via passes one that may call b"
+}

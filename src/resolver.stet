@@ -224,7 +224,7 @@ fn Resolver.call(edit self, scope: Scope, callee: Name, arguments: [syntax.Argum
 
 fn Resolver.argument(edit self, scope: Scope, argument: syntax.Argument) -> Size {
   match argument {
-    :block(body) => @add_block(scope, :literal_argument, body)
+    :block(body, at) => @add_block(scope, :literal_argument, body, argument_at: at)
     :named(name) => {
       if not scope.parameter_ids.has(name.text)
           and @function_ids.get(name.text) is some(function)
@@ -232,14 +232,20 @@ fn Resolver.argument(edit self, scope: Scope, argument: syntax.Argument) -> Size
         fail mistake(name, "takes arguments, so pass a block: `fn \{ {name.text}(...) }`")
       }
 
-      @add_block(scope, :named_argument, [syntax.Statement.call(name, [])])
+      @add_block(scope, :named_argument, [syntax.Statement.call(name, [])], argument_at: name.at)
     }
   }
 }
 
-fn Resolver.add_block(edit self, scope: Scope, role: Role, body: [syntax.Statement]) -> Size {
+fn Resolver.add_block(
+  edit self,
+  scope: Scope,
+  role: Role,
+  body: [syntax.Statement],
+  argument_at: Size? = none,
+) -> Size {
   statements = @statements(scope, role, body)
-  @blocks.push(Block { function: scope.function, role, statements })
+  @blocks.push(Block { function: scope.function, role, statements, argument_at })
   @blocks.size - 1
 }
 

@@ -19,7 +19,7 @@ pub type Statement =
   | call(callee: Name, arguments: List<Argument>)
   | attempt(body: List<Statement>, handlers: List<Handler>)
 
-pub type Argument = named(Name) | block(List<Statement>)
+pub type Argument = named(Name) | block(body: List<Statement>, at: Size)
 
 pub data Handler { names: List<Name>, body: List<Statement>, rethrows: Bool }
 
