@@ -1,11 +1,11 @@
 // Checks whole reports against the model, on generated programs.
-import ./model { Deed, Idle, Model, callbacks_throwing, worst_callbacks }
+import ./model { Deed, Duty, Idle, Model, callbacks_throwing, worst_callbacks }
 import ./parser
 import ./reader { Condition }
 import ./replay { replay }
 import ./report
 import ./resolver
-import ./samples { Routine, effect_name, first_exception }
+import ./samples { Promise, Routine, effect_name, first_exception }
 import ./source { Source }
 
 fn printed_report(text: Str) -> Text {
@@ -29,7 +29,14 @@ fn mixes_of_callbacks(arity: Int, most: Int) -> List<List<List<Deed>>> {
 }
 
 fn check_signature(edit model: Model, id: Int, routine: Routine, line: Str, most_thrown: Int) {
-  head = "f{id}({routine.parameters.join(", ")}): "
+  parameters = List.filled_by(routine.parameters.size, position => {
+    name = routine.parameters[position]
+    limit = routine.limits[position] else return name
+    listed = limit.map(item => effect_name(item.effect))
+    if listed.is_empty() { "{name} pure" } else { "{name} only {listed.join(", ")}" }
+  })
+
+  head = "f{id}({parameters.join(", ")}): "
   signature = line.strip_prefix(head) else panic("{line} should begin with {head}")
   if routine.parameters.is_empty() {
     names = model.deeds(routine.body, []).map(deed => effect_name(deed.effect))
@@ -43,26 +50,42 @@ fn check_signature(edit model: Model, id: Int, routine: Routine, line: Str, most
 }
 
 // Returns the least that callbacks can throw and still meet the conditions, in each possible way.
-fn ways_to_meet(arity: Int, conditions: [Condition]) -> List<List<List<Deed>>> {
+fn ways_to_meet(conditions: [Condition]) -> List<List<Deed>> {
   var mixes: List<List<Deed>> = [[]]
   for condition in conditions {
     thrown = condition.exceptions.map(effect => Deed { effect, by: condition.callback })
     mixes = mixes.flat_map(mix => thrown.map(deed => mix + [deed]))
   }
 
-  mixes.map(mix => callbacks_throwing(arity, mix))
+  mixes
 }
 
-// What an error says that a function may do, and the weakest callbacks that it says are enough.
-data Charge { actions: List<Text>, mixes: List<List<List<Deed>>> }
+// Returns the weakest callbacks that an error says are enough for the action. If its chain ends at
+// a limit, that callback also has the effect that it's blamed for.
+fn weakest_callbacks(
+  model: Model,
+  routine: Routine,
+  conditions: [Condition],
+  action: Str,
+  last_step: Str,
+) -> List<List<List<Deed>>> {
+  var mixes = ways_to_meet(conditions)
+  blamed = routine.parameters.find_where(name => last_step.contains(": {name} is allowed to "))
+  if blamed is some(by) {
+    for edit mix in mixes { mix.push(Deed { effect: reader.read_effect(action), by }) }
+  }
 
-fn check_heading(edit model: Model, id: Int, routine: Routine, heading: Str) -> Charge {
-  promise = routine.promise else panic("{heading}")
-  listed = promise.may_call.map(position => "call {routine.parameters[position]}")
-    + promise.allowed.map(effect_name)
-  promised = if listed.is_empty() { "to be pure" } else { "only to {listed.join(", ")}" }
-  start = "f:{routine.line}:4: error: f{id} promises {promised}, but may "
-  (words, condition) = (heading.strip_prefix(start) else panic("{heading}")).cut_text(" if ")
+  mixes.map(mix => {
+    callbacks = model.within_limits(routine, callbacks_throwing(routine.parameters.size, mix))
+    expect mix.all(deed => callbacks[deed.by].has(deed))
+    callbacks
+  })
+}
+
+// Checks one error from the words after "may", and returns the actions that it names.
+fn check_error(edit model: Model, duty: Duty, charge: Str, steps: [Text]) -> List<Text> {
+  routine = copy model.sample.routines[duty.owner]
+  (words, condition) = charge.cut_text(" if ")
   conditions = if condition is some(phrase) {
     reader.read_conditions(model, routine, "if {phrase}")
   } else {
@@ -70,32 +93,66 @@ fn check_heading(edit model: Model, id: Int, routine: Routine, heading: Str) -> 
   }
 
   actions = words.split_text(", ").map(action => "{action}")
-  mixes = ways_to_meet(routine.parameters.size, conditions)
-  expect not mixes.is_empty()
-  for callbacks in mixes {
-    expect model.actions(routine, callbacks).has_all(Set.of(actions))
-  }
-
-  // It has a condition only if it needs one.
-  calm = callbacks_throwing(routine.parameters.size, [])
-  expect conditions.is_empty() or not model.actions(routine, calm).has_any(Set.of(actions))
-  Charge { actions, mixes }
-}
-
-// Checks the errors for one routine, and returns whether there were any.
-fn check_errors(edit model: Model, id: Int, routine: Routine, errors: [List<Str>]) -> Bool {
-  var blamed = Set<Text>()
-  for paragraph in errors {
-    charge = check_heading(edit model, id, routine, paragraph[0])
-    for action in charge.actions { expect blamed.add(action) }
-    steps = paragraph[1..].map(step => "{step}")
-    for callbacks in charge.mixes {
-      expect replay(edit model, id, callbacks, steps, charge.actions)
+  for action in actions {
+    mixes = weakest_callbacks(model, routine, conditions, action, steps[steps.size - 1])
+    expect not mixes.is_empty()
+    for callbacks in mixes {
+      expect model.forbidden(duty, callbacks).has(action)
+      expect replay(edit model, duty, callbacks, steps, actions)
     }
   }
 
-  expect blamed == model.forbidden(routine)
-  not blamed.is_empty()
+  // It has a condition only if it needs one.
+  calm = model.within_limits(routine, callbacks_throwing(routine.parameters.size, []))
+  expect conditions.is_empty() or not model.forbidden(duty, calm).has_any(Set.of(actions))
+  actions
+}
+
+// Checks the duty's errors, which come first in `rest` and begin with `opening`. Returns how many
+// there are.
+fn check_errors(edit model: Model, duty: Duty, opening: Str, rest: [List<Str>]) -> Int {
+  var blamed = Set<Text>(), count = 0
+  for paragraph in rest {
+    charge = paragraph[0].strip_prefix(opening) else break
+    steps = paragraph[1..].map(step => "{step}")
+    for action in check_error(edit model, duty, charge, steps) { expect blamed.add(action) }
+    count += 1
+  }
+
+  widest = model.widest_callbacks(model.sample.routines[duty.owner])
+  expect blamed == model.forbidden(duty, widest)
+  count
+}
+
+fn promise_text(routine: Routine, promise: Promise) -> Text {
+  listed = promise.may_call.map(position => "call {routine.parameters[position]}")
+    + promise.allowed.map(effect_name)
+  if listed.is_empty() { "to be pure" } else { "only to {listed.join(", ")}" }
+}
+
+// Checks the errors for arguments, and returns how the last line has to end, and the number of
+// those errors.
+fn check_arguments(edit model: Model, paragraphs: [List<Str>]) -> (Text, Int) {
+  routines = copy model.sample.routines
+  var used = 0, checked = 0, refused = 0
+  for id, routine in routines {
+    for passed in model.limited_arguments(routine.body) {
+      callee = routines[passed.callee]
+      limit = callee.limits[passed.position] else panic("it's limited")
+      promise = Promise { allowed: limit.map(item => item.effect), may_call: [] }
+      duty = Duty { owner: id, nodes: passed.argument.nodes, promise, argument: passed.argument }
+      opening = "f:{passed.argument.line}:1: error: f{passed.callee} needs "
+        + "{callee.parameters[passed.position]} {promise_text(callee, promise)}, "
+        + "but f{id} passes one that may "
+      count = check_errors(edit model, duty, opening, paragraphs[used..])
+      used += count
+      checked += 1
+      if count > 0 { refused += 1 }
+    }
+  }
+
+  if routines.all(routine => routine.limits.all(limit => limit is none)) { return ("", used) }
+  (", {checked.with_noun("argument", "arguments")} checked, {refused} refused", used)
 }
 
 fn warning_text(id: Int, idle: Idle) -> Text {
@@ -110,8 +167,8 @@ fn warning_text(id: Int, idle: Idle) -> Text {
 }
 
 // Accounts for each paragraph of the report in turn, so that nothing else can be in it.
-fn check_sample(seed: Int, most_thrown: Int) {
-  sample = samples.sample(seed)
+fn check_sample(seed: Int, most_thrown: Int, may_have_limits: Bool = false) {
+  sample = samples.sample(seed, may_have_limits)
   var model = Model(sample)
   output = printed_report(sample.text)
   paragraphs = output.split_text("\n\n").map(paragraph => paragraph.lines())
@@ -120,7 +177,7 @@ fn check_sample(seed: Int, most_thrown: Int) {
   expect paragraphs[0].size == sample.routines.size
   for id, routine in sample.routines {
     check_signature(edit model, id, routine, paragraphs[0][id], most_thrown)
-    for idle in model.idle_names(routine.body, routine.parameters.size) {
+    for idle in model.idle_names(routine.body, model.widest_callbacks(routine)) {
       warnings.push(warning_text(id, idle))
     }
   }
@@ -133,15 +190,18 @@ fn check_sample(seed: Int, most_thrown: Int) {
 
   var kept = 0, broken = 0
   for id, routine in sample.routines {
-    if routine.promise is none { continue }
-    count = rest.count(lines => lines[0].starts_with("f:{routine.line}:"))
-    if check_errors(edit model, id, routine, rest[..count]) { broken += 1 } else { kept += 1 }
+    promise = routine.promise else continue
+    opening = "f:{routine.line}:4: error: f{id} promises {promise_text(routine, promise)}, but may "
+    count =
+      check_errors(edit model, Duty { owner: id, nodes: routine.body, promise }, opening, rest)
+    if count > 0 { broken += 1 } else { kept += 1 }
     rest = rest[count..]
   }
 
-  expect rest.map(lines => lines.join("\n")).join("\n\n")
+  (ending, error_count) = check_arguments(edit model, rest)
+  expect rest[error_count..].map(lines => lines.join("\n")).join("\n\n")
     == "{sample.routines.size} functions, {kept.with_noun("promise", "promises")} kept, "
-      + "{broken} broken, {warnings.size.with_noun("warning", "warnings")}"
+      + "{broken} broken, {warnings.size.with_noun("warning", "warnings")}{ending}"
 }
 
 test "signatures, verdicts, chains, warnings and totals agree with the model" (seed: u32) {
@@ -157,6 +217,16 @@ test "and so do those of a sample with a great many different calls" {
 test "and so do those of the first 2000 samples" {
   set_time_limit(120s)
   for seed in 0..2000 { check_sample(seed, most_thrown: 2) }
+}
+
+test "they agree when parameters have limits too" (seed: u32) {
+  set_time_limit(120s)
+  check_sample(seed, most_thrown: 1, may_have_limits: true)
+}
+
+test "and so do those of the first 2000 samples with limits" {
+  set_time_limit(120s)
+  for seed in 0..2000 { check_sample(seed, most_thrown: 1, may_have_limits: true) }
 }
 
 // Otherwise a change to the samples could leave a part of the report with nothing to compare.
@@ -190,6 +260,22 @@ test "those samples have every kind of declaration, and their reports every kind
   for phrase in phrases { expect texts.count(text => text.contains(phrase)) >= 5 }
 }
 
+test "the samples with limits have every kind of error that involves one" {
+  set_time_limit(120s)
+  reports = List.filled_by(2000, seed => {
+    printed_report(samples.sample(seed, may_have_limits: true).text)
+  })
+
+  paragraphs = reports.flat_map(text => text.split_text("\n\n").map(each => "{each}"))
+  kind = each(" promises ", " needs ")
+  errors = paragraphs.filter(paragraph => paragraph.contains(kind))
+  for phrase in ["may call", " if ", "allowed to read", "allowed to throw", ", E", "as above"] {
+    expect errors.count(error => error.contains(phrase)) >= 5
+  }
+
+  expect reports.count(text => text.contains("arguments checked, 0 refused")) >= 5
+}
+
 table LineBreak | text: Str {
   lf            | "\n"
   cr_lf         | "\r\n"
@@ -213,7 +299,7 @@ fn LineEnd.text(self) -> Text {
 }
 
 test "comments and line breaks of any kind change nothing in a report" (seed: u32, ends: LineEnds) {
-  plain = samples.sample(seed).text
+  plain = samples.sample(seed, may_have_limits: seed % 2 == 1).text
   var dressed = ""
   for at, line in plain.lines() { dressed.add("{line}{ends[at % ends.size].text()}") }
   expect printed_report(dressed) == printed_report(plain)

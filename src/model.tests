@@ -1,6 +1,8 @@
 // A slow model of the language, which shares no code with the checker. It has no summaries: it
 // works a function out again for each list of callbacks that it's given.
-import ./samples { Clause, Node, Routine, Sample, effect_count, effect_name, first_exception }
+import ./samples {
+  Argument, Clause, Node, Promise, Routine, Sample, effect_count, effect_name, first_exception,
+}
 
 // `by` is the position of the outside callback that had the effect, or -1 for the program itself.
 pub data Deed { effect: Int, by: Int }
@@ -32,6 +34,19 @@ pub fn callbacks_throwing(arity: Int, thrown: [Deed]) -> List<List<Deed>> {
 
 pub fn Model.is_under(self, effect: Int, name: Int) -> Bool {
   effect == name or (@sample.parents[effect] is some(parent) and @is_under(parent, name))
+}
+
+// Takes from the routine's callbacks whatever their limits don't allow.
+pub fn Model.within_limits(self, routine: Routine, callbacks: [List<Deed>]) -> List<List<Deed>> {
+  List.filled_by(callbacks.size, position => callbacks[position].filter(deed => {
+    limit = routine.limits[position] else return true
+    limit.any(item => @is_under(deed.effect, item.effect))
+  }))
+}
+
+// Callbacks that do all that the routine's limits allow.
+pub fn Model.widest_callbacks(self, routine: Routine) -> List<List<Deed>> {
+  @within_limits(routine, worst_callbacks(routine.parameters.size))
 }
 
 pub fn Model.clause_for(self, clauses: [Clause], effect: Int) -> Int? {
@@ -102,16 +117,16 @@ pub fn Model.deeds(edit self, nodes: [Node], callbacks: [List<Deed>]) -> List<De
 pub data Idle { line: Int, position: Int, name: Int, is_thrown: Bool }
 
 // Returns them in the order of the text.
-pub fn Model.idle_names(edit self, nodes: [Node], arity: Int) -> List<Idle> {
+pub fn Model.idle_names(edit self, nodes: [Node], callbacks: [List<Deed>]) -> List<Idle> {
   var idle = List<Idle>()
   for node in nodes {
     if node.kind is :call(_, arguments) {
-      for argument in arguments { idle.append(@idle_names(argument.nodes, arity)) }
+      for argument in arguments { idle.append(@idle_names(argument.nodes, callbacks)) }
     }
 
     :attempt(body, clauses) = node.kind else continue
-    idle.append(@idle_names(body, arity))
-    thrown = @deeds(body, worst_callbacks(arity)).map(deed => deed.effect)
+    idle.append(@idle_names(body, callbacks))
+    thrown = @deeds(body, callbacks).map(deed => deed.effect)
     for at, clause in clauses {
       for position, name in clause.names {
         named = thrown.filter(effect => @is_under(effect, name))
@@ -120,30 +135,56 @@ pub fn Model.idle_names(edit self, nodes: [Node], arity: Int) -> List<Idle> {
         }
       }
 
-      idle.append(@idle_names(clause.body, arity))
+      idle.append(@idle_names(clause.body, callbacks))
     }
   }
 
   idle
 }
 
-// Returns what the routine does with these callbacks, as an error words it.
-pub fn Model.actions(edit self, routine: Routine, callbacks: [List<Deed>]) -> Set<Text> {
-  Set.of(@deeds(routine.body, callbacks).map(deed => {
-    if deed.by >= 0 { "call {routine.parameters[deed.by]}" } else { effect_name(deed.effect) }
-  }))
+// Code that's written in the routine `owner`, and what it may do. That's the routine's body and
+// its promise, or an argument and its parameter's limit.
+pub data Duty { owner: Int, nodes: List<Node>, promise: Promise, argument: Argument? = none }
+
+// An argument for the parameter at `position` of `callee`, which has a limit.
+pub data Passed { callee: Int, position: Int, argument: Argument }
+
+// Returns them in the order of the text, whether or not they're ever reached.
+pub fn Model.limited_arguments(self, nodes: [Node]) -> List<Passed> {
+  var passed = List<Passed>()
+  for node in nodes {
+    if node.kind is :call(callee, arguments) {
+      for position, argument in arguments {
+        if @sample.routines[callee].limits[position] is not none {
+          passed.push(Passed { callee, position, argument })
+        }
+
+        passed.append(@limited_arguments(argument.nodes))
+      }
+    }
+
+    :attempt(body, clauses) = node.kind else continue
+    passed.append(@limited_arguments(body + clauses.flat_map(clause => clause.body)))
+  }
+
+  passed
 }
 
-// Returns what the routine does that it has promised not to, as the report words it.
-pub fn Model.forbidden(edit self, routine: Routine) -> Set<Text> {
+// An error names a callback that has no limit, and otherwise the effect.
+fn deed_text(routine: Routine, deed: Deed) -> Text {
+  is_unlimited = deed.by >= 0 and routine.limits[deed.by] is none
+  if is_unlimited { "call {routine.parameters[deed.by]}" } else { effect_name(deed.effect) }
+}
+
+// Returns what the code does against its duty with these callbacks, as an error words it.
+pub fn Model.forbidden(edit self, duty: Duty, callbacks: [List<Deed>]) -> Set<Text> {
+  routine = copy @sample.routines[duty.owner]
   var forbidden = Set<Text>()
-  promise = routine.promise else return forbidden
-  for deed in @deeds(routine.body, worst_callbacks(routine.parameters.size)) {
-    if deed.by >= 0 {
-      if not promise.may_call.has(deed.by) { forbidden.add("call {routine.parameters[deed.by]}") }
-    } else if not promise.allowed.any(allowed => @is_under(deed.effect, allowed)) {
-      forbidden.add(effect_name(deed.effect))
-    }
+  for deed in @deeds(duty.nodes, callbacks) {
+    if duty.promise.may_call.has(deed.by) { continue }
+    text = deed_text(routine, deed)
+    is_listed = duty.promise.allowed.any(allowed => @is_under(deed.effect, allowed))
+    if text.starts_with("call ") or not is_listed { forbidden.add(text) }
   }
 
   forbidden

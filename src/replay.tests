@@ -1,8 +1,8 @@
 // Follows a printed chain of calls through a sample with real closures, to see that each step is
 // one that the program can take, and is worded for what it is.
-import ./model { Deed, Model }
+import ./model { Deed, Duty, Model }
 import ./reader { read_effect }
-import ./samples { Clause, Kind, Node, Routine }
+import ./samples { Argument, Clause, Kind, Node, Routine }
 
 type Role = body | extern_body | block_argument | name_argument | outside
 
@@ -23,18 +23,23 @@ data Taken { text: Text, frame: Int, callback: Int? }
 // `around` has the handlers that an exception from here would have to get past.
 data Walk { here: Closure, around: List<List<Clause>> = [], taken: List<Taken> = [] }
 
-// Returns whether the steps lead from the function to each of the actions, when it's given these
-// callbacks, with no handler on the way that stops one.
+// Returns whether the steps lead from the duty's code to each of the actions, when its function is
+// given these callbacks, with no handler on the way that stops one.
 pub fn replay(
   edit model: Model,
-  function: Int,
+  duty: Duty,
   given: [List<Deed>],
   steps: [Text],
   actions: [Text],
 ) -> Bool {
-  scope = given.map(deeds => Closure { role: :outside, owner: function, frame: 0, deeds })
-  here = body_of(model.sample.routines[function], function, 0, scope)
+  scope = given.map(deeds => Closure { role: :outside, owner: duty.owner, frame: 0, deeds })
+  role: Role = if duty.argument is some(argument) { role_of(argument) } else { :body }
+  here = Closure { role, owner: duty.owner, frame: 0, nodes: copy duty.nodes, scope }
   follow(edit model, Walk { here }, steps, actions)
+}
+
+fn role_of(argument: Argument) -> Role {
+  if argument.is_name { :name_argument } else { :block_argument }
 }
 
 fn body_of(routine: Routine, owner: Int, frame: Int, take scope: List<Closure>) -> Closure {
@@ -78,16 +83,13 @@ fn follow(edit model: Model, take walk: Walk, steps: [Text], actions: [Text]) ->
       })
     :callback(position) => {
       walk.here = copy here.scope[position]
-      if walk.here.role is :outside {
-        return rest.is_empty() and actions.join(", ") == "call {parameters[position]}"
-      }
+      if walk.here.role is :outside { return walk.ends_at_callback(model, position, rest, actions) }
     }
     :call(function, arguments) => {
       var scope = List<Closure>()
       for argument in arguments {
-        role: Role = if argument.is_name { :name_argument } else { :block_argument }
         deeds = model.deeds(argument.nodes, callbacks)
-        scope.push(Closure { ..here, role, nodes: copy argument.nodes, deeds })
+        scope.push(Closure { ..here, role: role_of(argument), nodes: copy argument.nodes, deeds })
       }
 
       walk.here = body_of(model.sample.routines[function], function, walk.taken.size, scope)
@@ -101,6 +103,21 @@ fn follow(edit model: Model, take walk: Walk, steps: [Text], actions: [Text]) ->
   }
 
   follow(edit model, walk, rest, actions)
+}
+
+// A callback from outside ends the chain, unless it has a limit. Then one more step is at the first
+// item that allows the actions.
+fn Walk.ends_at_callback(self, model: Model, position: Int, rest: [Text], actions: [Text]) -> Bool {
+  routine = model.sample.routines[@here.owner]
+  name = routine.parameters[position]
+  limit = routine.limits[position] else return rest.is_empty() and actions == ["call {name}"]
+  [last] = rest else return false
+  words = "{name} is allowed to {actions.join(", ").replace(", throw", ",")}"
+  actions.map(read_effect).all(effect => {
+    limit.first_where(each => model.is_under(effect, each.effect)) is some(item)
+      and last == "  f:{item.line}:1: {words}"
+      and @around.all(clauses => model.gets_past(clauses, effect))
+  })
 }
 
 // Returns each run of earlier steps that went from this place to its function's callback.

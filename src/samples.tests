@@ -16,15 +16,19 @@ pub type Kind =
 pub data Node { line: Int, kind: Kind }
 
 // An argument that's written as a name has one node, which calls it.
-pub data Argument { is_name: Bool, nodes: List<Node> }
+pub data Argument { line: Int, is_name: Bool, nodes: List<Node> }
 
 pub data Clause { line: Int, names: List<Int>, body: List<Node>, rethrows: Bool }
 
 pub data Promise { allowed: List<Int>, may_call: List<Int> }
 
+// One item of a parameter's limit.
+pub data Item { line: Int, effect: Int }
+
 pub data Routine {
   line: Int,
   parameters: List<Text>,
+  limits: List<List<Item>?>,
   promise: Promise?,
   is_extern: Bool = false,
   body: List<Node>,
@@ -33,7 +37,13 @@ pub data Routine {
 pub data Sample { text: Text, parents: List<Int?>, routines: List<Routine> }
 
 // `parameters` are those of the function that's being written.
-type Writer { rng: random.Rng, lines: List<Text>, arities: List<Int>, parameters: List<Text> }
+type Writer {
+  rng: random.Rng,
+  may_have_limits: Bool,
+  lines: List<Text>,
+  arities: List<Int>,
+  parameters: List<Text>,
+}
 
 pub fn effect_name(effect: Int) -> Text {
   if effect >= first_exception {
@@ -45,8 +55,15 @@ pub fn effect_name(effect: Int) -> Text {
   }
 }
 
-pub fn sample(seed: Int) -> Sample {
-  var writer = Writer { rng: random.new(u64(seed)), lines: [], arities: [0], parameters: [] }
+pub fn sample(seed: Int, may_have_limits: Bool = false) -> Sample {
+  var writer = Writer {
+    rng: random.new(u64(seed)),
+    may_have_limits,
+    lines: [],
+    arities: [0],
+    parameters: [],
+  }
+
   var parents: List<Int?> = [none, none], declarations: List<Text> = ["resource r"]
   for id in first_exception..effect_count {
     parent = writer.rng.between(first_exception - 1, id - 1)
@@ -83,8 +100,20 @@ fn Writer.routine(edit self, id: Int) -> Routine {
     @parameters[hider] = "f{@rng.below(@arities.size)}"
   }
 
-  head = "fn f{id}({@parameters.join(", ")})"
-  if @rng.chance(0.15) { return @extern_routine(head) }
+  is_extern = @rng.chance(0.15)
+  line = @line(if is_extern { "extern fn f{id}(" } else { "fn f{id}(" })
+  var limits = List<List<Item>?>()
+  for name in copy @parameters { limits.push(@parameter(name)) }
+  routine = Routine {
+    line,
+    parameters: copy @parameters,
+    limits,
+    promise: none,
+    is_extern,
+    body: [],
+  }
+
+  if is_extern { return Routine { ..routine, body: @extern_body() } }
 
   var promise: Promise? = none, promise_text = ""
   if @rng.chance(0.85) {
@@ -95,13 +124,31 @@ fn Writer.routine(edit self, id: Int) -> Routine {
     promise = listed
   }
 
-  line = @line("{head} {promise_text} \{")
+  _ = @line(") {promise_text} \{")
   body = @block(3)
   _ = @line("}")
-  Routine { line, parameters: copy @parameters, promise, body }
+  Routine { ..routine, promise, body }
 }
 
-fn Writer.extern_routine(edit self, head: Str) -> Routine {
+// Returns the parameter's limit.
+fn Writer.parameter(edit self, name: Str) -> List<Item>? {
+  if not @may_have_limits or @rng.chance(0.3) {
+    _ = @line("{name},")
+    return none
+  }
+
+  var items = List<Item>()
+  count = @rng.below(4)
+  _ = @line(if count == 0 { "{name} pure," } else { "{name} only" })
+  for _ in 0..count {
+    effect = @rng.below(effect_count)
+    items.push(Item { line: @line("{effect_name(effect)},"), effect })
+  }
+
+  items
+}
+
+fn Writer.extern_body(edit self) -> List<Node> {
   listed = @allowance()
   var items = List<(Text, Kind)>(), body = List<Node>()
   for effect in listed.allowed { items.push((effect_name(effect), :declared(effect))) }
@@ -110,12 +157,12 @@ fn Writer.extern_routine(edit self, head: Str) -> Routine {
   }
 
   @rng.shuffle(edit items)
-  line = @line("extern {head} {if items.is_empty() { "pure" } else { "may" }}")
+  _ = @line(") {if items.is_empty() { "pure" } else { "may" }}")
   for at, (text, kind) in items {
     body.push(Node { line: @line(if at < items.size - 1 { "{text}," } else { "{text}" }), kind })
   }
 
-  Routine { line, parameters: copy @parameters, promise: none, is_extern: true, body }
+  body
 }
 
 fn Writer.allowance(edit self) -> Promise {
@@ -169,20 +216,20 @@ fn Writer.argument(edit self, callee: Int, depth: Int) -> Argument {
   if not @parameters.is_empty() and @rng.chance(0.4) {
     position = @rng.below(@parameters.size)
     node = Node { line: @line("{@parameters[position]},"), kind: :callback(position) }
-    return Argument { is_name: true, nodes: [node] }
+    return Argument { line: node.line, is_name: true, nodes: [node] }
   }
 
   function = @visible_function()
   if @arities[function] == 0 and @rng.chance(0.5) {
     node = Node { line: @line("f{function},"), kind: :call(function, []) }
-    return Argument { is_name: true, nodes: [node] }
+    return Argument { line: node.line, is_name: true, nodes: [node] }
   }
 
   // A chain is abridged where it goes through the same function twice.
-  _ = @line("fn \{")
+  line = @line("fn \{")
   nodes = if depth > 0 and @rng.chance(0.3) { [@call(callee, depth - 1)] } else { @block(depth) }
   _ = @line("},")
-  Argument { is_name: false, nodes }
+  Argument { line, is_name: false, nodes }
 }
 
 fn Writer.attempt(edit self, depth: Int) -> Node {
