@@ -3,7 +3,7 @@ import ./inference { invents_nothing, misses_nothing }
 import ./limits { Limits, allows, describes, is_within_limits, limit_of }
 import ./meaning { Callbacks, Deed, Depth, block_deeds }
 import ./program { Operation, Parameter, Program, Promise }
-import ./promises { Fault }
+import ./promises { Fault, is_real_breach }
 import ./summary { Summary }
 
 // `function` passes `block` for the parameter at `position` of `callee`.
@@ -51,8 +51,24 @@ pub fn limited_arguments(program: Program) -> List<Argument> {
   claim every argument: Argument { result.has(argument) == is_limited(program, argument) }
 
   var found = List<Argument>()
-  for block in program.blocks {
-    for statement in block.statements {
+  for id, block in program.blocks {
+    invariant every argument: Argument {
+      found.has(argument) == any done in 0..id {
+        any statement in program.blocks[done].statements {
+          passes(program, program.blocks[done].function, statement.operation, argument)
+        }
+      }
+    }
+
+    spec before = found
+    for position, statement in block.statements {
+      invariant every argument: Argument {
+        found.has(argument)
+          == (before.has(argument) or any done in 0..position {
+            passes(program, block.function, block.statements[done].operation, argument)
+          })
+      }
+
       found.append(passed_by(program, block.function, statement.operation))
     }
   }
@@ -102,6 +118,20 @@ pub fn excesses(
 
   // It's accepted if it stays within the limit, and not otherwise.
   claim result.is_empty() == fits(program, argument)
+
+  // Each thing that it's blamed for is beyond the limit, and can really happen.
+  claim every fault in result {
+    fault.position < summaries[argument.block].terms.size and every subject in fault.subjects {
+      is_real_breach(
+        program,
+        argument.function,
+        argument.block,
+        argument.promise(program),
+        summaries[argument.block].terms[fault.position],
+        subject,
+      )
+    }
+  }
 
   promises.breaches(program, summaries, limits, argument.block, argument.promise(program))
 }

@@ -1,6 +1,6 @@
 // A handler only runs if it catches something, which can depend on what a callback throws. These
 // are the conditions that say when.
-import ./meaning { Callbacks, Deed, callback_deeds, worst_callbacks }
+import ./meaning { Callbacks, callback_deeds }
 
 // The callback at this position may throw one of the exceptions.
 pub data Condition { callback: Size, exceptions: Set<Size> } where not exceptions.is_empty()
@@ -21,16 +21,6 @@ pub spec fn is_met(requirement: Requirement, given: Callbacks) -> Bool {
 
 pub spec fn any_is_met(alternatives: Alternatives, given: Callbacks) -> Bool {
   any requirement in alternatives.requirements { is_met(requirement, given) }
-}
-
-// No requirement is impossible, since each of its conditions names an exception.
-pub proof fn worst_callbacks_meet(requirement: Requirement) {
-  claim is_met(requirement, worst_callbacks())
-
-  prove every condition in requirement.conditions { holds(condition, worst_callbacks()) } by {
-    thrown = Deed { effect: condition.exceptions.key_at(0), by: condition.callback }
-    prove callback_deeds(worst_callbacks(), condition.callback).has(thrown)
-  }
 }
 
 fn Condition.implies(self, other: Condition) -> Bool {

@@ -1,6 +1,8 @@
 // Finds the handlers that catch nothing, whatever callbacks are passed within their limits.
 import ./inference { invents_nothing, misses_nothing }
-import ./limits { Limits, describes, is_within_limits, leads_to }
+import ./limits {
+  Limits, are_actions_of, describes, is_within_limits, summary_is_exact_within_limits,
+}
 import ./meaning { Callbacks, Deed, Depth, block_deeds }
 import ./program { Caught, Handler, Operation, Program, descends, goes_to }
 import ./summary { Action, Summary }
@@ -43,18 +45,6 @@ spec fn is_reported(idle: [IdleHandler], name: Caught) -> Bool {
   any handler in idle { handler.name == name }
 }
 
-// Whether the actions lead to just the effects that the block can have within the limits.
-spec fn are_actions_of(program: Program, limits: Limits, block: Size, actions: [Action]) -> Bool {
-  every effect: Size {
-    (any action in actions { leads_to(limits, action, effect) })
-      == any depth: Depth, given: Callbacks, deed: Deed {
-        is_within_limits(program, limits.function, given)
-          and block_deeds(program, depth.levels, block, given).has(deed)
-          and deed.effect == effect
-      }
-  }
-}
-
 // Returns them in the order of the source.
 pub fn idle_handlers(program: Program, summaries: [Summary]) -> List<IdleHandler> {
   proved require misses_nothing(program, summaries), invents_nothing(program, summaries)
@@ -71,8 +61,26 @@ pub fn idle_handlers(program: Program, summaries: [Summary]) -> List<IdleHandler
   var idle = List<IdleHandler>()
   first = program.blocks.first() else return idle
   var limits = Limits(program, first.function)
-  for block in program.blocks {
-    for statement in block.statements {
+  for id, block in program.blocks {
+    invariant describes(limits, program)
+    invariant every name: Caught {
+      is_reported(idle, name) == any done in 0..id {
+        any statement in program.blocks[done].statements {
+          is_idle_in(program, program.blocks[done].function, statement.operation, name)
+        }
+      }
+    }
+
+    spec before = idle
+    for position, statement in block.statements {
+      invariant describes(limits, program)
+      invariant every name: Caught {
+        is_reported(idle, name)
+          == (is_reported(before, name) or any done in 0..position {
+            is_idle_in(program, block.function, block.statements[done].operation, name)
+          })
+      }
+
       if statement.operation is not :attempt(_, _) { continue }
       if limits.function != block.function { limits = Limits(program, block.function) }
       idle.append(idle_in(program, summaries, limits, statement.operation))
@@ -97,6 +105,7 @@ fn idle_in(
   var idle = List<IdleHandler>()
   :attempt(body, handlers) = operation else return idle
   actions = limits.possible_actions(summaries[body])
+  proof summary_is_exact_within_limits(program, summaries, limits, body)
   for position, handler in handlers {
     for name in handler.names {
       reason =

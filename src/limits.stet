@@ -1,5 +1,7 @@
 // What a function's callbacks may do. A summary describes any callbacks, so a function is judged by
 // the part of it that callbacks within its limits can bring about.
+part proofs/limits
+
 import ./conditions { Condition, Requirement }
 import ./meaning { Callbacks, Deed, callback_deeds }
 import ./program { Effects, Limit, Program, descends }
@@ -74,12 +76,28 @@ pub fn Limits.new(program: Program, function: Size) -> Limits {
 
   var allowed = Map<Size, List<Bool>>()
   for position, parameter in program.functions[function].parameters {
-    if parameter.limit is some(limit) {
-      allowed[position] = program.effects.families(limit.effects())
+    invariant every done: Size {
+      allowed.has(done) == (done < position and limit_of(program, function, done) is not none)
     }
+
+    invariant every done: Size, effect: Size {
+      if allowed.get(done) is some(flags) {
+        (effect < flags.size and flags[effect]) == may_have(program, function, done, effect)
+      }
+    }
+
+    if parameter.limit is some(limit) { allowed[position] = allowed_by(program.effects, limit) }
   }
 
   Limits { function, allowed }
+}
+
+fn allowed_by(effects: Effects, limit: Limit) -> List<Bool> {
+  claim every effect: Size {
+    (effect < result.size and result[effect]) == allows(effects, limit, effect)
+  }
+
+  effects.families(limit.effects())
 }
 
 fn Limits.admit(self, position: Size, effect: Size) -> Bool {
@@ -111,6 +129,12 @@ pub fn Limits.narrowed(self, requirement: Requirement) -> Requirement {
 
 // Returns the actions that a block can take with callbacks within the limits.
 pub fn Limits.possible_actions(self, summary: Summary) -> List<Action> {
+  claim every effect: Size {
+    (any action in result { leads_to(self, action, effect) }) == any term in summary.terms {
+      is_possible(self, term.requirement) and leads_to(self, term.action, effect)
+    }
+  }
+
   var actions = List<Action>()
   for term in summary.terms {
     if @can_meet(term.requirement) { actions.push(term.action) }

@@ -90,6 +90,7 @@ pub spec fn descends(effects: Effects, effect: Int, ancestor: Int) -> Bool {
 // takes one pass, where walking up from each effect would take as many as the hierarchy is deep.
 pub fn Effects.families(self, ancestors: [Size]) -> List<Bool> {
   claim result.size == @list.size
+  claim every ancestor in ancestors { ancestor < @list.size }
   claim every effect in 0..@list.size {
     result[effect] == any ancestor in ancestors { descends(self, effect, ancestor) }
   }

@@ -1,4 +1,6 @@
-// Decides whether a function keeps its promise.
+// Decides whether a function keeps its promise, or an argument its limit.
+part proofs/promises
+
 import ./inference { invents_nothing, misses_nothing }
 import ./limits { Limits, describes, is_possible, is_within_limits, leads_to, limit_of }
 import ./meaning { Callbacks, Deed, Depth, block_deeds, callback_deeds }
@@ -66,7 +68,7 @@ spec fn is_forbidden(
 
 // Whether there are callbacks within the limits with which the block really does what the term
 // predicts, against the promise, and that deed is the one that the subject names.
-spec fn is_real_breach(
+pub spec fn is_real_breach(
   program: Program,
   function: Size,
   block: Size,
@@ -167,9 +169,27 @@ pub fn breaches(
   terms = summaries[block].terms
   listed = program.effects.families(promise.effects)
   for position, term in terms {
+    invariant if not found.is_empty() {
+      not keeps_promise(program, limits.function, block, promise)
+    }
+
+    invariant if found.is_empty() {
+      every done in 0..position { is_blameless(program.effects, limits, promise, terms[done]) }
+    }
+
     if not limits.can_meet(term.requirement) { continue }
-    subjects = forbidden_subjects(limits, promise, listed, term.action)
+    subjects = forbidden_subjects(program.effects, limits, promise, listed, term.action)
+    prove every subject in subjects {
+      is_real_breach(program, limits.function, block, promise, term, subject)
+    } by {
+      forbidden_subject_is_real(program, summaries, limits, block, promise, term, subject)
+    }
+
     if not subjects.is_empty() { found.push(Fault { position, subjects }) }
+  }
+
+  if found.is_empty() {
+    proof blameless_block_is_accounted_for(program, summaries, limits, block, promise)
   }
 
   found
@@ -177,11 +197,20 @@ pub fn breaches(
 
 // `listed` has a flag for each effect: whether the promise covers it.
 fn forbidden_subjects(
+  effects: Effects,
   limits: Limits,
   promise: Promise,
   listed: [Bool],
   action: Action,
 ) -> List<Subject> {
+  proved require every effect in 0..listed.size {
+    listed[effect] == is_listed(effects, promise, effect)
+  }
+
+  claim every subject: Subject {
+    result.has(subject) == is_forbidden(effects, limits, promise, action, subject)
+  }
+
   match action {
     :effect(effect) => if listed[effect] { [] } else { [:effect(effect)] }
     :callback(position, caught) => {
@@ -189,6 +218,13 @@ fn forbidden_subjects(
       allowed = limits.allowed.get(position) else return [:callback(position)]
       var subjects = List<Subject>()
       for effect, is_allowed in allowed {
+        invariant every subject: Subject {
+          subjects.has(subject)
+            == (subject is :effect(done)
+              and done < effect
+              and is_forbidden(effects, limits, promise, action, subject))
+        }
+
         if is_allowed and not listed[effect] and not caught.has(effect) {
           subjects.push(:effect(effect))
         }

@@ -80,6 +80,10 @@ fn Report.write_refusals<E>(self, limited: [Argument], print: fn(Str) fails E) -
     result == limited.count(argument => not arguments.fits(@program, argument))
   }
 
+  claim if succeeds {
+    (result > 0) == any argument in limited { not arguments.fits(@program, argument) }
+  }
+
   first = limited.first() else return 0
   var limits = Limits(@program, first.function), refused = 0
   for argument in limited {

@@ -1,0 +1,102 @@
+// Why the verdict is right. Whatever is forbidden really happens with the widest callbacks, among
+// which one with no limit has some effect that no handler catches and no promise lists.
+part of promises
+
+import ../limits { possible_is_predicted, predicted_is_possible, widest_callbacks, widest_deed }
+import ../transfer { block_predicts }
+
+// Whether the term can't be blamed for anything.
+spec fn is_blameless(effects: Effects, limits: Limits, promise: Promise, term: Term) -> Bool {
+  not is_possible(limits, term.requirement) or every subject: Subject {
+    not is_forbidden(effects, limits, promise, term.action, subject)
+  }
+}
+
+// This says more than `is_promised`: a listed effect mustn't come from a callback with no limit.
+spec fn is_accounted_for(
+  program: Program,
+  function: Size,
+  promise: Promise,
+  given: Callbacks,
+  deed: Deed,
+) -> Bool {
+  (any callback in promise.callbacks { callback_deeds(given, callback).has(deed) })
+    or (is_listed(program.effects, promise, deed.effect)
+      and (deed.by is none or any callback: Size {
+        limit_of(program, function, callback) is not none
+          and callback_deeds(given, callback).has(deed)
+      }))
+}
+
+proof fn blameless_block_is_accounted_for(
+  program: Program,
+  summaries: [Summary],
+  limits: Limits,
+  block: Size,
+  promise: Promise,
+) {
+  require misses_nothing(program, summaries), describes(limits, program), block < summaries.size
+  require every term in summaries[block].terms {
+    is_blameless(program.effects, limits, promise, term)
+  }
+
+  claim every depth: Depth, given: Callbacks, deed: Deed {
+    if is_within_limits(program, limits.function, given)
+        and block_deeds(program, depth.levels, block, given).has(deed) {
+      is_accounted_for(program, limits.function, promise, given, deed)
+    }
+  } by {
+    prove block_predicts(summaries, block, given, deed)
+    prove every term in summaries[block].terms {
+      if predicts(term, given, deed) {
+        is_accounted_for(program, limits.function, promise, given, deed)
+      }
+    } by {
+      predicted_is_possible(program, limits, term, given, deed)
+      prove not is_forbidden(program.effects, limits, promise, term.action, :effect(deed.effect))
+      prove if term.action is :callback(position, _) {
+        not is_forbidden(program.effects, limits, promise, term.action, :callback(position))
+      }
+    }
+  }
+}
+
+proof fn forbidden_subject_is_real(
+  program: Program,
+  summaries: [Summary],
+  limits: Limits,
+  block: Size,
+  promise: Promise,
+  term: Term,
+  subject: Subject,
+) {
+  require invents_nothing(program, summaries), describes(limits, program)
+  require every allowed in promise.effects { allowed < program.effects.list.size }
+  require block < summaries.size and summaries[block].terms.has(term)
+  require is_possible(limits, term.requirement)
+  require is_forbidden(program.effects, limits, promise, term.action, subject)
+  claim is_real_breach(program, limits.function, block, promise, term, subject)
+
+  effect = match (subject, term.action) {
+    (:effect(blamed), _) => blamed
+    (_, :callback(_, caught)) => one_not_in(caught, program.effects.list.size)
+    else => 0
+  }
+
+  possible_is_predicted(program, limits, term, effect)
+  deed = widest_deed(term.action, effect)
+  prove block_predicts(summaries, block, widest_callbacks(limits), deed)
+  prove not is_listed(program.effects, promise, effect)
+  prove not is_promised(program.effects, promise, widest_callbacks(limits), deed)
+}
+
+// A set can't have all of a run of numbers that's longer than its size.
+spec fn one_not_in(set: Set<Size>, least: Size) -> Size {
+  require least <= 1 << 48
+  claim result >= least and not set.has(result)
+
+  numbers = range_list(0, set.size + 1).map(number => Size(least + number))
+  if numbers.first_where(number => not set.has(number)) is some(missing) { return missing }
+  proof pigeonhole(numbers, number => number, set.keys())
+  least
+}
