@@ -1,4 +1,6 @@
 // Decides whether the arguments for limited parameters stay within their limits.
+part proofs/arguments
+
 import ./inference { invents_nothing, misses_nothing }
 import ./limits { Limits, allows, describes, is_within_limits, limit_of }
 import ./meaning { Callbacks, Deed, Depth, block_deeds }

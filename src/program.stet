@@ -49,6 +49,30 @@ pub data Block {
 // The body of function number n is block number n.
 pub data Program { effects: Effects, functions: List<Function>, blocks: List<Block> }
 
+pub spec fn belongs_to(program: Program, block: Size, function: Size) -> Bool {
+  block < program.blocks.size and program.blocks[block].function == function
+}
+
+// Whether each block is marked with the function that it's written in, as the resolver leaves them.
+pub spec fn is_well_scoped(program: Program) -> Bool {
+  (every function in 0..program.functions.size { belongs_to(program, function, function) })
+    and every block in program.blocks {
+      every statement in block.statements {
+        is_well_scoped_in(program, block.function, statement.operation)
+      }
+    }
+}
+
+pub spec fn is_well_scoped_in(program: Program, function: Size, operation: Operation) -> Bool {
+  match operation {
+    :effect(_) | :callback(_) => true
+    :call(callee, arguments) => callee < program.functions.size
+      and every argument in arguments { belongs_to(program, argument, function) }
+    :attempt(body, handlers) => belongs_to(program, body, function)
+      and every handler in handlers { belongs_to(program, handler.body, function) }
+  }
+}
+
 pub fn Program.has_limits(self) -> Bool {
   @functions.any(function => function.parameters.any(parameter => parameter.limit is not none))
 }

@@ -1,4 +1,5 @@
 import ./parser
+import ./samples
 
 fn resolved(source: Str) -> Program { resolve(parser.parse(source)) }
 
@@ -22,6 +23,11 @@ test "arguments become blocks, and a parameter hides a function" {
   expect operations(blocks[3]) == [:callback(0)] and blocks[3].role == :named_argument
   expect operations(blocks[4]) == [:call(2, [])]
   expect operations(blocks[5]) == [:callback(0)] and blocks[5].role == :literal_argument
+}
+
+// The proof that limits are never exceeded starts from this.
+test "each block is marked with the function that it's written in" (seed: u32) {
+  claim program.is_well_scoped(resolved(samples.sample(seed, may_have_limits: true).text))
 }
 
 test "an extern function may throw the descendants of what it declares" {
