@@ -53,15 +53,7 @@ pub fn limited_arguments(program: Program) -> List<Argument> {
   claim every argument: Argument { result.has(argument) == is_limited(program, argument) }
 
   var found = List<Argument>()
-  for id, block in program.blocks {
-    invariant every argument: Argument {
-      found.has(argument) == any done in 0..id {
-        any statement in program.blocks[done].statements {
-          passes(program, program.blocks[done].function, statement.operation, argument)
-        }
-      }
-    }
-
+  for block in program.blocks {
     spec before = found
     for position, statement in block.statements {
       invariant every argument: Argument {

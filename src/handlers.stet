@@ -73,7 +73,6 @@ pub fn idle_handlers(program: Program, summaries: [Summary]) -> List<IdleHandler
 
     spec before = idle
     for position, statement in block.statements {
-      invariant describes(limits, program)
       invariant every name: Caught {
         is_reported(idle, name)
           == (is_reported(before, name) or any done in 0..position {

@@ -173,10 +173,6 @@ pub fn breaches(
       not keeps_promise(program, limits.function, block, promise)
     }
 
-    invariant if found.is_empty() {
-      every done in 0..position { is_blameless(program.effects, limits, promise, terms[done]) }
-    }
-
     if not limits.can_meet(term.requirement) { continue }
     subjects = forbidden_subjects(program.effects, limits, promise, listed, term.action)
     prove every subject in subjects {

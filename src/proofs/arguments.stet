@@ -2,7 +2,7 @@
 // its limits only passes ones that are within its callee's, and so on down every chain of calls.
 part of arguments
 
-import ../meaning { callback_deeds, passed }
+import ../meaning { passed }
 import ../program { belongs_to, is_well_scoped, is_well_scoped_in }
 
 // Whether no limited parameter is given a callback that can go beyond its limit, in the runs of a
@@ -79,10 +79,6 @@ proof fn block_respects_limits(
   prove every statement in program.blocks[block].statements {
     operation_respects_limits(program, reach, depth - 1, statement.operation, given)
   } by {
-    prove every argument: Argument {
-      if passes(program, function, statement.operation, argument) { is_limited(program, argument) }
-    }
-
     statement_respects_limits(program, reach, depth - 1, function, statement.operation, given)
   }
 }
@@ -141,13 +137,4 @@ proof fn passed_is_within_limits(
   }
 
   claim is_within_limits(program, callee, passed(program, reach.levels, blocks, given))
-
-  inner = passed(program, reach.levels, blocks, given)
-  prove every position: Size, deed: Deed {
-    if callback_deeds(inner, position).has(deed) {
-      position < blocks.size
-        and block_deeds(program, reach.levels, blocks[position], given).has(deed)
-        and fits(program, Argument { function, block: blocks[position], callee, position })
-    }
-  }
 }

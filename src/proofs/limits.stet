@@ -6,7 +6,6 @@ import ../conditions { holds, is_met }
 import ../inference { invents_nothing, misses_nothing }
 import ../meaning { Depth, block_deeds, own_deed, worst_callbacks }
 import ../summary { Term, predicts }
-import ../transfer { block_predicts }
 
 // Each of these callbacks has every effect that its limit admits.
 pub spec fn widest_callbacks(limits: Limits) -> Callbacks {
@@ -113,12 +112,6 @@ pub proof fn summary_is_exact_within_limits(
     }
   } by {
     possible_is_predicted(program, limits, term, effect)
-    prove block_predicts(
-      summaries,
-      block,
-      widest_callbacks(limits),
-      widest_deed(term.action, effect),
-    )
   }
 
   prove every depth: Depth, given: Callbacks, deed: Deed {
@@ -129,7 +122,6 @@ pub proof fn summary_is_exact_within_limits(
       }
     }
   } by {
-    prove block_predicts(summaries, block, given, deed)
     prove every term in terms {
       if predicts(term, given, deed) {
         is_possible(limits, term.requirement) and leads_to(limits, term.action, deed.effect)

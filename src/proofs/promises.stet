@@ -46,7 +46,6 @@ proof fn blameless_block_is_accounted_for(
       is_accounted_for(program, limits.function, promise, given, deed)
     }
   } by {
-    prove block_predicts(summaries, block, given, deed)
     prove every term in summaries[block].terms {
       if predicts(term, given, deed) {
         is_accounted_for(program, limits.function, promise, given, deed)
@@ -87,7 +86,6 @@ proof fn forbidden_subject_is_real(
   deed = widest_deed(term.action, effect)
   prove block_predicts(summaries, block, widest_callbacks(limits), deed)
   prove not is_listed(program.effects, promise, effect)
-  prove not is_promised(program.effects, promise, widest_callbacks(limits), deed)
 }
 
 // A set can't have all of a run of numbers that's longer than its size.
