@@ -53,6 +53,7 @@ pub fn limited_arguments(program: Program) -> List<Argument> {
   claim every argument: Argument { result.has(argument) == is_limited(program, argument) }
 
   var found = List<Argument>()
+  if not program.has_limits() { return found }
   for block in program.blocks {
     spec before = found
     for position, statement in block.statements {

@@ -1,6 +1,5 @@
 // Chooses the errors for a block's faults, with one chain for each forbidden effect or callback.
 import ./chains { Step }
-import ./conditions { Requirement }
 import ./limits { Limits }
 import ./program { Program }
 import ./promises { Fault }
@@ -15,8 +14,8 @@ pub data Breach { subjects: List<Subject>, requirement: Text, chain: List<Step> 
 type Route {
   term: TermId,
   limit_step: Step? = none,
+  conditions: Int,
   length: Int,
-  requirement: Requirement,
   subjects: List<Subject>,
 }
 
@@ -28,13 +27,14 @@ pub fn explain(
   faults: [Fault],
 ) -> List<Breach> {
   var routes = faults.flat_map(fault => routes_of(program, summaries, limits, block, fault))
-  routes.sort_by(route => route.requirement.conditions.size)
+  routes.sort_by(route => route.conditions)
 
   var by_chain = Map<(Text, List<Step>), List<Subject>>()
   function = program.functions[limits.function]
   for chosen, subjects in one_for_each_subject(routes) {
     route = routes[chosen]
-    requirement = requirement_text(program.effects, function, route.requirement)
+    narrowed = limits.narrowed(summaries[block].terms[route.term.position].requirement)
+    requirement = requirement_text(program.effects, function, narrowed)
     var chain = chains.chain(summaries, route.term)
     if route.limit_step is some(step) { chain.push(step) }
     by_chain.get_or_insert((requirement, chain), []).extend(subjects)
@@ -54,8 +54,8 @@ fn routes_of(
   term = summaries[block].terms[fault.position]
   route = Route {
     term: TermId { block, position: fault.position },
+    conditions: term.requirement.conditions.size,
     length: term.trail.length,
-    requirement: limits.narrowed(term.requirement),
     subjects: [],
   }
 
@@ -95,7 +95,5 @@ fn one_for_each_subject(routes: [Route]) -> Map<Size, List<Subject>> {
 
 // A summary has its short chains first, but the step at a limit can make one longer than the next.
 fn Route.overtakes(self, earlier: Route) -> Bool {
-  earlier.limit_step is not none
-    and @requirement.conditions.size == earlier.requirement.conditions.size
-    and @length < earlier.length
+  earlier.limit_step is not none and @conditions == earlier.conditions and @length < earlier.length
 }

@@ -117,6 +117,7 @@ pub fn Limits.can_meet(self, requirement: Requirement) -> Bool {
 // Returns the requirement without the exceptions that the limits rule out. They have to let it be
 // met.
 pub fn Limits.narrowed(self, requirement: Requirement) -> Requirement {
+  if @allowed.is_empty() { return requirement }
   var narrowed = Requirement {}
   for condition in requirement.conditions {
     var exceptions = condition.exceptions

@@ -56,6 +56,7 @@ fn parse_parameter(edit input: Scanner) -> syntax.Parameter {
 // Reads `pure`, or `only` and a list of effects. Returns none if neither comes next.
 fn parse_limit(edit input: Scanner) -> List<Effect>? {
   var limit = List<Effect>()
+  if input.skip_to_token() is some(',' | ')') { return none }  // This is the usual case.
   if eat_keyword(edit input, "pure") { return limit }
   if not eat_keyword(edit input, "only") { return none }
   loop {

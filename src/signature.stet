@@ -1,6 +1,6 @@
 // Puts a function's summary into words.
 import ./conditions { Condition, Requirement }
-import ./program { Effects, Function, Parameter }
+import ./program { Effects, Function, Limit }
 import ./summary { Summary, Term }
 
 // Returns a line such as "retry(job): call job; if job throws Timeout: write log".
@@ -17,14 +17,20 @@ pub fn signature(effects: Effects, function: Function, summary: Summary) -> Text
   })
 
   inferred = if clauses.is_empty() { "pure" } else { clauses.join("; ") }
-  parameters = function.parameters.map(parameter => parameter_text(effects, parameter))
-  "{function.name.text}({parameters.join(", ")}): {inferred}"
+  var line = "{function.name.text}("
+  for position, parameter in function.parameters {
+    if position > 0 { line.add(", ") }
+    line.add(parameter.name)
+    if parameter.limit is some(limit) { line.add(" {limit_text(effects, limit)}") }
+  }
+
+  line.add("): {inferred}")
+  line
 }
 
-fn parameter_text(effects: Effects, parameter: Parameter) -> Text {
-  limit = parameter.limit else return parameter.name
+fn limit_text(effects: Effects, limit: Limit) -> Text {
   items = limit.items.map(item => effects.text(item.effect))
-  "{parameter.name} {if items.is_empty() { "pure" } else { "only {items.join(", ")}" }}"
+  if items.is_empty() { "pure" } else { "only {items.join(", ")}" }
 }
 
 // A summary only grows, so it may hold terms that later ones cover. This leaves those out, and
