@@ -2,14 +2,14 @@
 
 An effect checker for a small language. It infers what each function may read, write or throw, even
 through callbacks, and prints the signatures, the handlers that catch nothing, and a chain of calls
-for every broken promise.
+for every broken promise, and for every argument that goes beyond its parameter's limit.
 
     stet build                   # writes tmp/main
     tmp/main examples/shop.fx    # with no file, or with -, it reads standard input
 
-It exits with 0 if every promise is kept, 1 if one is broken, 2 if the input can't be read or isn't
-a valid program, and 3 if the output was lost. A warning doesn't change the exit code. As with other
-tools, a reader that goes away, such as `head`, ends it quietly with 141.
+It exits with 0 if all is well, 1 if a promise is broken or an argument is refused, 2 if the input
+can't be read or isn't a valid program, and 3 if the output was lost. A warning doesn't change the
+exit code. As with other tools, a reader that goes away, such as `head`, ends it quietly with 141.
 
 ## An example
 
@@ -68,8 +68,10 @@ that writes. And `subtotal` doesn't write the log, since its job never throws `T
 
     declaration = "resource" names
                 | "exception" names ["extends" name]
-                | "extern" "fn" name "(" [names] ")" ("pure" | "may" list)
-                | "fn" name "(" [names] ")" ["pure" | "only" list] block
+                | "extern" "fn" name "(" [parameters] ")" ("pure" | "may" list)
+                | "fn" name "(" [parameters] ")" ["pure" | "only" list] block
+    parameters  = parameter {"," parameter}
+    parameter   = name ["pure" | "only" effect {"," effect}]
     list        = item {"," item}
     item        = effect | "call" name
     effect      = "read" name | "write" name | "throw" name
@@ -97,6 +99,32 @@ Semicolons are optional, and `//` begins a comment. A line ends with LF, CR LF o
 In a signature, an effect such as `throw IoError` is exactly that exception. After `catching` or
 `throws`, a name stands for its descendants too, apart from those in `(not ...)`.
 
+## Limits
+
+A parameter, also of an `extern` function, may limit what its callback does. Here `compute` has to
+be pure, `job` may write `db` and throw `DbError` or a descendant, and `done` has no limit:
+
+    fn memo(compute pure) { ... }
+    fn attempt(job only write db, throw DbError, done) { ... }
+
+- Every argument for a limited parameter is checked, even if it's never called or its call is never
+  reached. Handlers inside the argument count, but those around the call or in the callee don't.
+- The passing function's own callbacks may do whatever their limits allow. One with no limit may do
+  anything, so no limit covers a call of it.
+- A function's promise and its handlers are judged only for callbacks within its limits, so
+  `fn apply(f pure) pure { f() }` is accepted. `only call f` still covers all that `f` does.
+- Callers go by what they really pass. A signature shows the limits, but what follows its colon
+  describes any callbacks.
+
+Refused arguments are reported after broken promises. If a limited callback is to blame for either,
+the error names its effects, and the chain ends at its limit:
+
+    f.fx:3:38: error: memo needs compute to be pure, but wide passes one that may write mail
+      f.fx:3:38: wide passed its own callback step for it
+      f.fx:3:19: step is allowed to write mail
+
+In a file that has a limit, the last line ends with counts, as in `1 argument checked, 1 refused`.
+
 ## What's proved, and what's tested
 
 ### Proved
@@ -105,36 +133,49 @@ The proofs start from the program once its names have been looked up, and compar
 the plain interpreter in src/meaning.stet. They hold for every program, all callbacks and any depth
 of recursion, whenever the checker returns an answer. They stop short of the report's words.
 
-- A function that's accepted as pure can reach no unhandled effect. One that's accepted with `only`
-  has no effects but those that it lists, and those of the callbacks that it lists.
-- A function that keeps its promise is accepted. For each thing that a function is blamed for, there
-  are callbacks with which it really does that, against its promise. They needn't be in the file,
-  and may have effects that it doesn't declare.
+- With callbacks within its limits, a function that's accepted as pure can reach no unhandled
+  effect. One that's accepted with `only` has no effects but those that it lists, and those of the
+  callbacks that it lists.
+- An argument is accepted exactly when its parameter's limit allows all that it can do, with the
+  passing function's callbacks within their own limits. No argument for a limited parameter is
+  overlooked.
+- If every argument is accepted, and a function is started with callbacks within its limits, then no
+  limited parameter is ever given a callback that can go beyond its limit, however many functions
+  pass it on. This supposes that each block is marked with the function that it's written in, which
+  is part of looking up names, and only tested.
+- A function that keeps its promise is accepted. For each thing that a promise or an argument is
+  found at fault for, there are callbacks within the limits with which it really does that, against
+  its list. They needn't be in the file, and one with no limit may have effects that the file
+  doesn't declare. Turning those faults into errors is only tested.
 - A handler removes only the exceptions that it names and their descendants.
 - The inferred effects are exact: none is missed, and each one can really happen with the callbacks
   of the call in question. So a noisy callback at one call never makes another caller impure.
 - A name in a `catch` is judged to catch nothing exactly when its `try` block can throw nothing that
-  would go to it, with any callbacks. No handler is overlooked.
+  would go to it, with any callbacks within their limits. No handler is overlooked.
 - The counts of promises kept and broken are right.
-- Exit code 0 means that every promise holds, and 1 means that one doesn't. If the input could be
-  read and no mistake is found in it, it gets one of the two, or 3 if its report was lost. This
-  leaves out a run that's ended early: by `--help` (0), a closed pipe (141), a panic (101) or a lack
-  of memory (102).
+- Exit code 0 means that every promise holds and every argument is within its limit, and 1 means
+  that one of them fails. If the input could be read and no mistake is found in it, it gets one of
+  the two, or 3 if its report was lost. This leaves out a run that's ended early: by `--help` (0), a
+  closed pipe (141), a panic (101) or a lack of memory (102).
 - If a mistake is found in the file, the exit code is 2 and no report is written. Finding the
   mistakes, and finding none in a valid program, is only tested.
 
 ### Only tested
 
 That leaves reading the input, parsing, looking up names, expanding `extern` declarations, which
-mistake is reported, the chains, a warning's reason, and all of the report's words and places.
+mistake is reported, the chains, a warning's reason, the counts of arguments, and all of the
+report's words and places.
 
 src/agreement.tests compares every line of the report with a separate slow model, on over 2,000
-generated programs. Those have up to seven functions, with up to two callbacks each, and include
-`extern` functions, functions with no promise, and parameters that hide functions.
+generated programs without limits, and as many that may have them. Those have up to seven functions,
+with up to two callbacks each, and include `extern` functions, functions with no promise, and
+parameters that hide functions.
 
 - Each signature is read back, and has to say just what the model does when the callbacks throw
-  nothing, any one or two exceptions, or all of them. Some programs are tried with every mix.
-- An error's condition has to be enough for its effect, and is only there if one is needed.
+  nothing, any one exception, or all of them. Programs without limits are also tried with any two,
+  and some with every mix.
+- An error's condition has to be within the limits and enough for its effect. It's only there if
+  callbacks that throw nothing aren't enough.
 - Each chain is followed with real closures, and with the weakest callbacks that meet its error's
   condition. A step that says "as above" has to work when earlier steps are put in its place.
 - The warnings, with their reasons, and the last line have to match word for word.
@@ -144,8 +185,8 @@ Mistakes are tested by examples, and by every pair from a list of faulty declara
 is short and a signature has no needless clause rests on examples alone.
 
 It isn't proved that the checker ends, or that it never panics. The scripts in test/ run it on large
-programs, recursions and hierarchies. Indexes and arithmetic are checked at run time where the
-compiler can't prove them, and a failed check exits with 101, which is never a verdict.
+programs, recursions, hierarchies and limits. Indexes and arithmetic are checked at run time where
+the compiler can't prove them, and a failed check exits with 101, which is never a verdict.
 
 ## Speed
 
@@ -156,10 +197,12 @@ A chain or a recursion of 100,000 functions takes under a second.
   to 5 seconds and over 1 GB.
 - Each name in a `catch` costs a pass over the declared effects. 4,000 handlers that each cover
   4,000 exceptions take 2 seconds.
+- So does each limited parameter, and each argument for one. A callback that's passed along 100,000
+  limited parameters, in a file with 3,000 exceptions, takes a second.
 - In a recursion, a statement is worked out again whenever a block that it runs changes. One call
   that passes 4,000 of the recursion's functions as arguments takes 3 seconds.
 - Time can be exponential where handlers that depend on a callback lead to one another, since each
   way through them is kept as a condition of its own. Twelve functions, each with two handlers that
   call the next, take 3 seconds, and fourteen take about a minute and have a report of 7 MB. That
   can happen even if the signature is short: ten levels of such handlers in one function of 1 KB
-  can take half a minute.
+  can take half a minute. The checker stays exact even then, so give untrusted input a time limit.

@@ -1,6 +1,6 @@
 #!/bin/sh
-# Runs $PROGRAM on large programs that have limits. A run takes a few seconds at most, and would take
-# minutes if it worked out a limit again for each parameter, handler or effect that it's used with.
+# Runs $PROGRAM on large programs that have limits. A run takes about a second at most, and would
+# take minutes if it worked out a limit again for each parameter, handler or effect that meets it.
 set -eu
 
 # Checks the program that an awk script prints: expects its exit code, and how its report ends.
