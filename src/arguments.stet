@@ -54,7 +54,16 @@ pub fn limited_arguments(program: Program) -> List<Argument> {
 
   var found = List<Argument>()
   if not program.has_limits() { return found }
-  for block in program.blocks {
+  for id, block in program.blocks {
+    // Without this, the proof takes a long search.
+    invariant every argument: Argument {
+      found.has(argument) == any done in 0..id {
+        any statement in program.blocks[done].statements {
+          passes(program, program.blocks[done].function, statement.operation, argument)
+        }
+      }
+    }
+
     spec before = found
     for position, statement in block.statements {
       invariant every argument: Argument {
