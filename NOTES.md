@@ -1,12 +1,14 @@
 # Notes
 
 ## Open questions about the spec
-- **Should an error's condition name exceptions that the callback's limit rules out?** Here it
-  doesn't. With `job only throw Timeout`, an effect in a `catch Error` is reported "if job throws
-  Timeout", while the signature still says "if job throws Error".
-- **Is a condition needed if it only repeats what a limited callback is blamed for?** Here it's
-  shown whenever the chain goes through a handler that depends on it. So a function that calls `job`
-  again in a `catch Timeout` "may throw Timeout if job throws Timeout".
+- **Should a chain stop where reading on would only lead back to its own error?** Here it doesn't,
+  since no error would then show the effect, against rule 4. In
+  `fn f(g) only call g { g(); f(fn { write log }) }`, the chain goes on past "f calls f". Where
+  several errors would form a circle, the one that's printed last goes on.
+- **Should a chain stop at a function that's reported for the same effect, but from another cause?**
+  Here it does, whatever that error's condition. If `retry` "may write log if job throws Timeout",
+  the chain for `retry(fn { write log })` stops at `retry`, and the block's own write only shows
+  once `retry` is mended.
 
 ## Rules that must always hold
 1. With callbacks within its limits, a function that's accepted as pure can reach no unhandled
@@ -16,7 +18,7 @@
    is only blamed for what it can really do, with the callbacks that it passes and with its
    function's own callbacks within their limits. So one that stays within its list is accepted.
 4. Every error for a promise or an argument comes with a chain of calls that really leads to the
-   effect.
+   effect. If it stops at another error, reading on comes to a chain that ends at that effect.
 5. A handler is reported as catching nothing exactly when its `try` block can throw nothing that
    would go to it, with callbacks within its function's limits.
 6. A file with a mistake in it gets a message that says where, and never a verdict.
@@ -25,6 +27,9 @@
    however many functions pass it on.
 8. The checker is exact. It neither gives up nor rounds up, however long that takes.
 9. A file with no limits pays nothing for them: its report doesn't mention them, and is no slower.
+10. Stopping chains and joining errors never changes which effects a promise or an argument is
+    blamed for, or on what conditions.
+11. A report with no chain to stop pays nothing for that, in its words or its speed.
 
 ## Other rules
 - Only the first mistake in a file is reported, which is the one nearest its start. But a mistake of
@@ -51,6 +56,17 @@
 - A broken promise or a refused argument gets one chain for each forbidden effect or callback, and
   exceptions that share a chain share an error. It's a short chain, but in a recursion it may not be
   the shortest.
+- A chain is chosen whole, and then stops at the first step that calls or passes a function whose
+  own promise is reported as broken for all of the error's effects. That step ends with the place of
+  that function's error. An error that says `may call job` keeps its whole chain.
+- Errors of one promise or argument that then have the same condition and steps become one. It's
+  printed where the first was, and names their effects in the order that they had.
+- An error's condition names only exceptions that the callback's limit allows. With
+  `job only throw Timeout`, an effect in a `catch Error` is reported "if job throws Timeout", while
+  the signature still says "if job throws Error".
+- A condition is shown whenever the chain, before it's stopped, goes through a handler that depends
+  on it. So a function that calls a limited `job` again in a `catch Timeout` "may throw Timeout if
+  job throws Timeout".
 - Errors for refused arguments come after those for broken promises, ordered by where each argument
   begins. An argument counts once in the last line, however many errors it has.
 - If a limited callback of the function at fault is to blame, the error names its effects. The chain
