@@ -1,14 +1,16 @@
 // Chooses the errors for a block's faults, with one chain for each forbidden effect or callback.
 import ./chains { Step }
 import ./limits { Limits }
+import ./outlines { Ending, Outlines }
 import ./program { Program }
 import ./promises { Fault }
 import ./signature { requirement_text }
 import ./summary { Subject, Summary, TermId }
 
 // What one chain leads to. There are several subjects if an extern function declares, or a limit
-// allows, an exception that has descendants.
-pub data Breach { subjects: List<Subject>, requirement: Text, chain: List<Step> }
+// allows, an exception that has descendants. The chain is the term's, and then any step at an item
+// in a limit.
+pub data Breach { subjects: List<Subject>, requirement: Text, term: TermId, limit_step: Step? }
 
 // One way to reach the subjects: a term's chain, and then any step at an item in a limit.
 type Route {
@@ -25,22 +27,62 @@ pub fn explain(
   limits: Limits,
   block: Size,
   faults: [Fault],
+  edit outlines: Outlines,
 ) -> List<Breach> {
   var routes = faults.flat_map(fault => routes_of(program, summaries, limits, block, fault))
   routes.sort_by(route => route.conditions)
 
-  var by_chain = Map<(Text, List<Step>), List<Subject>>()
+  var breaches = List<Breach>()
   function = program.functions[limits.function]
   for chosen, subjects in one_for_each_subject(routes) {
     route = routes[chosen]
     narrowed = limits.narrowed(summaries[block].terms[route.term.position].requirement)
     requirement = requirement_text(program.effects, function, narrowed)
-    var chain = chains.chain(summaries, route.term)
-    if route.limit_step is some(step) { chain.push(step) }
-    by_chain.get_or_insert((requirement, chain), []).extend(subjects)
+    breaches.push(Breach { subjects, requirement, term: route.term, limit_step: route.limit_step })
   }
 
-  by_chain.map((key, subjects) => Breach { subjects, requirement: key.0, chain: key.1 })
+  // Only exceptions can share a chain.
+  if breaches.count(breach => breach.is_thrown(program)) < 2 { return breaches }
+  one_for_each_chain(summaries, breaches, edit outlines)
+}
+
+fn Breach.is_thrown(self, program: Program) -> Bool {
+  @subjects[0] is :effect(effect) and program.effects.list[effect].verb is :throw
+}
+
+pub fn Breach.chain(self, summaries: [Summary]) -> List<Step> {
+  var chain = chains.chain(summaries, @term)
+  if @limit_step is some(step) { chain.push(step) }
+  chain
+}
+
+// Joins the breaches that have the same requirement and the same whole chain. Chains can be long,
+// so their steps are only compared if they end alike and aren't known to be the same.
+fn one_for_each_chain(
+  summaries: [Summary],
+  breaches: [Breach],
+  edit outlines: Outlines,
+) -> List<Breach> {
+  var ends = List<(Ending, Size?)>(), twins = Map<(Ending, Size?), Set<TermId>>()
+  for breach in breaches {
+    outline = outlines.outline(summaries, breach.term)
+    end = (outline.ending, breach.limit_step?.at)
+    twins.get_or_insert(end, Set()).add(outline.twin)
+    ends.push(end)
+  }
+
+  var joined = List<Breach>(), positions = Map<(Text, (Ending, Size?), List<Step>), Size>()
+  for at, breach in breaches {
+    steps = if twins[ends[at]].size > 1 { breach.chain(summaries) } else { [] }
+    position = positions.get_or_insert((breach.requirement, ends[at], steps), joined.size)
+    if position == joined.size {
+      joined.push(breach)
+    } else {
+      joined[position].subjects.extend(breach.subjects)
+    }
+  }
+
+  joined
 }
 
 // A callback that has a limit gets a route for each item that's to blame, in the limit's order.

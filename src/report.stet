@@ -1,11 +1,12 @@
 // Writes out all that was found in a program.
 import ./arguments { Argument, every_argument_fits }
-import ./blame
+import ./blame { Breach }
 import ./handlers { IdleHandler }
 import ./inference { invents_nothing, misses_nothing }
 import ./limits { Limits }
+import ./outlines { Outlines }
 import ./program { Function, Program, Promise }
-import ./promises { Fault, every_promise_holds, has_promise }
+import ./promises { every_promise_holds, has_promise }
 import ./signature { signature }
 import ./source { Source }
 import ./summary { Subject, Summary }
@@ -47,7 +48,7 @@ pub fn write_report<E>(source: Source, program: Program, print: fn(Str) fails E)
   if not idle.is_empty() { print("") }
   for handler in idle { print(report.warning(handler)) }
 
-  var totals = Totals { idle_handlers: idle.size }
+  var totals = Totals { idle_handlers: idle.size }, outlines = Outlines()
   for id, function in program.functions {
     invariant counts_promises(totals, program, id)
     invariant (totals.broken_promises > 0)
@@ -60,13 +61,14 @@ pub fn write_report<E>(source: Source, program: Program, print: fn(Str) fails E)
       totals.kept_promises += 1
     } else {
       totals.broken_promises += 1
-      report.write_errors(report.promise_opening(function, promise), limits, id, faults, print)
+      breaches = blame.explain(program, report.summaries, limits, id, faults, edit outlines)
+      report.write_errors(report.promise_opening(function, promise), id, breaches, print)
     }
   }
 
   limited = arguments.limited_arguments(program)
   totals.checked_arguments = limited.size
-  totals.refused_arguments = report.write_refusals(limited, print)
+  totals.refused_arguments = report.write_refusals(limited, edit outlines, print)
 
   if not program.functions.is_empty() { print("") }
   print(totals_text(program, totals))
@@ -74,7 +76,12 @@ pub fn write_report<E>(source: Source, program: Program, print: fn(Str) fails E)
 }
 
 // Prints the errors for the arguments that go beyond their limits, and returns how many of them do.
-fn Report.write_refusals<E>(self, limited: [Argument], print: fn(Str) fails E) -> Int {
+fn Report.write_refusals<E>(
+  self,
+  limited: [Argument],
+  edit outlines: Outlines,
+  print: fn(Str) fails E,
+) -> Int {
   proved require misses_nothing(@program, @summaries), invents_nothing(@program, @summaries)
   claim if succeeds {
     result == limited.count(argument => not arguments.fits(@program, argument))
@@ -91,7 +98,8 @@ fn Report.write_refusals<E>(self, limited: [Argument], print: fn(Str) fails E) -
     faults = arguments.excesses(@program, @summaries, limits, argument)
     if faults.is_empty() { continue }
     refused += 1
-    @write_errors(@argument_opening(argument), limits, argument.block, faults, print)
+    breaches = blame.explain(@program, @summaries, limits, argument.block, faults, edit outlines)
+    @write_errors(@argument_opening(argument), argument.block, breaches, print)
   }
 
   refused
@@ -108,18 +116,17 @@ fn Report.warning(self, handler: IdleHandler) -> Text {
 fn Report.write_errors<E>(
   self,
   opening: Str,
-  limits: Limits,
   block: Size,
-  faults: [Fault],
+  breaches: [Breach],
   print: fn(Str) fails E,
 ) {
-  function = @program.functions[limits.function]
-  for breach in blame.explain(@program, @summaries, limits, block, faults) {
+  function = @program.functions[@program.blocks[block].function]
+  for breach in breaches {
     actions = breach.subjects.map(subject => @subject_text(function, subject))
     condition = if breach.requirement.is_empty() { "" } else { " {breach.requirement}" }
     print("")
     print("{opening} {actions.join(", ")}{condition}")
-    for step in breach.chain {
+    for step in breach.chain(@summaries) {
       print("  {@source.place(step.at)}: {step.text(@program, breach.subjects)}")
     }
   }

@@ -125,6 +125,14 @@ test "an extern's exception and its descendants share a chain" {
   expect steps(program_text) == ["f calls g", "g is declared to throw Error, Timeout"]
 }
 
+test "an extern's exceptions that take different ways have different chains" {
+  program_text = `extern fn g() may throw Error fn f() pure { try { g() } catch Io {}; g() }`
+  expect headings(program_text) == """
+    error: f promises to be pure, but may throw Error, throw Timeout
+    error: f promises to be pure, but may throw Io
+    """
+}
+
 test "a chain that doubles at each of 100 levels is shown briefly" {
   var program_text = `fn f() pure { t100(fn { write log }) } fn t0(g) { g() }`
   for level in 0..100 {
