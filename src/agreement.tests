@@ -1,6 +1,8 @@
 // Checks whole reports against the model, on generated programs.
+import ./cutter
 import ./model { Deed, Duty, Idle, Model, callbacks_throwing, worst_callbacks }
 import ./parser
+import ./program { Program }
 import ./reader { Condition }
 import ./replay { replay }
 import ./report
@@ -8,12 +10,36 @@ import ./resolver
 import ./samples { Promise, Routine, effect_name, first_exception }
 import ./source { Source }
 
-fn printed_report(text: Str) -> Text {
+fn report_on(source: Source, program: Program) -> Text {
   var output = ""
-  source = Source("f", text)
-  program = resolver.resolve(parser.parse(source.text()))
   _ = report.write_report(source, program, line => output.add("{line}\n"))
   output
+}
+
+fn printed_report(text: Str) -> Text {
+  source = Source("f", text)
+  report_on(source, resolver.resolve(parser.parse(source.text())))
+}
+
+fn paragraphs_with(output: Str, phrase: Str) -> List<Text> {
+  output.split_text("\n\n").filter(each => each.contains(phrase)).map(each => "{each}")
+}
+
+// Returns the errors with their whole chains. A chain can only stop at another function's promise,
+// so these come from reports on the program without its other promises.
+fn whole_errors(text: Str) -> List<Text> {
+  source = Source("f", text)
+  var program = resolver.resolve(parser.parse(text)), errors = List<Text>()
+  promises = program.functions.map(function => copy function.promise)
+  for edit function in program.functions { function.promise = none }
+  for id, promise in promises {
+    if promise is none { continue }
+    program.functions[id].promise = promise
+    errors.append(paragraphs_with(report_on(source, program), ", but may "))
+    program.functions[id].promise = none
+  }
+
+  errors + paragraphs_with(report_on(source, program), " needs ")
 }
 
 // Returns the ways for the callbacks to throw `most` exceptions or fewer in all, and the way in
@@ -188,6 +214,14 @@ fn check_sample(seed: Int, most_thrown: Int, may_have_limits: Bool = false) {
     rest = rest[1..]
   }
 
+  // The errors are those that have whole chains, once they're cut.
+  whole = whole_errors(sample.text)
+  printed = rest[..rest.size - 1].map(lines => lines.join("\n"))
+  expect printed == cutter.cut(whole)
+  cutter.check_reading_on(printed)
+
+  uncut = whole.map(error => error.lines()) + rest.last_items(1)
+  rest = uncut[..]
   var kept = 0, broken = 0
   for id, routine in sample.routines {
     promise = routine.promise else continue
@@ -255,6 +289,8 @@ test "those samples have every kind of declaration, and their reports every kind
     "passed its own",
     " catches E",
     "as above",
+    "f1, which breaks",
+    "for it, which breaks",
   ]
 
   for phrase in phrases { expect texts.count(text => text.contains(phrase)) >= 5 }
@@ -269,9 +305,8 @@ test "the samples with limits have every kind of error that involves one" {
   paragraphs = reports.flat_map(text => text.split_text("\n\n").map(each => "{each}"))
   kind = each(" promises ", " needs ")
   errors = paragraphs.filter(paragraph => paragraph.contains(kind))
-  for phrase in ["may call", " if ", "allowed to read", "allowed to throw", ", E", "as above"] {
-    expect errors.count(error => error.contains(phrase)) >= 5
-  }
+  phrases = ["may call", " if ", "allowed to read", "allowed to throw", ", E", "as above", "breaks"]
+  for phrase in phrases { expect errors.count(error => error.contains(phrase)) >= 5 }
 
   expect reports.count(text => text.contains("arguments checked, 0 refused")) >= 5
 }

@@ -1,5 +1,5 @@
 // Chooses the errors for a block's faults, with one chain for each forbidden effect or callback.
-import ./chains { Step }
+import ./chains { Chain, Step }
 import ./limits { Limits }
 import ./outlines { Ending, Outlines }
 import ./program { Program }
@@ -50,9 +50,9 @@ fn Breach.is_thrown(self, program: Program) -> Bool {
   @subjects[0] is :effect(effect) and program.effects.list[effect].verb is :throw
 }
 
-pub fn Breach.chain(self, summaries: [Summary]) -> List<Step> {
-  var chain = chains.chain(summaries, @term)
-  if @limit_step is some(step) { chain.push(step) }
+pub fn Breach.chain(self, summaries: [Summary], stops_at: fn(Size) -> Bool) -> Chain {
+  var chain = chains.chain(summaries, @term, stops_at)
+  if chain.stopped_at is none and @limit_step is some(step) { chain.steps.push(step) }
   chain
 }
 
@@ -73,7 +73,7 @@ fn one_for_each_chain(
 
   var joined = List<Breach>(), positions = Map<(Text, (Ending, Size?), List<Step>), Size>()
   for at, breach in breaches {
-    steps = if twins[ends[at]].size > 1 { breach.chain(summaries) } else { [] }
+    steps = if twins[ends[at]].size > 1 { breach.chain(summaries, _ => false).steps } else { [] }
     position = positions.get_or_insert((breach.requirement, ends[at], steps), joined.size)
     if position == joined.size {
       joined.push(breach)

@@ -13,11 +13,15 @@ pub type Event =
 
 pub data Step { block: Size, at: Size, event: Event }
 
-// Returns the steps from the term's block to its action, outermost first.
+// If the chain stops short of its action, `stopped_at` is the function that its last step calls.
+pub data Chain { steps: List<Step>, stopped_at: Size? = none }
+
+// Returns the steps from the term's block to its action, outermost first, or as far as the first
+// call of a function that it `stops_at`.
 //
 // The way from a function to its callback is spelled out only once, since functions that each use
 // the last one twice would otherwise double the chain at every level.
-pub fn chain(summaries: [Summary], start: TermId) -> List<Step> {
+pub fn chain(summaries: [Summary], start: TermId, stops_at: fn(Size) -> Bool) -> Chain {
   var steps = List<Step>(), pending: List<TermId> = [start], shown = Set<TermId>()
   while pending.pop() is some(id) {
     term = summaries[id.block].terms[id.position]
@@ -42,9 +46,10 @@ pub fn chain(summaries: [Summary], start: TermId) -> List<Step> {
     }
 
     steps.push(Step { block: id.block, at: term.trail.at, event })
+    if event is :calls(callee) and stops_at(callee) { return Chain { steps, stopped_at: callee } }
   }
 
-  steps
+  Chain { steps }
 }
 
 // `subjects` are what the step's chain leads to.

@@ -15,7 +15,7 @@ test "outlines agree with the chains that they stand for" {
       for position in 0..summary.terms.size {
         id = TermId { block, position }
         outline = outlines.outline(summaries, id)
-        chain = chains.chain(summaries, id)
+        chain = chains.chain(summaries, id, _ => false).steps
         for (other, other_chain) in seen {
           if outline.twin == other.twin {
             twins += 1

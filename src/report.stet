@@ -1,6 +1,7 @@
 // Writes out all that was found in a program.
 import ./arguments { Argument, every_argument_fits }
 import ./blame { Breach }
+import ./chains { Chain }
 import ./handlers { IdleHandler }
 import ./inference { invents_nothing, misses_nothing }
 import ./limits { Limits }
@@ -9,6 +10,7 @@ import ./program { Function, Program, Promise }
 import ./promises { every_promise_holds, has_promise }
 import ./signature { signature }
 import ./source { Source }
+import ./stops { Stops }
 import ./summary { Subject, Summary }
 
 pub data Totals {
@@ -48,7 +50,8 @@ pub fn write_report<E>(source: Source, program: Program, print: fn(Str) fails E)
   if not idle.is_empty() { print("") }
   for handler in idle { print(report.warning(handler)) }
 
-  var totals = Totals { idle_handlers: idle.size }, outlines = Outlines()
+  var totals = Totals { idle_handlers: idle.size }
+  var broken = List<(Size, List<Breach>)>(), outlines = Outlines(), stops = Stops()
   for id, function in program.functions {
     invariant counts_promises(totals, program, id)
     invariant (totals.broken_promises > 0)
@@ -62,13 +65,19 @@ pub fn write_report<E>(source: Source, program: Program, print: fn(Str) fails E)
     } else {
       totals.broken_promises += 1
       breaches = blame.explain(program, report.summaries, limits, id, faults, edit outlines)
-      report.write_errors(report.promise_opening(function, promise), id, breaches, print)
+      stops.add_broken_promise(id, breaches.flat_map(breach => breach.subjects))
+      broken.push((id, breaches))
     }
+  }
+
+  for (id, breaches) in broken {
+    opening = report.promise_opening(program.functions[id])
+    report.write_errors(opening, id, breaches, edit stops, print)
   }
 
   limited = arguments.limited_arguments(program)
   totals.checked_arguments = limited.size
-  totals.refused_arguments = report.write_refusals(limited, edit outlines, print)
+  totals.refused_arguments = report.write_refusals(limited, edit outlines, edit stops, print)
 
   if not program.functions.is_empty() { print("") }
   print(totals_text(program, totals))
@@ -80,6 +89,7 @@ fn Report.write_refusals<E>(
   self,
   limited: [Argument],
   edit outlines: Outlines,
+  edit stops: Stops,
   print: fn(Str) fails E,
 ) -> Int {
   proved require misses_nothing(@program, @summaries), invents_nothing(@program, @summaries)
@@ -99,7 +109,7 @@ fn Report.write_refusals<E>(
     if faults.is_empty() { continue }
     refused += 1
     breaches = blame.explain(@program, @summaries, limits, argument.block, faults, edit outlines)
-    @write_errors(@argument_opening(argument), argument.block, breaches, print)
+    @write_errors(@argument_opening(argument), argument.block, breaches, edit stops, print)
   }
 
   refused
@@ -118,6 +128,7 @@ fn Report.write_errors<E>(
   opening: Str,
   block: Size,
   breaches: [Breach],
+  edit stops: Stops,
   print: fn(Str) fails E,
 ) {
   function = @program.functions[@program.blocks[block].function]
@@ -126,13 +137,25 @@ fn Report.write_errors<E>(
     condition = if breach.requirement.is_empty() { "" } else { " {breach.requirement}" }
     print("")
     print("{opening} {actions.join(", ")}{condition}")
-    for step in breach.chain(@summaries) {
-      print("  {@source.place(step.at)}: {step.text(@program, breach.subjects)}")
-    }
+    chain = breach.chain(@summaries, callee => stops.try_stop(block, breach.subjects, callee))
+    @write_chain(chain, breach.subjects, print)
   }
 }
 
-fn Report.promise_opening(self, function: Function, promise: Promise) -> Text {
+fn Report.write_chain<E>(self, chain: Chain, subjects: [Subject], print: fn(Str) fails E) {
+  for position, step in chain.steps {
+    var line = "  {@source.place(step.at)}: {step.text(@program, subjects)}"
+    if position == chain.steps.size - 1 and chain.stopped_at is some(callee) {
+      place = @source.place(@program.functions[callee].name.at)
+      line.add(", which breaks its own promise at {place}")
+    }
+
+    print(line)
+  }
+}
+
+fn Report.promise_opening(self, function: Function) -> Text {
+  promise = function.promise else panic("the function has broken a promise")
   "{@source.place(function.name.at)}: error: {function.name.text} promises "
     + "{@promise_text(function, promise)}, but may"
 }

@@ -278,3 +278,57 @@ test "a callback is checked each time that it's passed on, even to the same func
   expect headings(`extern fn memo(a pure) pure fn via(b) { memo(b) } fn f(c pure) { via(c) }`)
     == "error: memo needs a to be pure, but via passes one that may call b"
 }
+
+test "a chain stops at the first broken promise, even one whose error comes later" {
+  expect steps("fn f() pure \{ g() }\nfn g() pure \{ h() }\nfn h() pure \{ write log }") == [
+    "f calls g, which breaks its own promise at f:3:4",
+    "g calls h, which breaks its own promise at f:4:4",
+    "h writes log",
+  ]
+}
+
+test "a chain that stops has no step at a limit, and one for `may call` doesn't stop" {
+  expect steps(`fn run(a only write log) pure { a() } fn f(b only write log) pure { run(b) }`)[2..]
+    == ["f calls run, which breaks its own promise at f:2:4"]
+  expect steps(`fn run(a) pure { a() } fn f(a) pure { run(a) }`)[1..]
+    == ["f calls run", "run calls its callback a", "f passed its own callback a for it"]
+}
+
+test "a chain stops on its way to a callback, whatever the other error's condition" {
+  helper = `fn retry(a) only call a { try { a() } catch Timeout { write log } }`
+  expect steps(helper + `fn f() pure { retry(fn { write log }) }`)[2..]
+    == ["f calls retry, which breaks its own promise at f:2:4"]
+}
+
+test "a chain doesn't stop at a function that's only reported for an argument that it passes" {
+  expect steps(`fn f() pure { g() } fn g() { memo(fn { write log }) } fn memo(a pure) pure { a() }`)
+    .all(step => not step.contains("breaks"))
+}
+
+test "a chain doesn't stop at its own error, but may further on, and an argument's may there" {
+  expect steps("fn f(a) only call a \{ a(); f(g) }\nfn g() pure \{ write log }") == [
+    "f calls f",
+    "f calls its callback a",
+    "f passed g for it, which breaks its own promise at f:3:4",
+    "g writes log",
+  ]
+
+  expect steps(`fn f() pure { memo(f); write log } fn memo(a pure) {}`)
+    == ["f writes log", "f passed f for it, which breaks its own promise at f:2:4"]
+}
+
+test "of errors that would only lead to one another, the last goes on to the effect" {
+  lines = [
+    `fn walk(a) only call a { a(); again() }`,
+    `fn again() pure { start() }`,
+    `fn start() pure { walk(fn { write log }) }`,
+  ]
+
+  expect steps(lines.join("\n")) == [
+    "walk calls again, which breaks its own promise at f:3:4",
+    "again calls start, which breaks its own promise at f:4:4",
+    "start calls walk",
+    "walk calls its callback a",
+    "the block in start writes log",
+  ]
+}

@@ -52,6 +52,10 @@ pub fn Action.subject(self) -> Subject {
   }
 }
 
+pub fn Subject.effect_id(self) -> Size? {
+  if self is :effect(effect) { effect } else { none }
+}
+
 // Returns what's left of the action once the exceptions have been caught.
 pub fn Action.without(self, exceptions: Set<Size>) -> Action? {
   claim every given: Callbacks, deed: Deed {
