@@ -94,7 +94,7 @@ pub fn Step.text(self, program: Program, subjects: [Subject]) -> Text {
   }
 }
 
-// Effects that share a chain have the same verb.
+// Effects that share a whole chain have the same verb.
 fn verb_and_targets(program: Program, subjects: [Subject]) -> (Verb, Text) {
   effects = subjects.filter_map(subject => {
     if subject is :effect(id) { program.effects.list[id] } else { none }

@@ -1,5 +1,5 @@
-// A slow model of where chains stop. It works on the text of errors that have their whole chains,
-// and shares no code with the checker.
+// A slow model of where chains stop, and which errors then become one. It works on the text of
+// errors that have their whole chains, and shares no code with the checker.
 
 // `opening` is the heading up to "may", and `promiser` is the function whose promise is broken.
 data Error {
@@ -63,7 +63,22 @@ pub fn cut(whole_errors: [Text]) -> List<Text> {
     }
   }
 
-  errors.map(error => error.text())
+  var joined = List<Error>()
+  for error in errors {
+    same = joined.find_where(each => {
+      each.opening == error.opening
+        and each.condition == error.condition
+        and each.steps == error.steps
+    })
+
+    if same is some(first) {
+      joined[first].actions.extend(error.actions)
+    } else {
+      joined.push(error)
+    }
+  }
+
+  joined.map(error => error.text())
 }
 
 // Goes from each printed error to the places that it gives, as a reader would, and expects to come

@@ -1,7 +1,7 @@
 // Writes out all that was found in a program.
 import ./arguments { Argument, every_argument_fits }
 import ./blame { Breach }
-import ./chains { Chain }
+import ./findings { Finding, findings_of }
 import ./handlers { IdleHandler }
 import ./inference { invents_nothing, misses_nothing }
 import ./limits { Limits }
@@ -132,19 +132,19 @@ fn Report.write_errors<E>(
   print: fn(Str) fails E,
 ) {
   function = @program.functions[@program.blocks[block].function]
-  for breach in breaches {
-    actions = breach.subjects.map(subject => @subject_text(function, subject))
-    condition = if breach.requirement.is_empty() { "" } else { " {breach.requirement}" }
+  for finding in findings_of(@summaries, block, breaches, edit stops) {
+    actions = finding.subjects.map(subject => @subject_text(function, subject))
+    condition = if finding.requirement.is_empty() { "" } else { " {finding.requirement}" }
     print("")
     print("{opening} {actions.join(", ")}{condition}")
-    chain = breach.chain(@summaries, callee => stops.try_stop(block, breach.subjects, callee))
-    @write_chain(chain, breach.subjects, print)
+    @write_chain(finding, print)
   }
 }
 
-fn Report.write_chain<E>(self, chain: Chain, subjects: [Subject], print: fn(Str) fails E) {
+fn Report.write_chain<E>(self, finding: Finding, print: fn(Str) fails E) {
+  chain = finding.chain
   for position, step in chain.steps {
-    var line = "  {@source.place(step.at)}: {step.text(@program, subjects)}"
+    var line = "  {@source.place(step.at)}: {step.text(@program, finding.subjects)}"
     if position == chain.steps.size - 1 and chain.stopped_at is some(callee) {
       place = @source.place(@program.functions[callee].name.at)
       line.add(", which breaks its own promise at {place}")

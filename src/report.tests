@@ -332,3 +332,31 @@ test "of errors that would only lead to one another, the last goes on to the eff
     "the block in start writes log",
   ]
 }
+
+test "errors that stop alike become one, where the first was" {
+  helper = `fn g() only write disk { write log; write disk; throw Io; read disk }`
+  expect headings(`fn f() pure { g() }` + helper).starts_with("""
+    error: f promises to be pure, but may write log, throw Io, read disk
+    error: f promises to be pure, but may write disk
+    error: g
+    """)
+}
+
+test "errors that stop alike stay apart if their conditions differ" {
+  handled = `try { a() } catch Io { write log; read log } catch Timeout { read disk }`
+  helper = "fn g(a) only call a \{ {handled}; write disk }"
+  expect headings(`fn f(b) only call b { g(b) }` + helper).starts_with("""
+    error: f promises only to call b, but may write disk
+    error: f promises only to call b, but may write log, read log if b throws Io
+    error: f promises only to call b, but may read disk if b throws Timeout
+    error: g
+    """)
+}
+
+test "exceptions stop one by one, unless they share their whole chain" {
+  callers = `fn g() only throw Io { h() } fn f() pure { g() }`
+  expect steps(callers + `fn h() { throw Timeout; throw Io }`)[2..]
+    == ["f calls g, which breaks its own promise at f:2:4", "f calls g", "g calls h", "h throws Io"]
+  expect steps(callers + `extern fn h() may throw Error`)[2..]
+    == ["f calls g", "g calls h", "h is declared to throw Error, Io, Timeout"]
+}

@@ -1,0 +1,35 @@
+// Turns a block's breaches into the errors that are printed: it stops their chains, and joins those
+// that then read alike.
+import ./blame { Breach }
+import ./chains { Chain }
+import ./stops { Stops }
+import ./summary { Subject, Summary }
+
+// One error. Its subjects may have different verbs if its chain has been stopped.
+pub data Finding { subjects: List<Subject>, requirement: Text, chain: Chain }
+
+pub fn findings_of(
+  summaries: [Summary],
+  block: Size,
+  breaches: [Breach],
+  edit stops: Stops,
+) -> List<Finding> {
+  var findings = List<Finding>()
+  for breach in breaches {
+    chain = breach.chain(summaries, callee => stops.try_stop(block, breach.subjects, callee))
+    findings.push(Finding { subjects: breach.subjects, requirement: breach.requirement, chain })
+  }
+
+  // Breaches with the same whole chain are already one.
+  if findings.all(finding => finding.chain.stopped_at is none) { return findings }
+  joined(findings)
+}
+
+fn joined(findings: [Finding]) -> List<Finding> {
+  var by_chain = Map<(Text, Chain), List<Subject>>()
+  for finding in findings {
+    by_chain.get_or_insert((finding.requirement, finding.chain), []).extend(finding.subjects)
+  }
+
+  by_chain.map((key, subjects) => Finding { subjects, requirement: key.0, chain: key.1 })
+}
