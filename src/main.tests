@@ -318,3 +318,264 @@ test "`call` in a limit is a mistake" with scenarios {
       == "f:3:28: error: expected `read`, `write` or `throw`, but found the keyword `call`"
   })
 }
+
+test "nested broken promises show the way to a cause once" with scenarios {
+  text = """
+    resource cache, net
+    extern fn fetch() may read net
+    fn rate() \{ read cache; fetch(); write cache }
+    fn line_total() pure \{ rate() }
+    fn subtotal() pure \{ line_total() }
+    fn total() pure \{ subtotal() }
+    """
+  expected = """
+    fetch(): read net
+    rate(): read cache, read net, write cache
+    line_total(): read cache, read net, write cache
+    subtotal(): read cache, read net, write cache
+    total(): read cache, read net, write cache
+
+    shop.fx:4:4: error: line_total promises to be pure, but may read cache
+      shop.fx:4:24: line_total calls rate
+      shop.fx:3:13: rate reads cache
+
+    shop.fx:4:4: error: line_total promises to be pure, but may write cache
+      shop.fx:4:24: line_total calls rate
+      shop.fx:3:34: rate writes cache
+
+    shop.fx:4:4: error: line_total promises to be pure, but may read net
+      shop.fx:4:24: line_total calls rate
+      shop.fx:3:25: rate calls fetch
+      shop.fx:2:23: fetch is declared to read net
+
+    shop.fx:5:4: error: subtotal promises to be pure, but may read cache, write cache, read net
+      shop.fx:5:22: subtotal calls line_total, which breaks its own promise at shop.fx:4:4
+
+    shop.fx:6:4: error: total promises to be pure, but may read cache, write cache, read net
+      shop.fx:6:19: total calls subtotal, which breaks its own promise at shop.fx:5:4
+
+    5 functions, 0 promises kept, 3 broken, 0 warnings
+    """
+  expect_report("shop.fx", text, 1, expected)
+}
+
+test "a chain goes through a function with no promise, and stops at a later error" with scenarios {
+  text = """
+    resource disk
+    fn page() pure \{ body() }
+    fn body() \{ footer() }
+    fn footer() pure \{ stamp() }
+    fn stamp() \{ read disk }
+    """
+  expected = """
+    page(): read disk
+    body(): read disk
+    footer(): read disk
+    stamp(): read disk
+
+    shop.fx:2:4: error: page promises to be pure, but may read disk
+      shop.fx:2:18: page calls body
+      shop.fx:3:13: body calls footer, which breaks its own promise at shop.fx:4:4
+
+    shop.fx:4:4: error: footer promises to be pure, but may read disk
+      shop.fx:4:20: footer calls stamp
+      shop.fx:5:14: stamp reads disk
+
+    4 functions, 0 promises kept, 2 broken, 0 warnings
+    """
+  expect_report("shop.fx", text, 1, expected)
+}
+
+test "a chain goes through a promise that's kept, or broken for other effects" with scenarios {
+  text = """
+    resource db, log, mail
+    fn audit() only write log \{ write log }
+    fn save() only write db, write log \{ write db; audit(); write mail }
+    fn preview() pure \{ save() }
+    """
+  expected = """
+    audit(): write log
+    save(): write db, write log, write mail
+    preview(): write db, write log, write mail
+
+    shop.fx:3:4: error: save promises only to write db, write log, but may write mail
+      shop.fx:3:57: save writes mail
+
+    shop.fx:4:4: error: preview promises to be pure, but may write db
+      shop.fx:4:21: preview calls save
+      shop.fx:3:38: save writes db
+
+    shop.fx:4:4: error: preview promises to be pure, but may write mail
+      shop.fx:4:21: preview calls save, which breaks its own promise at shop.fx:3:4
+
+    shop.fx:4:4: error: preview promises to be pure, but may write log
+      shop.fx:4:21: preview calls save
+      shop.fx:3:48: save calls audit
+      shop.fx:2:29: audit writes log
+
+    3 functions, 1 promise kept, 2 broken, 0 warnings
+    """
+  expect_report("shop.fx", text, 1, expected)
+}
+
+test "a chain stops at a function that's passed, or called in a block" with scenarios {
+  text = """
+    resource net
+    fn each(action) only call action \{ action() }
+    fn price() pure \{ read net; write net }
+    fn by_name() pure \{ each(price) }
+    fn by_block() pure \{ each(fn \{ price() }) }
+    """
+  expected = """
+    each(action): call action
+    price(): read net, write net
+    by_name(): read net, write net
+    by_block(): read net, write net
+
+    shop.fx:3:4: error: price promises to be pure, but may read net
+      shop.fx:3:19: price reads net
+
+    shop.fx:3:4: error: price promises to be pure, but may write net
+      shop.fx:3:29: price writes net
+
+    shop.fx:4:4: error: by_name promises to be pure, but may read net, write net
+      shop.fx:4:21: by_name calls each
+      shop.fx:2:36: each calls its callback action
+      shop.fx:4:26: by_name passed price for it, which breaks its own promise at shop.fx:3:4
+
+    shop.fx:5:4: error: by_block promises to be pure, but may read net, write net
+      shop.fx:5:22: by_block calls each
+      shop.fx:2:36: each calls its callback action
+      shop.fx:5:32: the block in by_block calls price, which breaks its own promise at shop.fx:3:4
+
+    4 functions, 1 promise kept, 3 broken, 0 warnings
+    """
+  expect_report("shop.fx", text, 1, expected)
+}
+
+test "a refused argument's chain stops too" with scenarios {
+  text = """
+    resource cache, clock, net
+    fn memo(compute pure) \{ read cache; compute() }
+    fn rate() pure \{ read clock; read net }
+    fn convert() \{ memo(rate) }
+    """
+  expected = """
+    memo(compute pure): call compute, read cache
+    rate(): read clock, read net
+    convert(): read cache, read clock, read net
+
+    shop.fx:3:4: error: rate promises to be pure, but may read clock
+      shop.fx:3:18: rate reads clock
+
+    shop.fx:3:4: error: rate promises to be pure, but may read net
+      shop.fx:3:30: rate reads net
+
+    shop.fx:4:21: error: memo needs compute to be pure, but convert passes one that may read clock, read net
+      shop.fx:4:21: convert passed rate for it, which breaks its own promise at shop.fx:3:4
+
+    3 functions, 0 promises kept, 1 broken, 0 warnings, 1 argument checked, 1 refused
+    """
+  expect_report("shop.fx", text, 1, expected)
+}
+
+test "a chain for several exceptions stops only where they're all reported" with scenarios {
+  text = """
+    exception IoError
+    exception Timeout extends IoError
+    extern fn fetch() may throw IoError
+    fn some() only throw Timeout \{ fetch() }
+    fn none() pure \{ fetch() }
+    fn left() pure \{ some() }
+    fn right() pure \{ none() }
+    fn careful() pure \{ try \{ none() } catch Timeout \{} }
+    """
+  expected = """
+    fetch(): throw IoError, throw Timeout
+    some(): throw IoError, throw Timeout
+    none(): throw IoError, throw Timeout
+    left(): throw IoError, throw Timeout
+    right(): throw IoError, throw Timeout
+    careful(): throw IoError
+
+    shop.fx:4:4: error: some promises only to throw Timeout, but may throw IoError
+      shop.fx:4:32: some calls fetch
+      shop.fx:3:23: fetch is declared to throw IoError
+
+    shop.fx:5:4: error: none promises to be pure, but may throw IoError, throw Timeout
+      shop.fx:5:18: none calls fetch
+      shop.fx:3:23: fetch is declared to throw IoError, Timeout
+
+    shop.fx:6:4: error: left promises to be pure, but may throw IoError, throw Timeout
+      shop.fx:6:18: left calls some
+      shop.fx:4:32: some calls fetch
+      shop.fx:3:23: fetch is declared to throw IoError, Timeout
+
+    shop.fx:7:4: error: right promises to be pure, but may throw IoError, throw Timeout
+      shop.fx:7:19: right calls none, which breaks its own promise at shop.fx:5:4
+
+    shop.fx:8:4: error: careful promises to be pure, but may throw IoError
+      shop.fx:8:27: careful calls none, which breaks its own promise at shop.fx:5:4
+
+    6 functions, 0 promises kept, 5 broken, 0 warnings
+    """
+  expect_report("shop.fx", text, 1, expected)
+}
+
+test "errors that become one keep their condition" with scenarios {
+  text = """
+    resource clock, log
+    exception Timeout
+    fn note() pure \{ read clock; write log }
+    fn retry(job) only call job \{ try \{ job() } catch Timeout \{ note() } }
+    """
+  expected = """
+    note(): read clock, write log
+    retry(job): call job catching Timeout; if job throws Timeout: read clock, write log
+
+    shop.fx:3:4: error: note promises to be pure, but may read clock
+      shop.fx:3:18: note reads clock
+
+    shop.fx:3:4: error: note promises to be pure, but may write log
+      shop.fx:3:30: note writes log
+
+    shop.fx:4:4: error: retry promises only to call job, but may read clock, write log if job throws Timeout
+      shop.fx:4:51: retry catches Timeout
+      shop.fx:4:61: retry calls note, which breaks its own promise at shop.fx:3:4
+
+    2 functions, 0 promises kept, 2 broken, 0 warnings
+    """
+  expect_report("shop.fx", text, 1, expected)
+}
+
+test "errors that stop at different functions stay apart" with scenarios {
+  text = """
+    resource disk, log, net
+    fn load() pure \{ read disk; write net }
+    fn trace() pure \{ write log }
+    fn start() pure \{ load(); trace() }
+    """
+  expected = """
+    load(): read disk, write net
+    trace(): write log
+    start(): read disk, write log, write net
+
+    shop.fx:2:4: error: load promises to be pure, but may read disk
+      shop.fx:2:18: load reads disk
+
+    shop.fx:2:4: error: load promises to be pure, but may write net
+      shop.fx:2:29: load writes net
+
+    shop.fx:3:4: error: trace promises to be pure, but may write log
+      shop.fx:3:19: trace writes log
+
+    shop.fx:4:4: error: start promises to be pure, but may read disk, write net
+      shop.fx:4:19: start calls load, which breaks its own promise at shop.fx:2:4
+
+    shop.fx:4:4: error: start promises to be pure, but may write log
+      shop.fx:4:27: start calls trace, which breaks its own promise at shop.fx:3:4
+
+    3 functions, 0 promises kept, 3 broken, 0 warnings
+    """
+  expect_report("shop.fx", text, 1, expected)
+}
