@@ -1,11 +1,11 @@
 // Chooses the errors for a block's faults, with one chain for each forbidden effect or callback.
 import ./chains { Chain, Step }
 import ./limits { Limits }
-import ./outlines { Ending, Outlines }
 import ./program { Program }
 import ./promises { Fault }
 import ./signature { requirement_text }
 import ./summary { Subject, Summary, TermId }
+import ./twins { Twins }
 
 // What one chain leads to. There are several subjects if an extern function declares, or a limit
 // allows, an exception that has descendants. The chain is the term's, and then any step at an item
@@ -27,27 +27,20 @@ pub fn explain(
   limits: Limits,
   block: Size,
   faults: [Fault],
-  edit outlines: Outlines,
+  edit twins: Twins,
 ) -> List<Breach> {
   var routes = faults.flat_map(fault => routes_of(program, summaries, limits, block, fault))
   routes.sort_by(route => route.conditions)
 
-  var breaches = List<Breach>()
   function = program.functions[limits.function]
-  for chosen, subjects in one_for_each_subject(routes) {
+  breaches = one_for_each_subject(routes).map((chosen, subjects) => {
     route = routes[chosen]
     narrowed = limits.narrowed(summaries[block].terms[route.term.position].requirement)
     requirement = requirement_text(program.effects, function, narrowed)
-    breaches.push(Breach { subjects, requirement, term: route.term, limit_step: route.limit_step })
-  }
+    Breach { subjects, requirement, term: route.term, limit_step: route.limit_step }
+  })
 
-  // Only exceptions can share a chain.
-  if breaches.count(breach => breach.is_thrown(program)) < 2 { return breaches }
-  one_for_each_chain(summaries, breaches, edit outlines)
-}
-
-fn Breach.is_thrown(self, program: Program) -> Bool {
-  @subjects[0] is :effect(effect) and program.effects.list[effect].verb is :throw
+  one_for_each_chain(program, summaries, breaches, edit twins)
 }
 
 pub fn Breach.chain(self, summaries: [Summary], stops_at: fn(Size) -> Bool) -> Chain {
@@ -56,33 +49,39 @@ pub fn Breach.chain(self, summaries: [Summary], stops_at: fn(Size) -> Bool) -> C
   chain
 }
 
+// Breaches that share a whole chain have the same end.
+fn Breach.end(self, summaries: [Summary]) -> Size {
+  @limit_step?.at else summaries[@term.block].terms[@term.position].trail.end
+}
+
 // Joins the breaches that have the same requirement and the same whole chain. Chains can be long,
 // so their steps are only compared if they end alike and aren't known to be the same.
 fn one_for_each_chain(
+  program: Program,
   summaries: [Summary],
-  breaches: [Breach],
-  edit outlines: Outlines,
+  take breaches: List<Breach>,
+  edit twins: Twins,
 ) -> List<Breach> {
-  var ends = List<(Ending, Size?)>(), twins = Map<(Ending, Size?), Set<TermId>>()
+  if breaches.size == 1 { return breaches }
+  var first_by_end = Map<Size, TermId>(), unsure_ends = Set<Size>()
   for breach in breaches {
-    outline = outlines.outline(summaries, breach.term)
-    end = (outline.ending, breach.limit_step?.at)
-    twins.get_or_insert(end, Set()).add(outline.twin)
-    ends.push(end)
-  }
-
-  var joined = List<Breach>(), positions = Map<(Text, (Ending, Size?), List<Step>), Size>()
-  for at, breach in breaches {
-    steps = if twins[ends[at]].size > 1 { breach.chain(summaries, _ => false).steps } else { [] }
-    position = positions.get_or_insert((breach.requirement, ends[at], steps), joined.size)
-    if position == joined.size {
-      joined.push(breach)
-    } else {
-      joined[position].subjects.extend(breach.subjects)
+    end = breach.end(summaries)
+    first = first_by_end.get_or_insert(end, breach.term)
+    if first != breach.term and not twins.are_twins(program, summaries, first, breach.term) {
+      _ = unsure_ends.add(end)
     }
   }
 
-  joined
+  if first_by_end.size == breaches.size { return breaches }
+  var by_chain = Map<(Text, Size, List<Step>), Breach>()
+  for breach in breaches {
+    end = breach.end(summaries)
+    steps = if unsure_ends.has(end) { breach.chain(summaries, _ => false).steps } else { [] }
+    key = (copy breach.requirement, end, steps)
+    by_chain.get_or_insert(key, Breach { ..breach, subjects: [] }).subjects.extend(breach.subjects)
+  }
+
+  by_chain.values()
 }
 
 // A callback that has a limit gets a route for each item that's to blame, in the limit's order.

@@ -25,7 +25,7 @@ pub fn chain(summaries: [Summary], start: TermId, stops_at: fn(Size) -> Bool) ->
   var steps = List<Step>(), pending: List<TermId> = [start], shown = Set<TermId>()
   while pending.pop() is some(id) {
     term = summaries[id.block].terms[id.position]
-    is_repeat = not shown.add(id)
+    is_repeat = term.action is :callback(_, _) and not shown.add(id)
     event: Event = match (term.action, term.trail.link) {
       (:effect(_), :direct) => :has_effect
       (:callback(position, _), :direct) => :calls_callback(position)

@@ -5,13 +5,13 @@ import ./findings { Finding, findings_of }
 import ./handlers { IdleHandler }
 import ./inference { invents_nothing, misses_nothing }
 import ./limits { Limits }
-import ./outlines { Outlines }
 import ./program { Function, Program, Promise }
 import ./promises { every_promise_holds, has_promise }
 import ./signature { signature }
 import ./source { Source }
 import ./stops { Stops }
 import ./summary { Subject, Summary }
+import ./twins { Twins }
 
 pub data Totals {
   kept_promises: Int = 0,
@@ -51,7 +51,7 @@ pub fn write_report<E>(source: Source, program: Program, print: fn(Str) fails E)
   for handler in idle { print(report.warning(handler)) }
 
   var totals = Totals { idle_handlers: idle.size }
-  var broken = List<(Size, List<Breach>)>(), outlines = Outlines(), stops = Stops()
+  var broken = List<(Size, List<Breach>)>(), twins = Twins(), stops = Stops()
   for id, function in program.functions {
     invariant counts_promises(totals, program, id)
     invariant (totals.broken_promises > 0)
@@ -64,7 +64,7 @@ pub fn write_report<E>(source: Source, program: Program, print: fn(Str) fails E)
       totals.kept_promises += 1
     } else {
       totals.broken_promises += 1
-      breaches = blame.explain(program, report.summaries, limits, id, faults, edit outlines)
+      breaches = blame.explain(program, report.summaries, limits, id, faults, edit twins)
       stops.add_broken_promise(id, breaches.flat_map(breach => breach.subjects))
       broken.push((id, breaches))
     }
@@ -77,7 +77,7 @@ pub fn write_report<E>(source: Source, program: Program, print: fn(Str) fails E)
 
   limited = arguments.limited_arguments(program)
   totals.checked_arguments = limited.size
-  totals.refused_arguments = report.write_refusals(limited, edit outlines, edit stops, print)
+  totals.refused_arguments = report.write_refusals(limited, edit twins, edit stops, print)
 
   if not program.functions.is_empty() { print("") }
   print(totals_text(program, totals))
@@ -88,7 +88,7 @@ pub fn write_report<E>(source: Source, program: Program, print: fn(Str) fails E)
 fn Report.write_refusals<E>(
   self,
   limited: [Argument],
-  edit outlines: Outlines,
+  edit twins: Twins,
   edit stops: Stops,
   print: fn(Str) fails E,
 ) -> Int {
@@ -108,7 +108,7 @@ fn Report.write_refusals<E>(
     faults = arguments.excesses(@program, @summaries, limits, argument)
     if faults.is_empty() { continue }
     refused += 1
-    breaches = blame.explain(@program, @summaries, limits, argument.block, faults, edit outlines)
+    breaches = blame.explain(@program, @summaries, limits, argument.block, faults, edit twins)
     @write_errors(@argument_opening(argument), argument.block, breaches, edit stops, print)
   }
 

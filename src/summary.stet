@@ -21,7 +21,8 @@ pub type Link =
   | handler(exceptions: List<Size>, body: TermId)
 
 // `length` counts the chain's steps. It's only used to prefer short chains, so it may saturate.
-pub data Trail { at: Size, link: Link = :direct, length: Int = 1 }
+// `end` is the place of the action itself.
+pub data Trail { at: Size, end: Size, link: Link = :direct, length: Int = 1 }
 
 // Terms with different subjects never cover one another.
 pub type Subject = effect(Size) | callback(Size)

@@ -1,5 +1,5 @@
 fn always(take action: Action) -> Term {
-  Term { action, requirement: Requirement {}, trail: Trail { at: 0 } }
+  Term { action, requirement: Requirement {}, trail: Trail { at: 0, end: 0 } }
 }
 
 fn calls_catching(caught: [Size]) -> Term { always(:callback(0, Set.of(caught))) }

@@ -95,7 +95,7 @@ pub fn terms_of(program: Program, summaries: [Summary], statement: Statement) ->
       == follows(program, summaries, statement.operation, given, deed)
   }
 
-  direct = Trail { at: statement.at }
+  direct = Trail { at: statement.at, end: statement.at }
   match statement.operation {
     :effect(effect) => [unconditional(:effect(effect), direct)]
     :callback(position) => [unconditional(:callback(position, Set()), direct)]
@@ -122,7 +122,13 @@ fn call_terms(summaries: [Summary], callee: Size, arguments: [Size], at: Size) -
     }
 
     id = TermId { block: callee, position }
-    trail = Trail { at, link: :call(id), length: term.trail.length.saturating_add(1) }
+    trail = Trail {
+      at,
+      end: term.trail.end,
+      link: :call(id),
+      length: term.trail.length.saturating_add(1),
+    }
+
     gate = when_met(summaries, arguments, term.requirement)
     match term.action {
       :effect(effect) => add_gated(edit terms, [unconditional(:effect(effect), trail)], gate)
@@ -161,6 +167,7 @@ fn argument_terms(
     action = term.action.without(caught) else continue
     trail = Trail {
       at: call_trail.at,
+      end: term.trail.end,
       link: :call_back(callee, TermId { block: argument, position }),
       length: call_trail.length.saturating_add(term.trail.length),
     }
@@ -249,6 +256,7 @@ fn handler_terms(summaries: [Summary], handler: Handler) -> List<Term> {
     id = TermId { block: handler.body, position }
     trail = Trail {
       at: handler.names[0].at,
+      end: inner[position].trail.end,
       link: :handler(handler.names.map(name => name.exception), id),
       length: inner[position].trail.length.saturating_add(1),
     }

@@ -1,0 +1,35 @@
+import ./chains
+import ./inference
+import ./parser
+import ./resolver
+import ./samples
+
+test "twins have the same chain, and a trail knows where its effect's chain ends" {
+  set_time_limit(120s)
+  var twin_count = 0, undecided_count = 0
+  for seed in 0..2000 {
+    program = resolver.resolve(parser.parse(samples.sample(seed).text))
+    summaries = inference.infer(program)
+    var twins = Twins()
+    for block, summary in summaries {
+      var seen = List<List<chains.Step>>()
+      for position, term in summary.terms {
+        id = TermId { block, position }
+        chain = chains.chain(summaries, id, _ => false).steps
+        if term.action is :effect(_) { expect chain.last()?.at == term.trail.end }
+        for earlier, other_chain in seen {
+          if twins.are_twins(program, summaries, TermId { block, position: earlier }, id) {
+            twin_count += 1
+            expect chain == other_chain
+          } else if summary.terms[earlier].trail.end == term.trail.end {
+            undecided_count += 1
+          }
+        }
+
+        seen.push(chain)
+      }
+    }
+  }
+
+  expect twin_count >= 100 and undecided_count >= 100
+}
