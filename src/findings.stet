@@ -8,12 +8,26 @@ import ./summary { Subject, Summary }
 // One error. Its subjects may have different verbs if its chain has been stopped.
 pub data Finding { subjects: List<Subject>, requirement: Text, chain: Chain }
 
+// Whether one of the errors names the subject, on this condition.
+spec fn blames(findings: [Finding], subject: Subject, requirement: Text) -> Bool {
+  any finding in findings {
+    finding.requirement == requirement and finding.subjects.has(subject)
+  }
+}
+
 pub fn findings_of(
   summaries: [Summary],
   block: Size,
   breaches: [Breach],
   edit stops: Stops,
 ) -> List<Finding> {
+  // The block is blamed for the same things, on the same conditions, wherever its chains stop.
+  claim every subject: Subject, requirement: Text {
+    blames(result, subject, requirement) == any breach in breaches {
+      breach.requirement == requirement and breach.subjects.has(subject)
+    }
+  }
+
   var findings = List<Finding>()
   for breach in breaches {
     chain = breach.chain(summaries, callee => stops.try_stop(block, breach.subjects, callee))
@@ -26,6 +40,10 @@ pub fn findings_of(
 }
 
 fn joined(findings: [Finding]) -> List<Finding> {
+  claim every subject: Subject, requirement: Text {
+    blames(result, subject, requirement) == blames(findings, subject, requirement)
+  }
+
   var by_chain = Map<(Text, Chain), List<Subject>>()
   for finding in findings {
     by_chain.get_or_insert((finding.requirement, finding.chain), []).extend(finding.subjects)

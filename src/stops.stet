@@ -26,6 +26,15 @@ fn Stops.is_reported(self, function: Size, subjects: [Subject]) -> Bool {
 // Stops the block's chain for the subjects at a call of the function, or returns false if it has to
 // go on. It does if reading on would lead back to it, since then no error would show the effect.
 pub fn Stops.try_stop(edit self, block: Size, subjects: [Subject], function: Size) -> Bool {
+  // The reader is never sent to a function that has no error for one of the effects.
+  claim if result {
+    every subject in subjects {
+      subject is :effect(effect)
+        and @reported.get(function) is some(effects)
+        and effects.has(effect)
+    }
+  }
+
   if not @is_reported(function, subjects) { return false }
   effects = subjects.filter_map(subject => subject.effect_id())
   for effect in effects {
