@@ -125,6 +125,18 @@ the error names its effects, and the chain ends at its limit:
 
 In a file that has a limit, the last line ends with counts, as in `1 argument checked, 1 refused`.
 
+## Where a chain stops
+
+A chain stops at the first step that calls or passes a function whose own promise is reported as
+broken for the same effect, or for all of the exceptions that share the chain. That step says where
+to read on. Errors of one promise or argument that then have the same condition and steps become one:
+
+    shop.fx:6:4: error: total promises to be pure, but may read cache, write cache, read net
+      shop.fx:6:19: total calls subtotal, which breaks its own promise at shop.fx:5:4
+
+An error that says `may call job` keeps its whole chain. A chain also goes on past a step from which
+reading on would only lead back to its own error, as it can in a recursion with callbacks.
+
 ## What's proved, and what's tested
 
 ### Proved
@@ -146,7 +158,9 @@ of recursion, whenever the checker returns an answer. They stop short of the rep
 - A function that keeps its promise is accepted. For each thing that a promise or an argument is
   found at fault for, there are callbacks within the limits with which it really does that, against
   its list. They needn't be in the file, and one with no limit may have effects that the file
-  doesn't declare. Turning those faults into errors is only tested.
+  doesn't declare. Turning those faults into errors is only tested, but for the next point.
+- Once the chains have been chosen, stopping them and joining errors neither adds nor loses anything
+  that a promise or an argument is blamed for, and changes no condition.
 - A handler removes only the exceptions that it names and their descendants.
 - The inferred effects are exact: none is missed, and each one can really happen with the callbacks
   of the call in question. So a noisy callback at one call never makes another caller impure.
@@ -163,8 +177,8 @@ of recursion, whenever the checker returns an answer. They stop short of the rep
 ### Only tested
 
 That leaves reading the input, parsing, looking up names, expanding `extern` declarations, which
-mistake is reported, the chains, a warning's reason, the counts of arguments, and all of the
-report's words and places.
+mistake is reported, the chains and where they stop, which errors become one, a warning's reason, the
+counts of arguments, and all of the report's words and places.
 
 src/agreement.tests compares every line of the report with a separate slow model, on over 2,000
 generated programs without limits, and as many that may have them. Those have up to seven functions,
@@ -176,8 +190,11 @@ parameters that hide functions.
   and some with every mix.
 - An error's condition has to be within the limits and enough for its effect. It's only there if
   callbacks that throw nothing aren't enough.
-- Each chain is followed with real closures, and with the weakest callbacks that meet its error's
-  condition. A step that says "as above" has to work when earlier steps are put in its place.
+- Each whole chain, as it's printed when the other promises are taken away, is followed with real
+  closures, and with the weakest callbacks that meet its error's condition. A step that says "as
+  above" has to work when earlier steps are put in its place.
+- The printed errors have to match those word for word, once a model has cut and joined them.
+  Reading on from any of them has to come to a step that names the effect.
 - The warnings, with their reasons, and the last line have to match word for word.
 - Adding comments, or changing how the lines end, has to leave the report as it was.
 
@@ -185,8 +202,9 @@ Mistakes are tested by examples, and by every pair from a list of faulty declara
 is short and a signature has no needless clause rests on examples alone.
 
 It isn't proved that the checker ends, or that it never panics. The scripts in test/ run it on large
-programs, recursions, hierarchies and limits. Indexes and arithmetic are checked at run time where
-the compiler can't prove them, and a failed check exits with 101, which is never a verdict.
+programs, recursions, hierarchies, limits and nested promises. Indexes and arithmetic are checked at
+run time where the compiler can't prove them, and a failed check exits with 101, which is never a
+verdict.
 
 ## Speed
 
@@ -199,6 +217,9 @@ A chain or a recursion of 100,000 functions takes under a second.
   4,000 exceptions take 2 seconds.
 - So does each limited parameter, and each argument for one. A callback that's passed along 100,000
   limited parameters, in a file with 3,000 exceptions, takes a second.
+- 100,000 nested promises, each broken for five effects, take 1 to 2 seconds. But if exceptions from
+  one item of an `extern` or a limit take different ways, their whole chains are compared at each
+  level. Then time grows with the square of the depth, and 5,000 levels take 2 seconds.
 - In a recursion, a statement is worked out again whenever a block that it runs changes. One call
   that passes 4,000 of the recursion's functions as arguments takes 3 seconds.
 - Time can be exponential where handlers that depend on a callback lead to one another, since each
