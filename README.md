@@ -141,44 +141,45 @@ reading on would only lead back to its own error, as it can in a recursion with 
 
 ### Proved
 
-The proofs start from the program once its names have been looked up, and compare the checker with
-the plain interpreter in src/meaning.stet. They hold for every program, all callbacks and any depth
-of recursion, whenever the checker returns an answer. They stop short of the report's words.
+The proofs cover the checker's decisions, for every program, all callbacks and any depth of
+recursion. They compare it with the plain interpreter in src/meaning.stet, where each statement may
+happen and an `extern` function does just what it declares. They don't cover reading the file or
+writing the report, so the signatures, warnings and errors as you see them are only tested.
 
-- With callbacks within its limits, a function that's accepted as pure can reach no unhandled
-  effect. One that's accepted with `only` has no effects but those that it lists, and those of the
-  callbacks that it lists.
-- An argument is accepted exactly when its parameter's limit allows all that it can do, with the
-  passing function's callbacks within their own limits. No argument for a limited parameter is
-  overlooked.
-- If every argument is accepted, and a function is started with callbacks within its limits, then no
-  limited parameter is ever given a callback that can go beyond its limit, however many functions
-  pass it on. This supposes that each block is marked with the function that it's written in, which
-  is part of looking up names, and only tested.
-- A function that keeps its promise is accepted. For each thing that a promise or an argument is
-  found at fault for, there are callbacks within the limits with which it really does that, against
-  its list. They needn't be in the file, and one with no limit may have effects that the file
-  doesn't declare. Turning those faults into errors is only tested, but for the next point.
-- Once the chains have been chosen, stopping them and joining errors neither adds nor loses anything
-  that a promise or an argument is blamed for, and changes no condition.
-- A handler removes only the exceptions that it names and their descendants.
-- The inferred effects are exact: none is missed, and each one can really happen with the callbacks
-  of the call in question. So a noisy callback at one call never makes another caller impure.
-- A name in a `catch` is judged to catch nothing exactly when its `try` block can throw nothing that
-  would go to it, with any callbacks within their limits. No handler is overlooked.
-- The counts of promises kept and broken are right.
-- Exit code 0 means that every promise holds and every argument is within its limit, and 1 means
-  that one of them fails. If the input could be read and no mistake is found in it, it gets one of
-  the two, or 3 if its report was lost. This leaves out a run that's ended early: by `--help` (0), a
-  closed pipe (141), a panic (101) or a lack of memory (102).
-- If a mistake is found in the file, the exit code is 2 and no report is written. Finding the
-  mistakes, and finding none in a valid program, is only tested.
+Promises, arguments and handlers are judged for all callbacks within their function's limits, and
+not just for those that the file passes.
+
+- **Effects.** The checker misses no effect and invents none, for the callbacks of each call. So a
+  noisy callback at one call never makes another caller impure.
+- **Promises.** A function is accepted exactly when it keeps its promise. With `pure`, it can reach
+  no unhandled effect. With `only`, it has just the effects that it lists, and those of the
+  callbacks that it lists. The counts of promises kept and broken are right.
+- **Arguments.** Every argument for a limited parameter is checked, and it's accepted exactly when
+  the limit allows all that it can do.
+- **Limits.** If every argument is accepted, and a function is started with callbacks within its
+  limits, then no callback ever goes beyond a limit, however many functions pass it on. This relies
+  on knowing which function each block is written in, which is only tested.
+- **Blame.** Whatever a promise or an argument is found at fault for, it can really do, and isn't
+  allowed to. Turning those faults into errors, with their conditions and chains, is only tested.
+  But stopping chains, and joining the errors that then read alike, never changes what's blamed or
+  on what condition.
+- **Handlers.** A handler removes only the exceptions that it names and their descendants. Every
+  name in a `catch` is checked, and it's found to catch nothing exactly when its `try` block can
+  throw nothing that would go to it.
+- **Exit codes.** 0 means that every promise holds and every argument is within its limit, and 1
+  that one of them fails. If the input is read and no mistake is found in it, the code is one of
+  those two, or 3 if the report was lost. If a mistake is found, it's 2, and there's no report.
+
+All of this is about runs that finish. One can be ended early by `--help` (0), a closed pipe (141),
+a panic (101) or a lack of memory (102).
 
 ### Only tested
 
-That leaves reading the input, parsing, looking up names, expanding `extern` declarations, which
-mistake is reported, the chains and where they stop, which errors become one, a warning's reason, the
-counts of arguments, and all of the report's words and places.
+- Reading the file: parsing, looking up names, expanding `extern` declarations, finding mistakes,
+  finding none in a valid program, and which mistake is reported.
+- Writing the report: shortening the inferred effects into a signature, the chains and where they
+  stop, which errors become one, a warning's reason, the counts of arguments, and all of the words
+  and places.
 
 src/agreement.tests compares every line of the report with a separate slow model, on over 2,000
 generated programs without limits, and as many that may have them. Those have up to seven functions,
