@@ -45,3 +45,9 @@ test "saying the same thing again takes little memory, however it's said" {
   function = "{start} {"{repeated} ".repeat(1000)} {end}"
   expect terms_in_little_memory("{helpers} {function}") == terms
 }
+
+test "calling a helper that rolls back after any exception takes little memory" {
+  var text = `fn tx(job) { try { job() } catch Error { risky(); rethrow } }`
+  for id in 0..20 { text.add("fn order{id}(job) \{ tx(job) }") }
+  expect terms_in_little_memory(text) == 401
+}
