@@ -51,3 +51,27 @@ test "calling a helper that rolls back after any exception takes little memory" 
   for id in 0..20 { text.add("fn order{id}(job) \{ tx(job) }") }
   expect terms_in_little_memory(text) == 401
 }
+
+// Each of the 20 callers has hundreds of terms, so there's only room for a few hundred bytes a
+// term.
+test "a term takes little memory, however many exceptions it catches or depends on" {
+  set_time_limit(120s)
+  names = List.filled_by(399, id => "E{id}")
+  quiet_done = `{ try { done() } catch Error {} }`
+  (handlers, terms) = each(
+    (`catch Error { risky() }`, 401),
+    (`catch E0 {} catch Error { risky(); rethrow }`, 401),
+    (`catch Error { try { done() } catch Error { risky() } }`, 402),
+    ("catch {names[..99].join(" {quiet_done} catch ")} {quiet_done}", 100),
+  )
+
+  body = each(
+    `tx(job, done)`,
+    `tx(fn { try { job() } catch E398 {} }, fn { try { done() } catch E398 {} })`,
+    "try \{ tx(job, done) } catch {names.join(", ")} \{ risky(); rethrow }",
+  )
+
+  var text = "fn tx(job, done) \{ try \{ job() } {handlers} }"
+  for id in 0..20 { text.add("fn order{id}(job, done) \{ {body} }") }
+  expect terms_in_little_memory(text) >= terms
+}
