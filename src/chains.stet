@@ -7,7 +7,7 @@ pub type Event =
   | calls(function: Size)
   | calls_callback(position: Size)
   | calls_callback_as_above(position: Size)
-  | catches(exceptions: List<Size>)
+  | catches(exceptions: Frozen<List<Size>>)
   | has_effect
   | is_allowed(position: Size)  // by the limit of the callback that was just called
 
@@ -41,7 +41,7 @@ pub fn chain(summaries: [Summary], start: TermId, stops_at: fn(Size) -> Bool) ->
       }
       (_, :handler(exceptions, body)) => {
         pending.push(body)
-        :catches(copy exceptions)
+        :catches(exceptions)
       }
     }
 

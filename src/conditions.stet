@@ -1,9 +1,10 @@
 // A handler only runs if it catches something, which can depend on what a callback throws. These
 // are the conditions that say when.
+import ./exceptions { Exceptions }
 import ./meaning { Callbacks, callback_deeds }
 
 // The callback at this position may throw one of the exceptions.
-pub data Condition { callback: Size, exceptions: Set<Size> } where not exceptions.is_empty()
+pub data Condition { callback: Size, exceptions: Exceptions } where not exceptions.is_empty()
 
 // Met if all of its conditions are, so the empty one is always met.
 pub data Requirement { conditions: List<Condition> = [] }

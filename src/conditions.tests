@@ -1,5 +1,5 @@
 fn throws(callback: Size, exceptions: [Size]) -> Requirement {
-  Requirement { conditions: [Condition { callback, exceptions: Set.of(exceptions) }] }
+  Requirement { conditions: [Condition { callback, exceptions: Exceptions.of(exceptions) }] }
 }
 
 test "a requirement implies one with more exceptions, for the same callback" {

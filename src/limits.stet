@@ -59,7 +59,9 @@ pub spec fn describes(limits: Limits, program: Program) -> Bool {
 // Whether callbacks within the limits can meet the requirement.
 pub spec fn is_possible(limits: Limits, requirement: Requirement) -> Bool {
   every condition in requirement.conditions {
-    any exception in condition.exceptions { admits(limits, condition.callback, exception) }
+    any exception: Size {
+      condition.exceptions.has(exception) and admits(limits, condition.callback, exception)
+    }
   }
 }
 
@@ -120,8 +122,7 @@ pub fn Limits.narrowed(self, requirement: Requirement) -> Requirement {
   if @allowed.is_empty() { return requirement }
   var narrowed = Requirement {}
   for condition in requirement.conditions {
-    var exceptions = condition.exceptions
-    exceptions.retain(exception => @admit(condition.callback, exception))
+    exceptions = condition.exceptions.filter(exception => @admit(condition.callback, exception))
     narrowed.add(Condition { callback: condition.callback, exceptions })
   }
 

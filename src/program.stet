@@ -1,5 +1,6 @@
 // A program whose names have been looked up. Effects, blocks and callbacks are numbered, and
 // nothing nests: a statement refers to its inner blocks by number.
+import ./exceptions { Exceptions }
 import ./syntax { Name, Verb }
 
 // Such as `write disk`. Only exceptions have parents.
@@ -207,22 +208,24 @@ pub fn Effects.taken_by(self, handlers: [Handler], position: Size) -> List<Size>
 }
 
 // Returns the exceptions that don't get past the handlers.
-pub fn Effects.removed_by(self, handlers: [Handler]) -> Set<Size> {
+pub fn Effects.removed_by(self, handlers: [Handler]) -> Exceptions {
   claim every effect: Size { result.has(effect) == is_removed(self, handlers, effect) }
 
   // A handler removes only the exceptions that it names, and their descendants.
-  claim every effect in result {
-    effect < @list.size and @list[effect].verb is :throw and any handler in handlers {
-      any name in handler.names { descends(self, effect, name.exception) }
+  claim every effect: Size {
+    if result.has(effect) {
+      effect < @list.size and @list[effect].verb is :throw and any handler in handlers {
+        any name in handler.names { descends(self, effect, name.exception) }
+      }
     }
   }
 
-  var removed = Set<Size>()
+  var removed = List<Size>()
   for position, handler in handlers {
     if not handler.rethrows { removed.extend(@taken_by(handlers, position)) }
   }
 
-  removed
+  Exceptions.of(removed)
 }
 
 // Returns the blocks that the operation may run, apart from a callback.

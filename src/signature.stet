@@ -1,13 +1,17 @@
 // Puts a function's summary into words.
 import ./conditions { Condition, Requirement }
+import ./exceptions { Exceptions }
 import ./program { Effects, Function, Limit }
 import ./summary { Summary, Term }
 
 // Returns a line such as "retry(job): call job; if job throws Timeout: write log".
 pub fn signature(effects: Effects, function: Function, summary: Summary) -> Text {
-  var by_requirement = Map<Text, List<Term>>()
+  var by_requirement = Map<Text, List<Term>>(), texts = Map<Requirement, Text>()
   for term in essential_terms(summary) {
-    requirement = requirement_text(effects, function, term.requirement)
+    requirement = texts.get_or_insert_by(term.requirement, () => {
+      requirement_text(effects, function, term.requirement)
+    })
+
     by_requirement.get_or_insert(requirement, []).push(term)
   }
 
@@ -42,12 +46,12 @@ fn essential_terms(summary: Summary) -> List<Term> {
 }
 
 fn strictness(requirement: Requirement) -> (Int, Int) {
-  (requirement.conditions.size, -requirement.conditions.sum(each => each.exceptions.size))
+  (requirement.conditions.size, -requirement.conditions.sum(each => each.exceptions.count()))
 }
 
 fn actions_text(effects: Effects, function: Function, terms: [Term]) -> Text {
   // An exception is only stopped if every call of the callback stops it.
-  var own = List<Size>(), stopped = Map<Size, Set<Size>>()
+  var own = List<Size>(), stopped = Map<Size, Exceptions>()
   for term in terms {
     match term.action {
       :effect(effect) => own.push(effect)
@@ -79,7 +83,7 @@ fn condition_text(effects: Effects, function: Function, condition: Condition) ->
 
 // Names a set of exceptions as a handler would, where a name stands for its descendants too, as in
 // "IoError (not Denied, Missing) or Timeout".
-fn exceptions_text(effects: Effects, exceptions: Set<Size>) -> Text {
+fn exceptions_text(effects: Effects, exceptions: Exceptions) -> Text {
   var top_of = Map<Size, Size>(), holes_below = Map<Size, List<Text>>()
   for id, effect in effects.list {
     inherited = if effect.parent is some(parent) { top_of.get(parent) } else { none }

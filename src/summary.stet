@@ -1,11 +1,12 @@
 // What a block may do, in terms of its function's callbacks. Each call fills in its own callbacks,
 // which is what keeps one caller's effects away from another.
 import ./conditions { Alternatives, Condition, Requirement, any_is_met, is_met }
+import ./exceptions { Exceptions }
 import ./meaning { Callbacks, Deed, callback_deeds, own_deed }
 
 pub type Action =
   | effect(Size)
-  | callback(position: Size, caught: Set<Size>)  // whatever it does, apart from what's caught
+  | callback(position: Size, caught: Exceptions)  // whatever it does, apart from what's caught
 
 // The block may take the action if the requirement is met.
 pub data Term { action: Action, requirement: Requirement, trail: Trail }
@@ -18,7 +19,7 @@ pub type Link =
   | direct
   | call(callee: TermId)
   | call_back(callee: TermId, argument: TermId)
-  | handler(exceptions: List<Size>, body: TermId)
+  | handler(names: Frozen<List<Size>>, body: TermId)
 
 // `length` counts the chain's steps. It's only used to prefer short chains, so it may saturate.
 // `end` is the place of the action itself.
@@ -58,7 +59,7 @@ pub fn Subject.effect_id(self) -> Size? {
 }
 
 // Returns what's left of the action once the exceptions have been caught.
-pub fn Action.without(self, exceptions: Set<Size>) -> Action? {
+pub fn Action.without(self, exceptions: Exceptions) -> Action? {
   claim every given: Callbacks, deed: Deed {
     (result is some(rest) and has_deed(rest, given, deed))
       == (has_deed(self, given, deed) and not exceptions.has(deed.effect))
@@ -85,11 +86,8 @@ pub fn Summary.covers(self, term: Term) -> Bool {
     :callback(_, caught) => {
       first = candidates.first_where(at => @terms[at].applies_whenever(term)) else return false
       :callback(_, first_caught) = @terms[first].action else panic("a subject has one kind")
-      first_caught.all(exception => {
-        caught.has(exception)
-          or candidates.any(
-            at => @terms[at].applies_whenever(term) and @terms[at].passes(exception)
-          )
+      not first_caught.without(caught).any(exception => {
+        not candidates.any(at => @terms[at].applies_whenever(term) and @terms[at].passes(exception))
       })
     }
   }
@@ -140,7 +138,7 @@ pub fn Summary.uncovered(self, take terms: List<Term>) -> List<Term> {
 }
 
 // Returns when the block may throw one of the exceptions.
-pub fn Summary.when_throws(self, exceptions: Set<Size>) -> Alternatives {
+pub fn Summary.when_throws(self, exceptions: Exceptions) -> Alternatives {
   claim every given: Callbacks {
     any_is_met(result, given) == any deed: Deed {
       exceptions.has(deed.effect) and any_predicts(@terms, given, deed)
@@ -155,7 +153,7 @@ pub fn Summary.when_throws(self, exceptions: Set<Size>) -> Alternatives {
   alternatives
 }
 
-fn Term.when_throws(self, exceptions: Set<Size>) -> Requirement? {
+fn Term.when_throws(self, exceptions: Exceptions) -> Requirement? {
   claim every given: Callbacks {
     (result is some(requirement) and is_met(requirement, given))
       == any deed: Deed { exceptions.has(deed.effect) and predicts(self, given, deed) }
@@ -167,7 +165,7 @@ fn Term.when_throws(self, exceptions: Set<Size>) -> Requirement? {
       if exceptions.has(effect) { @requirement } else { none }
     }
     :callback(position, caught) => {
-      escaping = exceptions.difference(caught)
+      escaping = exceptions.without(caught)
       if escaping.is_empty() { return none }
       var requirement = copy @requirement
       requirement.add(Condition { callback: position, exceptions: escaping })

@@ -2,10 +2,10 @@ fn always(take action: Action) -> Term {
   Term { action, requirement: Requirement {}, trail: Trail { at: 0, end: 0 } }
 }
 
-fn calls_catching(caught: [Size]) -> Term { always(:callback(0, Set.of(caught))) }
+fn calls_catching(caught: [Size]) -> Term { always(:callback(0, Exceptions.of(caught))) }
 
 fn throws(exceptions: [Size]) -> Requirement {
-  Requirement { conditions: [Condition { callback: 0, exceptions: Set.of(exceptions) }] }
+  Requirement { conditions: [Condition { callback: 0, exceptions: Exceptions.of(exceptions) }] }
 }
 
 fn summary_of(terms: [Term]) -> Summary {
@@ -29,7 +29,7 @@ test "two calls of a callback together let out whatever either does" {
 
 test "a block throws what it names, and what its callback's handlers leave" {
   summary = summary_of([always(:effect(1)), calls_catching([2])])
-  expect summary.when_throws(Set.of([1, 3])) == Alternatives.only(Requirement {})
-  expect summary.when_throws(Set.of([2, 3])) == Alternatives.only(throws([3]))
-  expect summary.when_throws(Set.of([2])) == Alternatives {}
+  expect summary.when_throws(Exceptions.of([1, 3])) == Alternatives.only(Requirement {})
+  expect summary.when_throws(Exceptions.of([2, 3])) == Alternatives.only(throws([3]))
+  expect summary.when_throws(Exceptions.of([2])) == Alternatives {}
 }

@@ -1,5 +1,6 @@
 // Works out what one statement may do, from the summaries of the blocks that it runs.
 import ./conditions { Alternatives, Condition, Requirement, any_is_met, is_met }
+import ./exceptions { Exceptions }
 import ./meaning { Callbacks, Deed, callback_deeds, own_deed }
 import ./program { Handler, Operation, Program, Statement, goes_to, is_removed }
 import ./summary { Action, Summary, Term, TermId, Trail, any_predicts, predicts }
@@ -98,7 +99,7 @@ pub fn terms_of(program: Program, summaries: [Summary], statement: Statement) ->
   direct = Trail { at: statement.at, end: statement.at }
   match statement.operation {
     :effect(effect) => [unconditional(:effect(effect), direct)]
-    :callback(position) => [unconditional(:callback(position, Set()), direct)]
+    :callback(position) => [unconditional(:callback(position, Exceptions.of([])), direct)]
     :call(callee, arguments) => call_terms(summaries, callee, arguments, statement.at)
     :attempt(body, handlers) => attempt_terms(program, summaries, body, handlers)
   }
@@ -147,7 +148,7 @@ fn call_terms(summaries: [Summary], callee: Size, arguments: [Size], at: Size) -
 fn argument_terms(
   summaries: [Summary],
   argument: Size,
-  caught: Set<Size>,
+  caught: Exceptions,
   callee: TermId,
   call_trail: Trail,
 ) -> List<Term> {
@@ -218,7 +219,7 @@ fn attempt_terms(
           })
     }
 
-    gate = summaries[body].when_throws(Set.of(program.effects.taken_by(handlers, position)))
+    gate = summaries[body].when_throws(Exceptions.of(program.effects.taken_by(handlers, position)))
 
     // The gate is met just when the try block throws something that goes to this handler.
     prove every given: Callbacks {
@@ -231,7 +232,7 @@ fn attempt_terms(
   terms
 }
 
-fn escaping_terms(summary: Summary, caught: Set<Size>) -> List<Term> {
+fn escaping_terms(summary: Summary, caught: Exceptions) -> List<Term> {
   claim every given: Callbacks, deed: Deed {
     any_predicts(result, given, deed)
       == (any_predicts(summary.terms, given, deed) and not caught.has(deed.effect))
@@ -252,12 +253,13 @@ fn handler_terms(summaries: [Summary], handler: Handler) -> List<Term> {
   }
 
   inner = summaries[handler.body].terms
+  names = Frozen.of(handler.names.map(name => name.exception))
   List.filled_by(inner.size, position => {
     id = TermId { block: handler.body, position }
     trail = Trail {
       at: handler.names[0].at,
       end: inner[position].trail.end,
-      link: :handler(handler.names.map(name => name.exception), id),
+      link: :handler(names, id),
       length: inner[position].trail.length.saturating_add(1),
     }
 

@@ -46,8 +46,8 @@ pub proof fn possible_is_predicted(program: Program, limits: Limits, term: Term,
 
   widest = widest_callbacks(limits)
   prove every condition in term.requirement.conditions { holds(condition, widest) } by {
-    prove every exception in condition.exceptions {
-      if admits(limits, condition.callback, exception) {
+    prove every exception: Size {
+      if condition.exceptions.has(exception) and admits(limits, condition.callback, exception) {
         callback_deeds(widest, condition.callback)
           .has(Deed { effect: exception, by: condition.callback })
       }

@@ -78,7 +78,7 @@ proof fn forbidden_subject_is_real(
 
   effect = match (subject, term.action) {
     (:effect(blamed), _) => blamed
-    (_, :callback(_, caught)) => one_not_in(caught, program.effects.list.size)
+    (_, :callback(_, caught)) => 1 << 56
     else => 0
   }
 
@@ -86,15 +86,4 @@ proof fn forbidden_subject_is_real(
   deed = widest_deed(term.action, effect)
   prove block_predicts(summaries, block, widest_callbacks(limits), deed)
   prove not is_listed(program.effects, promise, effect)
-}
-
-// A set can't have all of a run of numbers that's longer than its size.
-spec fn one_not_in(set: Set<Size>, least: Size) -> Size {
-  require least <= 1 << 48
-  claim result >= least and not set.has(result)
-
-  numbers = range_list(0, set.size + 1).map(number => Size(least + number))
-  if numbers.first_where(number => not set.has(number)) is some(missing) { return missing }
-  proof pigeonhole(numbers, number => number, set.keys())
-  least
 }
