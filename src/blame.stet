@@ -1,5 +1,6 @@
 // Chooses the errors for a block's faults, with one chain for each forbidden effect or callback.
 import ./chains { Chain, Step }
+import ./conditions { Requirement }
 import ./limits { Limits }
 import ./program { Program }
 import ./promises { Fault }
@@ -33,10 +34,14 @@ pub fn explain(
   routes.sort_by(route => route.conditions)
 
   function = program.functions[limits.function]
+  var texts = Map<Requirement, Text>()
   breaches = one_for_each_subject(routes).map((chosen, subjects) => {
     route = routes[chosen]
-    narrowed = limits.narrowed(summaries[block].terms[route.term.position].requirement)
-    requirement = requirement_text(program.effects, function, narrowed)
+    needed = summaries[block].terms[route.term.position].requirement
+    requirement = texts.get_or_insert_by(needed, () => {
+      requirement_text(program.effects, function, limits.narrowed(needed))
+    })
+
     Breach { subjects, requirement, term: route.term, limit_step: route.limit_step }
   })
 

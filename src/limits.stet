@@ -5,7 +5,7 @@ part proofs/limits
 import ./conditions { Condition, Requirement }
 import ./meaning { Callbacks, Deed, callback_deeds }
 import ./program { Effects, Limit, Program, descends }
-import ./summary { Action, Summary }
+import ./summary { Action, Summary, Term }
 
 pub spec fn allows(effects: Effects, limit: Limit, effect: Size) -> Bool {
   any item in limit.items { descends(effects, effect, item.effect) }
@@ -108,12 +108,26 @@ fn Limits.admit(self, position: Size, effect: Size) -> Bool {
   if @allowed.get(position) is some(flags) { flags[effect] } else { true }
 }
 
-pub fn Limits.can_meet(self, requirement: Requirement) -> Bool {
+fn Limits.can_meet(self, requirement: Requirement) -> Bool {
   claim result == is_possible(self, requirement)
 
   requirement.conditions.all(condition => {
     condition.exceptions.any(exception => @admit(condition.callback, exception))
   })
+}
+
+// Returns a flag for each term: whether the limits let its requirement be met. Many terms can have
+// the same one, and trying it may take a pass over its exceptions.
+pub fn Limits.possible_terms(self, terms: [Term]) -> List<Bool> {
+  claim result.size == terms.size
+  claim every position, term in terms { result[position] == is_possible(self, term.requirement) }
+
+  var flags = List<Bool>(), known = Map<Requirement, Bool>()
+  for term in terms {
+    flags.push(known.get_or_insert_by(term.requirement, () => @can_meet(term.requirement)))
+  }
+
+  flags
 }
 
 // Returns the requirement without the exceptions that the limits rule out. They have to let it be
@@ -138,8 +152,9 @@ pub fn Limits.possible_actions(self, summary: Summary) -> List<Action> {
   }
 
   var actions = List<Action>()
-  for term in summary.terms {
-    if @can_meet(term.requirement) { actions.push(term.action) }
+  can_happen = @possible_terms(summary.terms)
+  for position, term in summary.terms {
+    if can_happen[position] { actions.push(term.action) }
   }
 
   actions

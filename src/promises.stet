@@ -168,12 +168,13 @@ pub fn breaches(
   var found = List<Fault>()
   terms = summaries[block].terms
   listed = program.effects.families(promise.effects)
+  can_happen = limits.possible_terms(terms)
   for position, term in terms {
     invariant if not found.is_empty() {
       not keeps_promise(program, limits.function, block, promise)
     }
 
-    if not limits.can_meet(term.requirement) { continue }
+    if not can_happen[position] { continue }
     subjects = forbidden_subjects(program.effects, limits, promise, listed, term.action)
     prove every subject in subjects {
       is_real_breach(program, limits.function, block, promise, term, subject)

@@ -114,7 +114,8 @@ fn call_terms(summaries: [Summary], callee: Size, arguments: [Size], at: Size) -
     }
   }
 
-  var terms = List<Term>()
+  // Many terms can have the same requirement, and its gate takes a pass over the arguments.
+  var terms = List<Term>(), gates = Map<Requirement, Alternatives>()
   for position, term in summaries[callee].terms {
     invariant every given: Callbacks, deed: Deed {
       any_predicts(terms, given, deed) == any done in 0..position {
@@ -130,7 +131,10 @@ fn call_terms(summaries: [Summary], callee: Size, arguments: [Size], at: Size) -
       length: term.trail.length.saturating_add(1),
     }
 
-    gate = when_met(summaries, arguments, term.requirement)
+    gate = gates.get_or_insert_by(term.requirement, () => {
+      when_met(summaries, arguments, term.requirement)
+    })
+
     match term.action {
       :effect(effect) => add_gated(edit terms, [unconditional(:effect(effect), trail)], gate)
       :callback(callback, caught) => add_gated(

@@ -5,7 +5,7 @@ part of limits
 import ../conditions { holds, is_met }
 import ../inference { invents_nothing, misses_nothing }
 import ../meaning { Depth, block_deeds, own_deed, worst_callbacks }
-import ../summary { Term, predicts }
+import ../summary { predicts }
 
 // Each of these callbacks has every effect that its limit admits.
 pub spec fn widest_callbacks(limits: Limits) -> Callbacks {
