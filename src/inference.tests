@@ -1,3 +1,4 @@
+import random
 import tasks
 import ./parser
 import ./resolver
@@ -12,6 +13,62 @@ test "one pass of the agenda leaves nothing missing" (seed: u32) {
   }
 
   expect is_complete(program, summaries)
+}
+
+// The ways in which a function can get to another, which stands in place of the `?`.
+const ways_to_call: List<Text> = [
+  `?(g)`,
+  `?(fn {})`,
+  `?(fn { f0(g) })`,
+  `retry(fn { ?(g) })`,
+  `retry(fn { throw Timeout; ?(g) })`,
+  `try { ?(g) } catch Timeout { write log }`,
+  `try { ?(g) } catch Error { rethrow }`,
+  `try { g() } catch Timeout { ?(g) }`,
+  `try { f0(g) } catch Error { ?(g) }`,
+]
+
+// Returns a recursion of 40 functions, in any order. Each has an effect of its own, and calls the
+// one before and the one after, so effects need many rounds to get from one end to the other.
+fn neighbours(seed: u32) -> Text {
+  var rng = random.new(seed), functions = List<Text>()
+  ways = List.filled_by(2, _ => ways_to_call[rng.below(ways_to_call.size)])
+  for id in 0..40 {
+    var body = if rng.chance(0.5) { "write r{id}" } else { "throw E{id}" }
+    for other in [id - 1, id + 1] {
+      if 0 <= other < 40 { body.add(" " + ways[rng.below(2)].replace("?", "f{other}")) }
+    }
+
+    functions.push("resource r{id} exception E{id} extends Error fn f{id}(g) \{ g() {body} }")
+  }
+
+  rng.shuffle(edit functions)
+  retry = `fn retry(job) { try { job() } catch Timeout { write log; job() } }`
+  "resource log exception Error exception Timeout extends Error {retry} {functions.join(" ")}"
+}
+
+test "a recursion costs about one look at each statement, however many rounds it takes" (
+  seed: u32,
+) {
+  set_time_limit(120s)
+  program = resolver.resolve(parser.parse(neighbours(seed)))
+  var summaries = List.filled(program.blocks.size, Summary.new()), agenda = Agenda(program.blocks)
+  var in_all_rounds = 0, in_one_look = 0
+  while agenda.next() is some((block, positions)) {
+    for position in positions {
+      in_all_rounds += terms_of(program, summaries, program.blocks[block].statements[position]).size
+    }
+
+    if update(program, edit summaries, block, positions) { agenda.note_change(block) }
+  }
+
+  for block in program.blocks {
+    for statement in block.statements {
+      in_one_look += terms_of(program, summaries, statement).size
+    }
+  }
+
+  expect in_all_rounds <= 2 * in_one_look
 }
 
 // Returns the number of terms for the last function, which has to be worked out within 16 MB. It
