@@ -3,7 +3,8 @@
 // Blocks that use one another form a group. Each group is finished before the ones that use it are
 // started, so a block that's in no recursion is looked at just once. Within a group, the blocks
 // that are due are taken in rounds, callees first. Only the statements that use a changed block
-// are looked at again, since a recursion can take as many rounds as it has blocks.
+// are looked at again, and only for what's new there, since a recursion can take as many rounds as
+// it has blocks.
 import graph { Graph }
 import ./program { Block }
 
@@ -14,13 +15,19 @@ Turn is Ordered
 // A statement, by its block and its position there.
 data User { block: Size, position: Size }
 
-// For each block, these have the statements that run it, its latest turn, and the positions of its
-// own statements that are due. A block that has any of those is in the queue.
+// A look at the block's statements at these positions, which are in order. Visits are numbered from
+// 1, and `since` is the number of the block's last one, or 0.
+pub data Visit { block: Size, positions: List<Size>, number: Size, since: Size }
+
+// For each block, these have the statements that run it, its latest turn and visit, and the
+// positions of its own statements that are due. A block that has any of those is in the queue.
 pub type Agenda {
   users: List<List<User>>,
   turns: List<Turn>,
+  last_visits: List<Size>,
   due: List<List<Size>>,
   queue: Heap<Turn>,
+  visit_count: Size = 0,
 }
 
 // Every statement is due at first.
@@ -48,16 +55,17 @@ pub fn Agenda.new(blocks: [Block]) -> Agenda {
   }
 
   due = blocks.map(block => List.filled_by(block.statements.size, position => Size(position)))
-  Agenda { users, turns, due, queue }
+  Agenda { users, turns, last_visits: List.filled(blocks.size, 0), due, queue }
 }
 
-// Returns a block, and the positions of its statements that are due, in order.
-pub fn Agenda.next(edit self) -> (Size, List<Size>)? {
+pub fn Agenda.next(edit self) -> Visit? {
   turn = try @queue.pop(is_earlier)
   var positions = replace(edit @due[turn.block], [])
   positions.sort()
   positions.dedup()
-  (turn.block, positions)
+  @visit_count += 1
+  since = replace(edit @last_visits[turn.block], @visit_count)
+  Visit { block: turn.block, positions, number: @visit_count, since }
 }
 
 // Makes the block's users due again: in this round if it hasn't passed them, or else in the next.

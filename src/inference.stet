@@ -1,7 +1,7 @@
 // Finds each block's summary. They all start empty, and grow until nothing is missing from any.
 part proofs/inference
 
-import ./agenda { Agenda }
+import ./agenda { Agenda, Visit }
 import ./meaning { Callbacks, Deed, Depth, block_deeds }
 import ./program { Program }
 import ./summary { Summary, Term, any_predicts, predicts }
@@ -48,13 +48,13 @@ pub fn infer(program: Program) -> List<Summary> {
   // The agenda leaves nothing for a second pass, but this way the answer doesn't rest on that.
   while not is_complete(program, summaries) {
     var agenda = Agenda(program.blocks)
-    while agenda.next() is some((block, positions)) {
+    while agenda.next() is some(visit) {
       // Each update can only add effects that are one block deeper than the ones before.
       invariant updates >= 0 and is_real_from(program, summaries, updates)
 
       spec before = summaries
-      if update(program, edit summaries, block, positions) { agenda.note_change(block) }
-      proof update_is_real(program, before, summaries, block, updates)
+      if update(program, edit summaries, visit) { agenda.note_change(visit.block) }
+      proof update_is_real(program, before, summaries, visit.block, updates)
       spec updates += 1
     }
   }
@@ -87,37 +87,36 @@ fn is_block_complete(program: Program, summaries: [Summary], block: Size) -> Boo
       }
     }
 
-    terms = terms_of(program, summaries, statement)
+    terms = terms_of(program, summaries, statement, since: 0)
     if not summaries[block].uncovered(terms).is_empty() { return false }
   }
 
   true
 }
 
-// Looks at the block's statements at these positions, and returns whether its summary grew.
-fn update(program: Program, edit summaries: [Summary], block: Size, positions: [Size]) -> Bool {
-  claim is_update(program, old summaries, summaries, block)
+// Looks at the visit's statements, and returns whether their block's summary grew.
+fn update(program: Program, edit summaries: [Summary], visit: Visit) -> Bool {
+  claim is_update(program, old summaries, summaries, visit.block)
 
-  missing = missing_terms(program, summaries, block, positions)
-  summaries[block].add_all(best_first(missing))
+  missing = missing_terms(program, summaries, visit)
+  summaries[visit.block].add_all(best_first(missing))
+  summaries[visit.block].end_visit(visit.number)
   not missing.is_empty()
 }
 
 // Returns the terms of those statements that the block's summary doesn't cover yet.
-fn missing_terms(
-  program: Program,
-  summaries: [Summary],
-  block: Size,
-  positions: [Size],
-) -> List<Term> {
+fn missing_terms(program: Program, summaries: [Summary], visit: Visit) -> List<Term> {
   claim every given: Callbacks, deed: Deed {
-    if any_predicts(result, given, deed) { block_follows(program, summaries, block, given, deed) }
+    if any_predicts(result, given, deed) {
+      block_follows(program, summaries, visit.block, given, deed)
+    }
   }
 
   var missing = List<Term>(), room = spare_terms
-  statements = program.blocks[block].statements
-  for position in positions {
-    missing.append(summaries[block].uncovered(terms_of(program, summaries, statements[position])))
+  statements = program.blocks[visit.block].statements
+  for position in visit.positions {
+    terms = terms_of(program, summaries, statements[position], visit.since)
+    missing.append(summaries[visit.block].uncovered(terms))
 
     // Statements may repeat one another, so their terms mustn't pile up until the end.
     if missing.size > room {

@@ -6,10 +6,11 @@ import ./samples
 
 // `infer` would make up for a slip in the agenda with more passes, so it would only show as time.
 test "one pass of the agenda leaves nothing missing" (seed: u32) {
-  program = resolver.resolve(parser.parse(samples.sample(seed).text))
+  set_time_limit(120s)
+  program = resolver.resolve(parser.parse(each(samples.sample(seed).text, neighbours(seed))))
   var summaries = List.filled(program.blocks.size, Summary.new()), agenda = Agenda(program.blocks)
-  while agenda.next() is some((block, positions)) {
-    if update(program, edit summaries, block, positions) { agenda.note_change(block) }
+  while agenda.next() is some(visit) {
+    if update(program, edit summaries, visit) { agenda.note_change(visit.block) }
   }
 
   expect is_complete(program, summaries)
@@ -54,17 +55,18 @@ test "a recursion costs about one look at each statement, however many rounds it
   program = resolver.resolve(parser.parse(neighbours(seed)))
   var summaries = List.filled(program.blocks.size, Summary.new()), agenda = Agenda(program.blocks)
   var in_all_rounds = 0, in_one_look = 0
-  while agenda.next() is some((block, positions)) {
-    for position in positions {
-      in_all_rounds += terms_of(program, summaries, program.blocks[block].statements[position]).size
+  while agenda.next() is some(visit) {
+    for position in visit.positions {
+      statement = program.blocks[visit.block].statements[position]
+      in_all_rounds += terms_of(program, summaries, statement, visit.since).size
     }
 
-    if update(program, edit summaries, block, positions) { agenda.note_change(block) }
+    if update(program, edit summaries, visit) { agenda.note_change(visit.block) }
   }
 
   for block in program.blocks {
     for statement in block.statements {
-      in_one_look += terms_of(program, summaries, statement).size
+      in_one_look += terms_of(program, summaries, statement, since: 0).size
     }
   }
 

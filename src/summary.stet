@@ -28,7 +28,13 @@ pub data Trail { at: Size, end: Size, link: Link = :direct, length: Int = 1 }
 // Terms with different subjects never cover one another.
 pub type Subject = effect(Size) | callback(Size)
 
-pub type Summary { pub readonly terms: List<Term>, by_subject: Map<Subject, List<Size>> }
+// `visits` has the number of the visit that added each term, so that a recursion can tell what's
+// new.
+pub type Summary {
+  pub readonly terms: List<Term>,
+  by_subject: Map<Subject, List<Size>>,
+  visits: List<Size>,
+}
 
 pub spec fn has_deed(action: Action, given: Callbacks, deed: Deed) -> Bool {
   match action {
@@ -71,7 +77,18 @@ pub fn Action.without(self, exceptions: Exceptions) -> Action? {
   }
 }
 
-pub fn Summary.new() -> Summary { Summary { terms: [], by_subject: Map() } }
+pub fn Summary.new() -> Summary { Summary { terms: [], by_subject: Map(), visits: [] } }
+
+pub fn Summary.end_visit(edit self, visit: Size) { @visits.grow_to(@terms.size, visit) }
+
+// Returns how many terms there were when the visit began.
+pub fn Summary.size_before(self, visit: Size) -> Size {
+  claim if visit == 0 { result == 0 }
+
+  @visits.partition_point(earlier => earlier < visit)
+}
+
+pub fn Summary.has_grown(self, since: Size) -> Bool { @size_before(since) < @terms.size }
 
 // Whether the summary already allows all that the term does.
 pub fn Summary.covers(self, term: Term) -> Bool {
@@ -145,8 +162,19 @@ pub fn Summary.when_throws(self, exceptions: Exceptions) -> Alternatives {
     }
   }
 
+  @when_first_throw(@terms.size, exceptions)
+}
+
+// Whether there have come to be more ways for it to throw one of them.
+pub fn Summary.throws_more(self, exceptions: Exceptions, since: Size) -> Bool {
+  @has_grown(since)
+    and @when_first_throw(@size_before(since), exceptions) != @when_throws(exceptions)
+}
+
+// Returns when one of the first `count` terms throws one of the exceptions.
+fn Summary.when_first_throw(self, count: Size, exceptions: Exceptions) -> Alternatives {
   var alternatives = Alternatives {}
-  for term in @terms {
+  for term in @terms[..count] {
     if term.when_throws(exceptions) is some(requirement) { alternatives.add(requirement) }
   }
 

@@ -90,39 +90,62 @@ pub spec fn argument_predicts(
   position < arguments.size and block_predicts(summaries, arguments[position], given, deed)
 }
 
-pub fn terms_of(program: Program, summaries: [Summary], statement: Statement) -> List<Term> {
+// Whether what was found is right. If it was looked for from 0 on, it has to be all that's
+// expected.
+pub spec fn is_right_from(start: Size, is_found: Bool, is_expected: Bool) -> Bool {
+  if start == 0 { is_found == is_expected } else { not is_found or is_expected }
+}
+
+// When terms can happen, and whether that's more often than at the last visit.
+data Gate { ways: Alternatives, has_widened: Bool }
+
+// Returns the statement's terms. If `since` is a visit and not 0, this may leave out those that the
+// statement already had then. The rest keep their order, so the same chains are chosen.
+pub fn terms_of(
+  program: Program,
+  summaries: [Summary],
+  statement: Statement,
+  since: Size,
+) -> List<Term> {
   claim every given: Callbacks, deed: Deed {
-    any_predicts(result, given, deed)
-      == follows(program, summaries, statement.operation, given, deed)
+    is_right_from(
+      since,
+      any_predicts(result, given, deed),
+      follows(program, summaries, statement.operation, given, deed),
+    )
   }
 
   direct = Trail { at: statement.at, end: statement.at }
   match statement.operation {
     :effect(effect) => [unconditional(:effect(effect), direct)]
     :callback(position) => [unconditional(:callback(position, Exceptions.of([])), direct)]
-    :call(callee, arguments) => call_terms(summaries, callee, arguments, statement.at)
-    :attempt(body, handlers) => attempt_terms(program, summaries, body, handlers)
+    :call(callee, arguments) => call_terms(summaries, callee, arguments, statement.at, since)
+    :attempt(body, handlers) => attempt_terms(program, summaries, body, handlers, since)
   }
 }
 
 // Restates the callee's summary in the caller's terms, with the arguments in place of callbacks.
-fn call_terms(summaries: [Summary], callee: Size, arguments: [Size], at: Size) -> List<Term> {
+fn call_terms(
+  summaries: [Summary],
+  callee: Size,
+  arguments: [Size],
+  at: Size,
+  since: Size,
+) -> List<Term> {
   claim callee < summaries.size
   claim every given: Callbacks, deed: Deed {
-    any_predicts(result, given, deed) == any term in summaries[callee].terms {
+    is_right_from(since, any_predicts(result, given, deed), any term in summaries[callee].terms {
       predicts_at_call(summaries, arguments, term, given, deed)
-    }
+    })
   }
 
-  // Many terms can have the same requirement, and its gate takes a pass over the arguments.
-  var terms = List<Term>(), gates = Map<Requirement, Alternatives>()
-  for position, term in summaries[callee].terms {
-    invariant every given: Callbacks, deed: Deed {
-      any_predicts(terms, given, deed) == any done in 0..position {
-        predicts_at_call(summaries, arguments, summaries[callee].terms[done], given, deed)
-      }
-    }
+  seen = summaries[callee].size_before(since)
+  first = if arguments.any(argument => summaries[argument].has_grown(since)) { 0 } else { seen }
 
+  // Many terms can have the same requirement, and its gate takes a pass over the arguments.
+  var terms = List<Term>(), gates = Map<Requirement, Gate>()
+  for position in first..summaries[callee].terms.size {
+    term = summaries[callee].terms[position]
     id = TermId { block: callee, position }
     trail = Trail {
       at,
@@ -132,43 +155,54 @@ fn call_terms(summaries: [Summary], callee: Size, arguments: [Size], at: Size) -
     }
 
     gate = gates.get_or_insert_by(term.requirement, () => {
-      when_met(summaries, arguments, term.requirement)
+      gate_at_call(summaries, arguments, term.requirement, since)
     })
 
+    is_new = position >= seen or gate.has_widened
     match term.action {
-      :effect(effect) => add_gated(edit terms, [unconditional(:effect(effect), trail)], gate)
-      :callback(callback, caught) => add_gated(
-        edit terms,
-        argument_terms(summaries, arguments[callback], caught, id, trail),
-        gate,
-      )
+      :effect(effect) => if is_new {
+        add_gated(edit terms, [unconditional(:effect(effect), trail)], gate.ways)
+      }
+      :callback(callback, caught) => {
+        argument = arguments[callback]
+        start = if is_new { 0 } else { summaries[argument].size_before(since) }
+        added = argument_terms(summaries, argument, start, caught, id, trail)
+        add_gated(edit terms, added, gate.ways)
+      }
     }
   }
 
   terms
 }
 
-// Returns what an argument does once the callee has called it, by way of `callee` and its trail.
+// Returns what an argument's terms from `start` on do once the callee has called it, by way of
+// `callee` and its trail.
 fn argument_terms(
   summaries: [Summary],
   argument: Size,
+  start: Size,
   caught: Exceptions,
   callee: TermId,
   call_trail: Trail,
 ) -> List<Term> {
   claim every given: Callbacks, deed: Deed {
-    any_predicts(result, given, deed)
-      == (block_predicts(summaries, argument, given, deed) and not caught.has(deed.effect))
+    is_right_from(
+      start,
+      any_predicts(result, given, deed),
+      block_predicts(summaries, argument, given, deed) and not caught.has(deed.effect),
+    )
   }
 
   var terms = List<Term>()
-  for position, term in summaries[argument].terms {
+  for position in start..summaries[argument].terms.size {
     invariant every given: Callbacks, deed: Deed {
       any_predicts(terms, given, deed)
-        == (not caught.has(deed.effect)
-          and any done in 0..position { predicts(summaries[argument].terms[done], given, deed) })
+        == (not caught.has(deed.effect) and any done in start..position {
+          predicts(summaries[argument].terms[done], given, deed)
+        })
     }
 
+    term = summaries[argument].terms[position]
     action = term.action.without(caught) else continue
     trail = Trail {
       at: call_trail.at,
@@ -184,20 +218,26 @@ fn argument_terms(
 }
 
 // Returns when the arguments of a call meet one of its callee's requirements.
-fn when_met(summaries: [Summary], arguments: [Size], requirement: Requirement) -> Alternatives {
+fn gate_at_call(
+  summaries: [Summary],
+  arguments: [Size],
+  requirement: Requirement,
+  since: Size,
+) -> Gate {
   claim every given: Callbacks {
-    any_is_met(result, given) == every condition in requirement.conditions {
+    any_is_met(result.ways, given) == every condition in requirement.conditions {
       argument_throws(summaries, arguments, condition, given)
     }
   }
 
-  var alternatives = Alternatives.only(Requirement {})
+  var ways = Alternatives.only(Requirement {}), has_widened = false
   for condition in requirement.conditions {
     argument = summaries[arguments[condition.callback]]
-    alternatives = alternatives.along_with(argument.when_throws(condition.exceptions))
+    ways = ways.along_with(argument.when_throws(condition.exceptions))
+    if argument.throws_more(condition.exceptions, since) { has_widened = true }
   }
 
-  alternatives
+  Gate { ways, has_widened }
 }
 
 fn attempt_terms(
@@ -205,61 +245,77 @@ fn attempt_terms(
   summaries: [Summary],
   body: Size,
   handlers: [Handler],
+  since: Size,
 ) -> List<Term> {
   claim every given: Callbacks, deed: Deed {
-    any_predicts(result, given, deed)
-      == follows(program, summaries, :attempt(body, handlers), given, deed)
+    is_right_from(
+      since,
+      any_predicts(result, given, deed),
+      follows(program, summaries, :attempt(body, handlers), given, deed),
+    )
   }
 
-  var terms = escaping_terms(summaries[body], program.effects.removed_by(handlers))
+  inside = summaries[body]
+  var terms =
+    escaping_terms(inside.terms[inside.size_before(since)..], program.effects.removed_by(handlers))
   for position, handler in handlers {
     invariant every given: Callbacks, deed: Deed {
-      any_predicts(terms, given, deed)
-        == ((block_predicts(summaries, body, given, deed)
+      is_right_from(
+        since,
+        any_predicts(terms, given, deed),
+        (block_predicts(summaries, body, given, deed)
             and not is_removed(program.effects, handlers, deed.effect))
           or any done in 0..position {
             handler_runs(program, summaries, body, handlers, done, given)
               and block_predicts(summaries, handlers[done].body, given, deed)
-          })
+          },
+      )
     }
 
-    gate = summaries[body].when_throws(Exceptions.of(program.effects.taken_by(handlers, position)))
+    taken = Exceptions.of(program.effects.taken_by(handlers, position))
+    gate = inside.when_throws(taken)
 
     // The gate is met just when the try block throws something that goes to this handler.
     prove every given: Callbacks {
       any_is_met(gate, given) == handler_runs(program, summaries, body, handlers, position, given)
     }
 
-    add_gated(edit terms, handler_terms(summaries, handler), gate)
+    seen = summaries[handler.body].size_before(since)
+    start = if seen > 0 and inside.throws_more(taken, since) { 0 } else { seen }
+    add_gated(edit terms, handler_terms(summaries, handler, start), gate)
   }
 
   terms
 }
 
-fn escaping_terms(summary: Summary, caught: Exceptions) -> List<Term> {
+fn escaping_terms(inside: [Term], caught: Exceptions) -> List<Term> {
   claim every given: Callbacks, deed: Deed {
     any_predicts(result, given, deed)
-      == (any_predicts(summary.terms, given, deed) and not caught.has(deed.effect))
+      == (any_predicts(inside, given, deed) and not caught.has(deed.effect))
   }
 
   var terms = List<Term>()
-  for term in summary.terms {
+  for term in inside {
     if term.action.without(caught) is some(action) { terms.push(Term { ..term, action }) }
   }
 
   terms
 }
 
-// Returns what the handler does once it has caught something.
-fn handler_terms(summaries: [Summary], handler: Handler) -> List<Term> {
+// Returns what the handler's terms from `start` on do once it has caught something.
+fn handler_terms(summaries: [Summary], handler: Handler, start: Size) -> List<Term> {
   claim every given: Callbacks, deed: Deed {
-    any_predicts(result, given, deed) == block_predicts(summaries, handler.body, given, deed)
+    is_right_from(
+      start,
+      any_predicts(result, given, deed),
+      block_predicts(summaries, handler.body, given, deed),
+    )
   }
 
-  inner = summaries[handler.body].terms
+  inner = summaries[handler.body].terms[start..]
   names = Frozen.of(handler.names.map(name => name.exception))
   List.filled_by(inner.size, position => {
-    id = TermId { block: handler.body, position }
+    id = TermId { block: handler.body, position: start + position }
     trail = Trail {
       at: handler.names[0].at,
       end: inner[position].trail.end,
