@@ -193,8 +193,9 @@ pub fn Effects.taken_by(self, handlers: [Handler], position: Size) -> List<Size>
 
   is_named = @named_by(handlers[position..position + 1])
   is_named_earlier = @named_by(handlers[..position])
+  first = handlers[position].names.map(name => name.exception).min() else @list.size
   var taken = List<Size>()
-  for effect in 0..@list.size {
+  for effect in first..@list.size {
     invariant every other: Size {
       taken.has(other) == (other < effect and goes_to(self, handlers, position, other))
     }

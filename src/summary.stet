@@ -28,13 +28,23 @@ pub data Trail { at: Size, end: Size, link: Link = :direct, length: Int = 1 }
 // Terms with different subjects never cover one another.
 pub type Subject = effect(Size) | callback(Size)
 
-// `visits` has the number of the visit that added each term, so that a recursion can tell what's
-// new.
+// A recursion looks at a summary in every round, so it mustn't have to go over all of the terms.
+// `certain` has the position of each effect that has no requirement, and `dependent` and
+// `by_subject` those of the other terms. `visits` has the number of the visit that added each term.
 pub type Summary {
   pub readonly terms: List<Term>,
+  certain: Map<Size, Size>,
+  pub readonly dependent: List<Size>,
   by_subject: Map<Subject, List<Size>>,
   visits: List<Size>,
 }
+  claim every effect, position in @certain {
+    position < @terms.size and @terms[position].certain_effect() == effect
+  }
+
+  claim every position, term in @terms {
+    @dependent.has(position) or (term.certain_effect() is some(effect) and @certain.has(effect))
+  }
 
 pub spec fn has_deed(action: Action, given: Callbacks, deed: Deed) -> Bool {
   match action {
@@ -77,7 +87,14 @@ pub fn Action.without(self, exceptions: Exceptions) -> Action? {
   }
 }
 
-pub fn Summary.new() -> Summary { Summary { terms: [], by_subject: Map(), visits: [] } }
+// Returns the term's effect, if that happens whatever the callbacks do.
+fn Term.certain_effect(self) -> Size? {
+  if @requirement.conditions.is_empty() and @action is :effect(effect) { effect } else { none }
+}
+
+pub fn Summary.new() -> Summary {
+  Summary { terms: [], certain: Map(), dependent: [], by_subject: Map(), visits: [] }
+}
 
 pub fn Summary.end_visit(edit self, visit: Size) { @visits.grow_to(@terms.size, visit) }
 
@@ -96,6 +113,7 @@ pub fn Summary.covers(self, term: Term) -> Bool {
     if result and predicts(term, given, deed) { any_predicts(@terms, given, deed) }
   }
 
+  if term.action is :effect(effect) and @certain.has(effect) { return true }
   candidates = @by_subject.get(term.action.subject()) else return false
   match term.action {
     :effect(_) => candidates.any(at => @terms[at].applies_whenever(term))
@@ -125,7 +143,13 @@ pub fn Summary.add(edit self, take term: Term) {
   }
 
   if @covers(term) { return }
-  @by_subject.get_or_insert(term.action.subject(), []).push(@terms.size)
+  if term.certain_effect() is some(effect) {
+    @certain[effect] = @terms.size
+  } else {
+    @dependent.push(@terms.size)
+    @by_subject.get_or_insert(term.action.subject(), []).push(@terms.size)
+  }
+
   @terms.push(term)
 }
 
@@ -173,9 +197,18 @@ pub fn Summary.throws_more(self, exceptions: Exceptions, since: Size) -> Bool {
 
 // Returns when one of the first `count` terms throws one of the exceptions.
 fn Summary.when_first_throw(self, count: Size, exceptions: Exceptions) -> Alternatives {
+  is_certain = if exceptions.count() < @certain.size {
+    exceptions.any(effect => @certain.get(effect) is some(position) and position < count)
+  } else {
+    @certain.any((effect, position) => position < count and exceptions.has(effect))
+  }
+
+  if is_certain { return Alternatives.only(Requirement {}) }
   var alternatives = Alternatives {}
-  for term in @terms[..count] {
-    if term.when_throws(exceptions) is some(requirement) { alternatives.add(requirement) }
+  for position in @dependent {
+    if position < count and @terms[position].when_throws(exceptions) is some(requirement) {
+      alternatives.add(requirement)
+    }
   }
 
   alternatives

@@ -140,11 +140,16 @@ fn call_terms(
   }
 
   seen = summaries[callee].size_before(since)
-  first = if arguments.any(argument => summaries[argument].has_grown(since)) { 0 } else { seen }
+  var positions = List<Size>()
+  if seen > 0 and arguments.any(argument => summaries[argument].has_grown(since)) {
+    positions = summaries[callee].dependent.filter(position => position < seen)
+  }
+
+  for position in seen..summaries[callee].terms.size { positions.push(position) }
 
   // Many terms can have the same requirement, and its gate takes a pass over the arguments.
   var terms = List<Term>(), gates = Map<Requirement, Gate>()
-  for position in first..summaries[callee].terms.size {
+  for position in positions {
     term = summaries[callee].terms[position]
     id = TermId { block: callee, position }
     trail = Trail {
