@@ -4,15 +4,26 @@
 # followed the way of each exception.
 set -eu
 
-awk 'BEGIN {
-  print "exception Error extern fn get() may throw Error"
-  for (i = 0; i < 500; i++) print "exception E" i " extends Error"
-  print "fn c0() { try { get() } catch E0 { get() } }"
-  for (i = 0; i < 1000; i++) print "fn c" i + 1 "() { c" i "() }"
-  for (i = 0; i < 1000; i++) print "fn f" i "() pure { c1000() }"
-}' > in
-code=0
-timeout 30 "$PROGRAM" in > out || code=$?
-[ "$code" = 1 ] || { echo "exit code $code"; exit 1; }
-count=$(grep -c ': error: ' out)
-[ "$count" = 2000 ] || { echo "expected 2000 errors, but got $count"; exit 1; }
+# Takes the number of errors for each function, the body at the bottom, and the functions' form.
+check() {
+  awk "BEGIN {
+    print \"exception Error extern fn get() may throw Error fn memo(compute pure) {}\"
+    for (i = 0; i < 500; i++) print \"exception E\" i \" extends Error\"
+    print \"fn retry(job) { try { job() } catch E0 { job() } } fn again(job) { retry(job) }\"
+    print \"fn c0() { $2 }\"
+    for (i = 0; i < 1000; i++) print \"fn c\" i + 1 \"() { c\" i \"() }\"
+    for (i = 0; i < 1000; i++) print \"fn f\" i \"() $3\"
+  }" > in
+  code=0
+  timeout 30 "$PROGRAM" in > out || code=$?
+  [ "$code" = 1 ] || { echo "exit code $code for: $*"; exit 1; }
+  count=$(grep -c ': error: ' out)
+  [ "$count" = "${1}000" ] || { echo "got $count errors for: $*"; exit 1; }
+}
+
+# The exceptions take one way, or part at a call or on the way to a callback, early or late.
+check 1 'get()' 'pure { c1000() }'
+check 2 'try { get() } catch E0 { get() }' 'pure { c1000() }'
+check 2 'try { get() } catch E0 { get() }' '{ memo(c1000) }'
+check 2 'again(get)' 'pure { c1000() }'
+check 2 'get()' 'pure { again(c1000) }'
