@@ -45,7 +45,7 @@ pub fn explain(
     Breach { subjects, requirement, term: route.term, limit_step: route.limit_step }
   })
 
-  one_for_each_chain(program, summaries, breaches, edit twins)
+  one_for_each_chain(summaries, breaches, edit twins)
 }
 
 pub fn Breach.chain(self, summaries: [Summary], stops_at: fn(Size) -> Bool) -> Chain {
@@ -60,33 +60,49 @@ fn Breach.end(self, summaries: [Summary]) -> Size {
 }
 
 // Joins the breaches that have the same requirement and the same whole chain. Chains can be long,
-// so their steps are only compared if they end alike and aren't known to be the same.
+// so steps are only compared for those that end alike and aren't twins, and then once for each
+// twin.
 fn one_for_each_chain(
-  program: Program,
   summaries: [Summary],
   take breaches: List<Breach>,
   edit twins: Twins,
 ) -> List<Breach> {
   if breaches.size == 1 { return breaches }
-  var first_by_end = Map<Size, TermId>(), unsure_ends = Set<Size>()
+  var counts = Map<Size, Int>()
+  for breach in breaches { counts.increment(breach.end(summaries)) }
+  if counts.size == breaches.size { return breaches }
+
+  var twin_of = List<TermId>(), twins_by_end = Map<Size, Set<TermId>>()
   for breach in breaches {
     end = breach.end(summaries)
-    first = first_by_end.get_or_insert(end, breach.term)
-    if first != breach.term and not twins.are_twins(program, summaries, first, breach.term) {
-      _ = unsure_ends.add(end)
+    twin = if counts[end] > 1 { twins.twin(summaries, breach.term) } else { breach.term }
+    twins_by_end.get_or_insert(end, Set()).add(twin)
+    twin_of.push(twin)
+  }
+
+  // Both maps give positions in `joined`.
+  var joined = List<Breach>()
+  var by_twin = Map<(Text, Size, TermId), Size>(), by_steps = Map<(Text, Size, List<Step>), Size>()
+  for at, breach in breaches {
+    end = breach.end(summaries)
+    position = by_twin.get_or_insert_by((breach.requirement, end, twin_of[at]), () => {
+      steps = if twins_by_end[end].size > 1 {
+        breach.chain(summaries, _ => false).steps
+      } else {
+        []
+      }
+
+      by_steps.get_or_insert((breach.requirement, end, steps), joined.size)
+    })
+
+    if position == joined.size {
+      joined.push(breach)
+    } else {
+      joined[position].subjects.extend(breach.subjects)
     }
   }
 
-  if first_by_end.size == breaches.size { return breaches }
-  var by_chain = Map<(Text, Size, List<Step>), Breach>()
-  for breach in breaches {
-    end = breach.end(summaries)
-    steps = if unsure_ends.has(end) { breach.chain(summaries, _ => false).steps } else { [] }
-    key = (copy breach.requirement, end, steps)
-    by_chain.get_or_insert(key, Breach { ..breach, subjects: [] }).subjects.extend(breach.subjects)
-  }
-
-  by_chain.values()
+  joined
 }
 
 // A callback that has a limit gets a route for each item that's to blame, in the limit's order.

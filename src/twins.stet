@@ -1,45 +1,39 @@
-// Recognizes two terms that have the same chain, without spelling it out.
-import ./program { Program }
+// Recognizes terms that have the same chain, without spelling it out. Each term is followed just
+// once, however many chains go through it.
 import ./summary { Summary, TermId }
 
-// The pairs that were found on the way through a function that has a promise. If promises are
-// nested, each one would otherwise follow the whole way again.
-pub type Twins { known: Set<(TermId, TermId)> }
+// A chain's first step, any way from there to a callback, and the twin of the term that follows.
+data Way { at: Size, to_callback: TermId?, rest: TermId? }
 
-pub fn Twins.new() -> Twins { Twins { known: Set() } }
+// A term's twin is the first one that was seen to take the same way.
+pub type Twins { by_term: Map<TermId, TermId>, by_way: Map<Way, TermId> }
 
-// Whether two terms of a block take the same steps to their effects, and the very same terms to any
-// callbacks. If so, they have the same chain. If not, they still may.
-pub fn Twins.are_twins(
-  edit self,
-  program: Program,
-  summaries: [Summary],
-  first: TermId,
-  second: TermId,
-) -> Bool {
+pub fn Twins.new() -> Twins { Twins { by_term: Map(), by_way: Map() } }
+
+// Two terms of a block have the same twin if they take the same steps to their effects, and the
+// very same terms to any callbacks. Then they have the same chain. If not, they still may.
+pub fn Twins.twin(edit self, summaries: [Summary], start: TermId) -> TermId {
   // A chain to a callback is abridged by the very terms that are in it.
-  if summaries[first.block].terms[first.position].action is not :effect(_) {
-    return first == second
-  }
+  if summaries[start.block].terms[start.position].action is not :effect(_) { return start }
 
-  var pair = (first, second), passed = List<(TermId, TermId)>()
-  loop {
-    one = summaries[pair.0.block].terms[pair.0.position].trail
-    other = summaries[pair.1.block].terms[pair.1.position].trail
-    if one.at != other.at { return false }
-    pair = match (one.link, other.link) {
-      (:direct, :direct) => break
-      (:call(a), :call(b)) | (:handler(_, a), :handler(_, b)) => (a, b)
-      (:call_back(way, a), :call_back(other_way, b)) if way == other_way => (a, b)
-      else => return false
-    }
-
-    if one.link is :call(callee) and program.functions[callee.block].promise is not none {
-      if @known.has(pair) { break }
-      passed.push(pair)
+  var unknown = List<(TermId, Way)>(), next: TermId? = start, rest: TermId? = none
+  while next is some(id) {
+    rest = @by_term.get(id)
+    if rest is not none { break }
+    trail = summaries[id.block].terms[id.position].trail
+    to_callback = if trail.link is :call_back(callee, _) { some(callee) } else { none }
+    unknown.push((id, Way { at: trail.at, to_callback, rest: none }))
+    next = match trail.link {
+      :direct => none
+      :call(following) | :call_back(_, following) | :handler(_, following) => following
     }
   }
 
-  @known.extend(passed)
-  true
+  for (id, way) in reverse unknown {
+    twin = @by_way.get_or_insert(Way { ..way, rest }, id)
+    @by_term[id] = twin
+    rest = twin
+  }
+
+  rest else panic("the first term was known, or is now")
 }

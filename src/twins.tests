@@ -18,7 +18,8 @@ test "twins have the same chain, and a trail knows where its effect's chain ends
         chain = chains.chain(summaries, id, _ => false).steps
         if term.action is :effect(_) { expect chain.last()?.at == term.trail.end }
         for earlier, other_chain in seen {
-          if twins.are_twins(program, summaries, TermId { block, position: earlier }, id) {
+          if twins.twin(summaries, TermId { block, position: earlier })
+              == twins.twin(summaries, id) {
             twin_count += 1
             expect chain == other_chain
           } else if summary.terms[earlier].trail.end == term.trail.end {
