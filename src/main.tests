@@ -579,3 +579,221 @@ test "errors that stop at different functions stay apart" with scenarios {
     """
   expect_report("shop.fx", text, 1, expected)
 }
+
+test "a chain goes on past an error whose condition its callbacks don't meet" with scenarios {
+  text = """
+    resource log
+    exception Timeout
+    fn retry(job) only call job \{ try \{ job() } catch Timeout \{ write log; job() } }
+    fn save() pure \{ retry(fn \{ write log }) }
+    fn load() only throw Timeout \{ retry(fn \{ throw Timeout }) }
+    """
+  expected = """
+    retry(job): call job catching Timeout; if job throws Timeout: call job, write log
+    save(): write log
+    load(): write log, throw Timeout
+
+    shop.fx:3:4: error: retry promises only to call job, but may write log if job throws Timeout
+      shop.fx:3:51: retry catches Timeout
+      shop.fx:3:61: retry writes log
+
+    shop.fx:4:4: error: save promises to be pure, but may write log
+      shop.fx:4:18: save calls retry
+      shop.fx:3:37: retry calls its callback job
+      shop.fx:4:29: the block in save writes log
+
+    shop.fx:5:4: error: load promises only to throw Timeout, but may write log
+      shop.fx:5:32: load calls retry, which breaks its own promise at shop.fx:3:4
+
+    3 functions, 0 promises kept, 3 broken, 0 warnings
+    """
+  expect_report("shop.fx", text, 1, expected)
+}
+
+test "a chain goes on past an error that ends at a limit" with scenarios {
+  text = """
+    resource log
+    fn apply(f only write log) pure \{ f() }
+    fn note() \{ write log }
+    fn total() pure \{ apply(note) }
+    fn wide(step only write log) pure \{ apply(step) }
+    """
+  expected = """
+    apply(f only write log): call f
+    note(): write log
+    total(): write log
+    wide(step only write log): call step
+
+    shop.fx:2:4: error: apply promises to be pure, but may write log
+      shop.fx:2:35: apply calls its callback f
+      shop.fx:2:17: f is allowed to write log
+
+    shop.fx:4:4: error: total promises to be pure, but may write log
+      shop.fx:4:19: total calls apply
+      shop.fx:2:35: apply calls its callback f
+      shop.fx:4:25: total passed note for it
+      shop.fx:3:13: note writes log
+
+    shop.fx:5:4: error: wide promises to be pure, but may write log
+      shop.fx:5:37: wide calls apply
+      shop.fx:2:35: apply calls its callback f
+      shop.fx:5:43: wide passed its own callback step for it
+      shop.fx:5:19: step is allowed to write log
+
+    4 functions, 0 promises kept, 3 broken, 0 warnings, 2 arguments checked, 0 refused
+    """
+  expect_report("shop.fx", text, 1, expected)
+}
+
+test "a callback counts however it's passed on, and a chain may stop later" with scenarios {
+  text = """
+    resource log
+    exception Timeout
+    fn retry(job) only call job \{ try \{ job() } catch Timeout \{ write log; job() } }
+    fn attempt(job) \{ retry(job) }
+    fn note() pure \{ write log }
+    fn save() pure \{ attempt(note) }
+    fn load() only throw Timeout \{ attempt(fn \{ throw Timeout }) }
+    fn page() pure \{ save() }
+    """
+  expected = """
+    retry(job): call job catching Timeout; if job throws Timeout: call job, write log
+    attempt(job): call job catching Timeout; if job throws Timeout: call job, write log
+    note(): write log
+    save(): write log
+    load(): write log, throw Timeout
+    page(): write log
+
+    shop.fx:3:4: error: retry promises only to call job, but may write log if job throws Timeout
+      shop.fx:3:51: retry catches Timeout
+      shop.fx:3:61: retry writes log
+
+    shop.fx:5:4: error: note promises to be pure, but may write log
+      shop.fx:5:18: note writes log
+
+    shop.fx:6:4: error: save promises to be pure, but may write log
+      shop.fx:6:18: save calls attempt
+      shop.fx:4:19: attempt calls retry
+      shop.fx:3:37: retry calls its callback job
+      shop.fx:4:25: attempt passed its own callback job for it
+      shop.fx:6:26: save passed note for it, which breaks its own promise at shop.fx:5:4
+
+    shop.fx:7:4: error: load promises only to throw Timeout, but may write log
+      shop.fx:7:32: load calls attempt
+      shop.fx:4:19: attempt calls retry, which breaks its own promise at shop.fx:3:4
+
+    shop.fx:8:4: error: page promises to be pure, but may write log
+      shop.fx:8:18: page calls save, which breaks its own promise at shop.fx:6:4
+
+    6 functions, 0 promises kept, 5 broken, 0 warnings
+    """
+  expect_report("shop.fx", text, 1, expected)
+}
+
+test "a function's own callbacks throw only what its error's condition says" with scenarios {
+  text = """
+    resource log
+    exception Timeout, Busy
+    fn guard(job) only call job \{ try \{ job() } catch Timeout \{ write log } catch Busy \{ write log } }
+    fn slow() pure \{ guard(fn \{ throw Timeout }) }
+    fn full() pure \{ guard(fn \{ throw Busy }) }
+    fn any(step) only call step \{ guard(step) }
+    fn queue(step only throw Busy) only call step \{ guard(step) }
+    """
+  expected = """
+    guard(job): call job catching Timeout or Busy; if job throws Timeout: write log; if job throws Busy: write log
+    slow(): write log
+    full(): write log
+    any(step): call step catching Timeout or Busy; if step throws Timeout: write log; if step throws Busy: write log
+    queue(step only throw Busy): call step catching Timeout or Busy; if step throws Timeout: write log; if step throws Busy: write log
+
+    shop.fx:3:4: error: guard promises only to call job, but may write log if job throws Timeout
+      shop.fx:3:51: guard catches Timeout
+      shop.fx:3:61: guard writes log
+
+    shop.fx:4:4: error: slow promises to be pure, but may write log
+      shop.fx:4:18: slow calls guard, which breaks its own promise at shop.fx:3:4
+
+    shop.fx:5:4: error: full promises to be pure, but may write log
+      shop.fx:5:18: full calls guard
+      shop.fx:3:79: guard catches Busy
+      shop.fx:3:86: guard writes log
+
+    shop.fx:6:4: error: any promises only to call step, but may write log if step throws Timeout
+      shop.fx:6:31: any calls guard, which breaks its own promise at shop.fx:3:4
+
+    shop.fx:7:4: error: queue promises only to call step, but may write log if step throws Busy
+      shop.fx:7:49: queue calls guard
+      shop.fx:3:79: guard catches Busy
+      shop.fx:3:86: guard writes log
+
+    5 functions, 0 promises kept, 5 broken, 0 warnings, 0 arguments checked, 0 refused
+    """
+  expect_report("shop.fx", text, 1, expected)
+}
+
+test "an argument's chain goes on in the same way, and an error with no condition throws nothing"
+    with scenarios {
+  text = """
+    resource log
+    exception Timeout
+    fn retry(job) only call job \{ try \{ job() } catch Timeout \{ write log; job() } }
+    fn memo(compute pure) \{ compute() }
+    fn traced(job) only call job \{ write log; job() }
+    fn price() \{ memo(fn \{ retry(fn \{ write log }) }) }
+    fn tax() \{ memo(fn \{ traced(fn \{}) }) }
+    fn both(step) only call step \{ retry(fn \{ step(); write log }) }
+    """
+  expected = """
+    retry(job): call job catching Timeout; if job throws Timeout: call job, write log
+    memo(compute pure): call compute
+    traced(job): call job, write log
+    price(): write log
+    tax(): write log
+    both(step): call step catching Timeout, write log; if step throws Timeout: call step
+
+    shop.fx:3:4: error: retry promises only to call job, but may write log if job throws Timeout
+      shop.fx:3:51: retry catches Timeout
+      shop.fx:3:61: retry writes log
+
+    shop.fx:5:4: error: traced promises only to call job, but may write log
+      shop.fx:5:32: traced writes log
+
+    shop.fx:8:4: error: both promises only to call step, but may write log
+      shop.fx:8:32: both calls retry
+      shop.fx:3:37: retry calls its callback job
+      shop.fx:8:51: the block in both writes log
+
+    shop.fx:6:19: error: memo needs compute to be pure, but price passes one that may write log
+      shop.fx:6:24: the block in price calls retry
+      shop.fx:3:37: retry calls its callback job
+      shop.fx:6:35: the block in price writes log
+
+    shop.fx:7:17: error: memo needs compute to be pure, but tax passes one that may write log
+      shop.fx:7:22: the block in tax calls traced, which breaks its own promise at shop.fx:5:4
+
+    6 functions, 0 promises kept, 3 broken, 0 warnings, 2 arguments checked, 2 refused
+    """
+  expect_report("shop.fx", text, 1, expected)
+}
+
+test "a nested helper that may throw any of 1,000 exceptions" with scenarios {
+  names = List.filled_by(1000, id => "E{id}")
+  text = """
+    resource db
+    exception Error
+    exception {names.join(", ")} extends Error
+    extern fn rollback() may write db, throw Error
+    fn tx(job) \{ try \{ job() } catch Error \{ rollback(); rethrow } }
+    fn order(job) \{ tx(fn \{ tx(job) }) }
+    """
+  effects = "write db, throw Error, throw {names.join(", throw ")}"
+  expected = """
+    rollback(): {effects}
+    tx(job): call job; if job throws Error: {effects}
+    order(job): call job; if job throws Error: {effects}
+
+    3 functions, 0 promises kept, 0 broken, 0 warnings
+    """
+  expect_report("shop.fx", text, 0, expected)
+}
