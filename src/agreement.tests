@@ -108,9 +108,8 @@ fn weakest_callbacks(
   })
 }
 
-// Checks one error from the words after "may", and returns the actions that it names.
-fn check_error(edit model: Model, duty: Duty, charge: Str, steps: [Text]) -> List<Text> {
-  routine = copy model.sample.routines[duty.owner]
+// Returns an error's actions and conditions, from the words after "may".
+fn read_charge(model: Model, routine: Routine, charge: Str) -> (List<Text>, List<Condition>) {
   (words, condition) = charge.cut_text(" if ")
   conditions = if condition is some(phrase) {
     reader.read_conditions(model, routine, "if {phrase}")
@@ -118,7 +117,13 @@ fn check_error(edit model: Model, duty: Duty, charge: Str, steps: [Text]) -> Lis
     []
   }
 
-  actions = words.split_text(", ").map(action => "{action}")
+  (words.split_text(", ").map(action => "{action}"), conditions)
+}
+
+// Checks one error from the words after "may", and returns the actions that it names.
+fn check_error(edit model: Model, duty: Duty, charge: Str, steps: [Text]) -> List<Text> {
+  routine = copy model.sample.routines[duty.owner]
+  (actions, conditions) = read_charge(model, routine, charge)
   for action in actions {
     mixes = weakest_callbacks(model, routine, conditions, action, steps[steps.size - 1])
     expect not mixes.is_empty()
@@ -132,6 +137,38 @@ fn check_error(edit model: Model, duty: Duty, charge: Str, steps: [Text]) -> Lis
   calm = model.within_limits(routine, callbacks_throwing(routine.parameters.size, []))
   expect conditions.is_empty() or not model.forbidden(duty, calm).has_any(Set.of(actions))
   actions
+}
+
+// The promises and arguments, by how their errors begin.
+type Duties = Map<Text, Duty>
+
+// Returns the duty that an error is about, and its words after "may".
+fn duty_and_charge(duties: Duties, error: Str) -> (Duty, Text) {
+  (opening, some(charge)) = error.lines()[0].cut_text(" may ") else panic("{error}")
+  (duties["{opening} may "], "{charge}")
+}
+
+// Every chain, read on to its end, has to be a way in which the code at fault really has the
+// effect, with the callbacks that it passes. That goes for any callbacks of its own that meet its
+// condition.
+fn check_reading_on(edit model: Model, duties: Duties, printed: [Text]) {
+  for at, error in printed {
+    (duty, charge) = duty_and_charge(duties, error)
+    routine = copy model.sample.routines[duty.owner]
+    (actions, conditions) = read_charge(model, routine, charge)
+    for action in actions {
+      steps = cutter.read_on(printed, at, action)
+      for callbacks in weakest_callbacks(
+        model,
+        routine,
+        conditions,
+        action,
+        steps[steps.size - 1],
+      ) {
+        expect replay(edit model, duty, callbacks, steps, [action])
+      }
+    }
+  }
 }
 
 // Checks the duty's errors, which come first in `rest` and begin with `opening`. Returns how many
@@ -158,7 +195,7 @@ fn promise_text(routine: Routine, promise: Promise) -> Text {
 
 // Checks the errors for arguments, and returns how the last line has to end, and the number of
 // those errors.
-fn check_arguments(edit model: Model, paragraphs: [List<Str>]) -> (Text, Int) {
+fn check_arguments(edit model: Model, edit duties: Duties, paragraphs: [List<Str>]) -> (Text, Int) {
   routines = copy model.sample.routines
   var used = 0, checked = 0, refused = 0
   for id, routine in routines {
@@ -171,6 +208,7 @@ fn check_arguments(edit model: Model, paragraphs: [List<Str>]) -> (Text, Int) {
         + "{callee.parameters[passed.position]} {promise_text(callee, promise)}, "
         + "but f{id} passes one that may "
       count = check_errors(edit model, duty, opening, paragraphs[used..])
+      duties[opening] = duty
       used += count
       checked += 1
       if count > 0 { refused += 1 }
@@ -214,28 +252,28 @@ fn check_sample(seed: Int, most_thrown: Int, may_have_limits: Bool = false) {
     rest = rest[1..]
   }
 
-  // The errors are those that have whole chains, once they're cut.
   whole = whole_errors(sample.text)
   printed = rest[..rest.size - 1].map(lines => lines.join("\n"))
-  expect printed == cutter.cut(whole)
-  cutter.check_reading_on(printed)
-
   uncut = whole.map(error => error.lines()) + rest.last_items(1)
   rest = uncut[..]
-  var kept = 0, broken = 0
+  var kept = 0, broken = 0, duties = Map<Text, Duty>()
   for id, routine in sample.routines {
     promise = routine.promise else continue
     opening = "f:{routine.line}:4: error: f{id} promises {promise_text(routine, promise)}, but may "
-    count =
-      check_errors(edit model, Duty { owner: id, nodes: routine.body, promise }, opening, rest)
+    duties[opening] = Duty { owner: id, nodes: routine.body, promise }
+    count = check_errors(edit model, duties[opening], opening, rest)
     if count > 0 { broken += 1 } else { kept += 1 }
     rest = rest[count..]
   }
 
-  (ending, error_count) = check_arguments(edit model, rest)
+  (ending, error_count) = check_arguments(edit model, edit duties, rest)
   expect rest[error_count..].map(lines => lines.join("\n")).join("\n\n")
     == "{sample.routines.size} functions, {kept.with_noun("promise", "promises")} kept, "
       + "{broken} broken, {warnings.size.with_noun("warning", "warnings")}{ending}"
+
+  // The errors are those that have whole chains, once they're cut.
+  check_reading_on(edit model, duties, printed)
+  expect printed == cutter.cut(whole)
 }
 
 test "signatures, verdicts, chains, warnings and totals agree with the model" (seed: u32) {

@@ -81,24 +81,27 @@ pub fn cut(whole_errors: [Text]) -> List<Text> {
   joined.map(error => error.text())
 }
 
-// Goes from each printed error to the places that it gives, as a reader would, and expects to come
-// to a step that names the action.
-pub fn check_reading_on(printed_errors: [Text]) {
+// Goes from a printed error to the places that it gives, as a reader would, and expects to come to
+// a step that names the action. Returns all of those steps as one chain, for that action alone.
+pub fn read_on(printed_errors: [Text], start: Int, action: Str) -> List<Text> {
   errors = printed_errors.map(read_error)
-  for start, error in errors {
-    for action in error.actions {
-      var at = start, seen = Set<Int>()
-      while errors[at].last_step().cut_text(" its own promise at ").1 is some(place) {
-        expect seen.add(at)
-        at = errors.find_where(each => {
-          each.opening.starts_with("{place}: ") and each.actions.has(action)
-        }) else panic("no error at {place} says that it may {action}")
-      }
-
-      target = action.cut(' ').1 else panic("{action}")
-      expect errors[at].last_step().replace(",", "").words().has(target)
-    }
+  var at = start, seen = Set<Int>(), steps = List<Text>()
+  loop {
+    expect seen.add(at)
+    steps.extend(errors[at].steps[..errors[at].steps.size - 1])
+    (last, some(place)) = errors[at].last_step().cut_text(", which breaks its own promise at ")
+      else break
+    steps.push(last)
+    at = errors.find_where(each => {
+      each.opening.starts_with("{place}: ") and each.actions.has(action)
+    }) else panic("no error at {place} says that it may {action}")
   }
+
+  target = action.cut(' ').1 else panic("{action}")
+  expect errors[at].last_step().replace(",", "").words().has(target)
+  (words, exceptions) = errors[at].last_step().cut_text(" to throw ")
+  steps.push(if exceptions is none { "{words}" } else { "{words} to {action}" })
+  steps
 }
 
 fn Error.last_step(self) -> Str { @steps[@steps.size - 1] }
