@@ -4,7 +4,7 @@ import ./model { Deed, Duty, Idle, Model, callbacks_throwing, worst_callbacks }
 import ./parser
 import ./program { Program }
 import ./reader { Condition }
-import ./replay { replay }
+import ./replay { callbacks_passed, replay }
 import ./report
 import ./resolver
 import ./samples { Promise, Routine, effect_name, first_exception }
@@ -171,6 +171,21 @@ fn check_reading_on(edit model: Model, duties: Duties, printed: [Text]) {
   }
 }
 
+// Whether the callbacks that the last step passes meet the other error's condition, for each way in
+// which those of the function at fault can throw just what its own error says.
+fn meets(edit model: Model, duties: Duties, error: Str, steps: [Text], other: Str) -> Bool {
+  (duty, charge) = duty_and_charge(duties, error)
+  (other_duty, other_charge) = duty_and_charge(duties, other)
+  routine = copy model.sample.routines[duty.owner]
+  (_, own) = read_charge(model, routine, charge)
+  (_, needed) = read_charge(model, model.sample.routines[other_duty.owner], other_charge)
+  ways_to_meet(own).all(mix => {
+    passed =
+      callbacks_passed(edit model, duty, callbacks_throwing(routine.parameters.size, mix), steps)
+    needed.all(condition => reader.is_met(condition, passed))
+  })
+}
+
 // Checks the duty's errors, which come first in `rest` and begin with `opening`. Returns how many
 // there are.
 fn check_errors(edit model: Model, duty: Duty, opening: Str, rest: [List<Str>]) -> Int {
@@ -273,7 +288,9 @@ fn check_sample(seed: Int, most_thrown: Int, may_have_limits: Bool = false) {
 
   // The errors are those that have whole chains, once they're cut.
   check_reading_on(edit model, duties, printed)
-  expect printed == cutter.cut(whole)
+  expect printed == cutter.cut(whole, (error, steps, other) => {
+    meets(edit model, duties, error, steps, other)
+  })
 }
 
 test "signatures, verdicts, chains, warnings and totals agree with the model" (seed: u32) {

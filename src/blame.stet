@@ -1,5 +1,5 @@
 // Chooses the errors for a block's faults, with one chain for each forbidden effect or callback.
-import ./chains { Chain, Step }
+import ./chains { Call, Chain, Step }
 import ./conditions { Requirement }
 import ./limits { Limits }
 import ./program { Program }
@@ -10,8 +10,14 @@ import ./twins { Twins }
 
 // What one chain leads to. There are several subjects if an extern function declares, or a limit
 // allows, an exception that has descendants. The chain is the term's, and then any step at an item
-// in a limit.
-pub data Breach { subjects: List<Subject>, requirement: Text, term: TermId, limit_step: Step? }
+// in a limit. `needed` is the term's requirement within the limits, and `requirement` its words.
+pub data Breach {
+  subjects: List<Subject>,
+  needed: Frozen<Requirement>,
+  requirement: Text,
+  term: TermId,
+  limit_step: Step?,
+}
 
 // One way to reach the subjects: a term's chain, and then any step at an item in a limit.
 type Route {
@@ -34,22 +40,23 @@ pub fn explain(
   routes.sort_by(route => route.conditions)
 
   function = program.functions[limits.function]
-  var texts = Map<Requirement, Text>()
+  var known = Map<Requirement, (Frozen<Requirement>, Text)>()
   breaches = one_for_each_subject(routes).map((chosen, subjects) => {
     route = routes[chosen]
-    needed = summaries[block].terms[route.term.position].requirement
-    requirement = texts.get_or_insert_by(needed, () => {
-      requirement_text(program.effects, function, limits.narrowed(needed))
+    term = summaries[block].terms[route.term.position]
+    (needed, requirement) = known.get_or_insert_by(term.requirement, () => {
+      narrowed = limits.narrowed(term.requirement)
+      (Frozen.of(narrowed), requirement_text(program.effects, function, narrowed))
     })
 
-    Breach { subjects, requirement, term: route.term, limit_step: route.limit_step }
+    Breach { subjects, needed, requirement, term: route.term, limit_step: route.limit_step }
   })
 
   one_for_each_chain(summaries, breaches, edit twins)
 }
 
-pub fn Breach.chain(self, summaries: [Summary], stops_at: fn(Size) -> Bool) -> Chain {
-  var chain = chains.chain(summaries, @term, stops_at)
+pub fn Breach.chain(self, summaries: [Summary], enter: fn(Call) -> Size?) -> Chain {
+  var chain = chains.chain(summaries, @term, enter)
   if chain.stopped_at is none and @limit_step is some(step) { chain.steps.push(step) }
   chain
 }
@@ -86,11 +93,7 @@ fn one_for_each_chain(
   for at, breach in breaches {
     end = breach.end(summaries)
     position = by_twin.get_or_insert_by((breach.requirement, end, twin_of[at]), () => {
-      steps = if twins_by_end[end].size > 1 {
-        breach.chain(summaries, _ => false).steps
-      } else {
-        []
-      }
+      steps = if twins_by_end[end].size > 1 { breach.chain(summaries, _ => 0).steps } else { [] }
 
       by_steps.get_or_insert((breach.requirement, end, steps), joined.size)
     })

@@ -16,37 +16,40 @@ pub data Step { block: Size, at: Size, event: Event }
 // If the chain stops short of its action, `stopped_at` is the function that its last step calls.
 pub data Chain { steps: List<Step>, stopped_at: Size? = none }
 
-// Returns the steps from the term's block to its action, outermost first, or as far as the first
-// call of a function that it `stops_at`.
+// A step that calls or passes a function. `frame` tells which call of its own function it's in.
+pub data Call { frame: Size, at: Size, callee: Size }
+
+// Returns the steps from the term's block to its action, outermost first. They begin in frame 0.
+// At each call, `enter` returns the callee's frame, or none to stop the chain there.
 //
 // The way from a function to its callback is spelled out only once, since functions that each use
 // the last one twice would otherwise double the chain at every level.
-pub fn chain(summaries: [Summary], start: TermId, stops_at: fn(Size) -> Bool) -> Chain {
-  var steps = List<Step>(), pending: List<TermId> = [start], shown = Set<TermId>()
-  while pending.pop() is some(id) {
+pub fn chain(summaries: [Summary], start: TermId, enter: fn(Call) -> Size?) -> Chain {
+  var steps = List<Step>(), pending: List<(TermId, Size)> = [(start, 0)], shown = Set<TermId>()
+  while pending.pop() is some((id, frame)) {
     term = summaries[id.block].terms[id.position]
     is_repeat = term.action is :callback(_, _) and not shown.add(id)
     event: Event = match (term.action, term.trail.link) {
       (:effect(_), :direct) => :has_effect
       (:callback(position, _), :direct) => :calls_callback(position)
       (:callback(position, _), _) if is_repeat => :calls_callback_as_above(position)
-      (_, :call(callee)) => {
-        pending.push(callee)
-        :calls(callee.block)
-      }
-      (_, :call_back(callee, argument)) => {
-        pending.push(argument)
-        pending.push(callee)
+      (_, :call(callee) | :call_back(callee, _)) => {
+        inner = enter(Call { frame, at: term.trail.at, callee: callee.block }) else {
+          steps.push(Step { block: id.block, at: term.trail.at, event: :calls(callee.block) })
+          return Chain { steps, stopped_at: callee.block }
+        }
+
+        if term.trail.link is :call_back(_, argument) { pending.push((argument, frame)) }
+        pending.push((callee, inner))
         :calls(callee.block)
       }
       (_, :handler(exceptions, body)) => {
-        pending.push(body)
+        pending.push((body, frame))
         :catches(exceptions)
       }
     }
 
     steps.push(Step { block: id.block, at: term.trail.at, event })
-    if event is :calls(callee) and stops_at(callee) { return Chain { steps, stopped_at: callee } }
   }
 
   Chain { steps }

@@ -48,14 +48,22 @@ fn can_read_on(errors: [Error], start: Int, function: Str, action: Str) -> Bool 
   can_read_on(errors, start, errors[at].stops_at else return true, action)
 }
 
-// Returns the errors as they have to be printed.
-pub fn cut(whole_errors: [Text]) -> List<Text> {
+// Returns the errors as they have to be printed. `meets` is given an error, its steps as far as a
+// call, and an error of the callee, and says whether the callbacks passed there meet its condition.
+pub fn cut(whole_errors: [Text], meets: fn(Str, [Text], Str) -> Bool) -> List<Text> {
   var errors = whole_errors.map(read_error)
   for at in 0..errors.size {
     error = copy errors[at]
     for position, step in error.steps {
       function = function_in(step) else continue
       if not error.actions.all(action => can_read_on(errors, at, function, action)) { continue }
+      can_cause = error.actions.all(action => {
+        whole = whole_errors[error_for(errors, function, action) else panic("it has an error")]
+        not whole.contains(" is allowed to ")
+          and meets(whole_errors[at], error.steps[..position + 1], whole)
+      })
+
+      if not can_cause { continue }
       other = errors.first_where(each => each.promiser == function) else panic("it has an error")
       last = "{step}, which breaks its own promise at {other.opening.cut_text(": ").0}"
       errors[at] = Error { ..error, steps: error.steps[..position] + [last], stops_at: function }
@@ -89,8 +97,8 @@ pub fn read_on(printed_errors: [Text], start: Int, action: Str) -> List<Text> {
   loop {
     expect seen.add(at)
     steps.extend(errors[at].steps[..errors[at].steps.size - 1])
-    (last, some(place)) = errors[at].last_step().cut_text(", which breaks its own promise at ")
-      else break
+    (last, some(place)) =
+      errors[at].last_step().cut_text(", which breaks its own promise at ") else break
     steps.push(last)
     at = errors.find_where(each => {
       each.opening.starts_with("{place}: ") and each.actions.has(action)

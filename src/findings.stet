@@ -15,12 +15,7 @@ spec fn blames(findings: [Finding], subject: Subject, requirement: Text) -> Bool
   }
 }
 
-pub fn findings_of(
-  summaries: [Summary],
-  block: Size,
-  breaches: [Breach],
-  edit stops: Stops,
-) -> List<Finding> {
+pub fn findings_of(block: Size, breaches: [Breach], edit stops: Stops) -> List<Finding> {
   // The block is blamed for the same things, on the same conditions, wherever its chains stop.
   claim every subject: Subject, requirement: Text {
     blames(result, subject, requirement) == any breach in breaches {
@@ -29,8 +24,8 @@ pub fn findings_of(
   }
 
   var findings = List<Finding>()
-  for breach in breaches {
-    chain = breach.chain(summaries, callee => stops.try_stop(block, breach.subjects, callee))
+  for at, chain in take stops.chains(block, breaches) {
+    breach = breaches[at]
     findings.push(Finding { subjects: breach.subjects, requirement: breach.requirement, chain })
   }
 

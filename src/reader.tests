@@ -45,7 +45,7 @@ pub fn read_conditions(model: Model, routine: Routine, phrase: Str) -> List<Cond
   })
 }
 
-fn is_met(condition: Condition, callbacks: [List<Deed>]) -> Bool {
+pub fn is_met(condition: Condition, callbacks: [List<Deed>]) -> Bool {
   callbacks[condition.callback].any(deed => condition.exceptions.has(deed.effect))
 }
 

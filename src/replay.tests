@@ -32,10 +32,25 @@ pub fn replay(
   steps: [Text],
   actions: [Text],
 ) -> Bool {
+  follow(edit model, first_walk(duty, given), steps, actions) is not none
+}
+
+// Follows the steps, and returns what the callbacks do that the last one passes to a function.
+pub fn callbacks_passed(
+  edit model: Model,
+  duty: Duty,
+  given: [List<Deed>],
+  steps: [Text],
+) -> List<List<Deed>> {
+  callee = follow(edit model, first_walk(duty, given), steps, []) else panic("{steps}")
+  callee.scope.map(closure => closure.deeds)
+}
+
+fn first_walk(duty: Duty, given: [List<Deed>]) -> Walk {
   scope = given.map(deeds => Closure { role: :outside, owner: duty.owner, frame: 0, deeds })
   role: Role = if duty.argument is some(argument) { role_of(argument) } else { :body }
   here = Closure { role, owner: duty.owner, frame: 0, nodes: copy duty.nodes, scope }
-  follow(edit model, Walk { here }, steps, actions)
+  Walk { here }
 }
 
 fn role_of(argument: Argument) -> Role {
@@ -47,8 +62,9 @@ fn body_of(routine: Routine, owner: Int, frame: Int, take scope: List<Closure>) 
   Closure { role, owner, frame, nodes: copy routine.body, scope }
 }
 
-fn follow(edit model: Model, take walk: Walk, steps: [Text], actions: [Text]) -> Bool {
-  step = steps.first() else return false
+// Returns the code that the steps come to. With no actions, they needn't go on to an effect.
+fn follow(edit model: Model, take walk: Walk, steps: [Text], actions: [Text]) -> Closure? {
+  step = steps.first() else return if actions.is_empty() { walk.here } else { none }
   rest = steps[1..]
   here = copy walk.here
   parameters = copy model.sample.routines[here.owner].parameters
@@ -61,29 +77,34 @@ fn follow(edit model: Model, take walk: Walk, steps: [Text], actions: [Text]) ->
       }
 
       for way in walk.earlier_ways(step.cut_text(": ").0, position) {
-        if follow(edit model, copy walk, way + rest, actions) { return true }
+        if follow(edit model, copy walk, way + rest, actions) is some(end) { return end }
       }
     }
 
-    return false
+    return none
   }
 
-  line = step.split(':').get(1)?.to_int() else return false
-  node = find_line(here.nodes, line, edit walk.around) else return false
-  if step != "  f:{line}:{here.step_text(node.kind, line, parameters, actions)}" { return false }
+  line = step.split(':').get(1)?.to_int() else return none
+  node = find_line(here.nodes, line, edit walk.around) else return none
+  if step != "  f:{line}:{here.step_text(node.kind, line, parameters, actions)}" { return none }
 
   callback = if node.kind is :callback(position) { some(position) } else { none }
   walk.taken.push(Taken { text: step, frame: here.frame, callback })
   callbacks = here.scope.map(closure => closure.deeds)
   match node.kind {
-    :effect(own) | :declared(own) => return rest.is_empty()
-      and actions.map(read_effect).all(effect => {
+    :effect(own) | :declared(own) => {
+      is_right = rest.is_empty() and actions.map(read_effect).all(effect => {
         (effect == own or (node.kind is :declared(_) and model.is_under(effect, own)))
           and walk.around.all(clauses => model.gets_past(clauses, effect))
       })
+
+      return if is_right { here } else { none }
+    }
     :callback(position) => {
       walk.here = copy here.scope[position]
-      if walk.here.role is :outside { return walk.ends_at_callback(model, position, rest, actions) }
+      if walk.here.role is :outside {
+        return if walk.ends_at_callback(model, position, rest, actions) { walk.here } else { none }
+      }
     }
     :call(function, arguments) => {
       var scope = List<Closure>()
@@ -95,9 +116,9 @@ fn follow(edit model: Model, take walk: Walk, steps: [Text], actions: [Text]) ->
       walk.here = body_of(model.sample.routines[function], function, walk.taken.size, scope)
     }
     :attempt(body, clauses) => {
-      position = clauses.find_where(clause => clause.line == line) else return false
+      position = clauses.find_where(clause => clause.line == line) else return none
       thrown = model.deeds(body, callbacks)
-      if not thrown.any(deed => model.clause_for(clauses, deed.effect) == position) { return false }
+      if not thrown.any(deed => model.clause_for(clauses, deed.effect) == position) { return none }
       walk.here.nodes = copy clauses[position].body
     }
   }

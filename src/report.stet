@@ -51,7 +51,9 @@ pub fn write_report<E>(source: Source, program: Program, print: fn(Str) fails E)
   for handler in idle { print(report.warning(handler)) }
 
   var totals = Totals { idle_handlers: idle.size }
-  var broken = List<(Size, List<Breach>)>(), twins = Twins(), stops = Stops()
+  var broken = List<(Size, List<Breach>)>()
+  var twins = Twins()
+  var stops = Stops(program, report.summaries)
   for id, function in program.functions {
     invariant counts_promises(totals, program, id)
     invariant (totals.broken_promises > 0)
@@ -65,7 +67,7 @@ pub fn write_report<E>(source: Source, program: Program, print: fn(Str) fails E)
     } else {
       totals.broken_promises += 1
       breaches = blame.explain(program, report.summaries, limits, id, faults, edit twins)
-      stops.add_broken_promise(id, breaches.flat_map(breach => breach.subjects))
+      stops.add_broken_promise(id, breaches)
       broken.push((id, breaches))
     }
   }
@@ -132,7 +134,7 @@ fn Report.write_errors<E>(
   print: fn(Str) fails E,
 ) {
   function = @program.functions[@program.blocks[block].function]
-  for finding in findings_of(@summaries, block, breaches, edit stops) {
+  for finding in findings_of(block, breaches, edit stops) {
     actions = finding.subjects.map(subject => @subject_text(function, subject))
     condition = if finding.requirement.is_empty() { "" } else { " {finding.requirement}" }
     print("")

@@ -288,16 +288,81 @@ test "a chain stops at the first broken promise, even one whose error comes late
 }
 
 test "a chain that stops has no step at a limit, and one for `may call` doesn't stop" {
-  expect steps(`fn run(a only write log) pure { a() } fn f(b only write log) pure { run(b) }`)[2..]
+  helpers = `fn run(a) only call a { a(); x() } fn x() { y() } fn y() { z() } fn z() { write log }`
+  expect steps(helpers + `fn f(b only write log) pure { run(b) }`)[4..]
     == ["f calls run, which breaks its own promise at f:2:4"]
   expect steps(`fn run(a) pure { a() } fn f(a) pure { run(a) }`)[1..]
     == ["f calls run", "run calls its callback a", "f passed its own callback a for it"]
 }
 
-test "a chain stops on its way to a callback, whatever the other error's condition" {
-  helper = `fn retry(a) only call a { try { a() } catch Timeout { write log } }`
-  expect steps(helper + `fn f() pure { retry(fn { write log }) }`)[2..]
-    == ["f calls retry, which breaks its own promise at f:2:4"]
+// Returns whether the last error stops at `g`, which comes first and is reported for the same
+// thing.
+fn stops_at_g(program_text: Str) -> Bool {
+  steps(program_text).last() is some(step) and step.ends_with("own promise at f:2:4")
+}
+
+const on_io = `fn g(a) only call a { try { a() } catch Io { write log } }`
+
+test "a chain stops on its way to a callback only if that meets the other error's condition" {
+  expect stops_at_g(on_io + `fn f() only throw Error { g(fn { write log; throw Io }) }`)
+  expect not stops_at_g(on_io + `fn f() only throw Error { g(fn { write log; throw Error }) }`)
+  expect not stops_at_g(on_io + `fn f() pure { g(fn { write log; try { throw Io } catch Io {} }) }`)
+}
+
+test "each call has its own callbacks, and a block has those of the function that it's written in" {
+  helpers = on_io + `fn via(b, c) { run(fn { g(fn { b() }) }, c) } fn run(d, e) { d() }`
+  expect stops_at_g(helpers + `fn f() pure { via(fn { throw Io }, fn {}) }`)
+  expect not stops_at_g(helpers + `fn f() pure { via(fn { write log }, fn { throw Io }) }`)
+}
+
+test "the other error's condition has only what its limit allows" {
+  helper = `fn g(a only throw Io) pure { try { a() } catch Error { write log } }`
+  caller = `fn via(b) { g(b) } fn f() pure { via(fn { throw ? }) }`
+  expect findings(helper + caller.replace("?", "Io")).contains("via calls g, which breaks")
+  expect not findings(helper + caller.replace("?", "Timeout")).contains("which breaks")
+}
+
+// Returns a function that passes `g` a noisy block, once its own callback has thrown Io or Timeout.
+fn after_either(statement: Str) -> Text {
+  call = "g(fn \{ write log; {statement} })"
+  "fn f(b) only call b, throw Error \{ try \{ b() } catch Io, Timeout \{ {call} } }"
+}
+
+test "where the error's condition leaves a choice, every choice has to meet the other's" {
+  expect not stops_at_g(on_io + after_either(`b()`))
+  expect not stops_at_g(on_io + after_either(`try { b() } catch Io { throw Io }`))
+  expect stops_at_g(on_io + after_either(`try { b() } catch Error { throw Io }`))
+
+  // The two choices meet it in different ways.
+  expect stops_at_g(on_io + after_either(`try { b() } catch Timeout { throw Io }`))
+}
+
+test "an error with two conditions needs both to be met" {
+  helper =
+    `fn g(a, b) only call a, call b { try { a() } catch Io { try { b() } catch Io { write log } } }`
+  noisy = `fn { write log; throw Io }`
+  expect stops_at_g("{helper} fn f() pure \{ g({noisy}, {noisy}) }")
+  expect not stops_at_g("{helper} fn f() pure \{ g({noisy}, fn \{}) }")
+}
+
+test "exceptions that share a chain stop only if the error of each can be caused" {
+  helpers = [
+    `fn g(a, b) only call a, call b {`,
+    `  try { a() } catch Io { run(fn { throw Io }); rethrow }`,
+    `  try { b() } catch Io { run(fn { throw Error; throw Timeout }) }`,
+    `} fn run(c) { c() } extern fn any() may throw Error `,
+  ].join("\n")
+
+  expect stops_at_g(helpers + `fn f() pure { g(any, any) }`)
+  expect steps(helpers + `fn f() pure { g(any, fn {}) }`).last()
+    == "any is declared to throw Error, Io, Timeout"
+}
+
+test "a chain doesn't stop at an error that ends at a limit, even if that one stops before it" {
+  helpers = `fn run(a) only call a { a(); x() } fn x() { y() } fn y() { z() } fn z() { write log }`
+  callers = `fn via(b only write log) pure { run(b) } fn f() pure { via(fn { write log }) }`
+  expect steps(helpers + callers)[5..]
+    == ["f calls via", "via calls run, which breaks its own promise at f:2:4"]
 }
 
 test "a chain doesn't stop at a function that's only reported for an argument that it passes" {

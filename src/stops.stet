@@ -1,42 +1,89 @@
 // Decides where a chain stops, and leaves the reader to read on at another function's error.
-import ./summary { Subject }
+import ./blame { Breach }
+import ./chains { Call, Chain }
+import ./conditions { Requirement }
+import ./frames { Frames }
+import ./program { Program }
+import ./summary { Subject, Summary }
 
-// `reported` has the effects that each broken promise is reported for, sorted, by its function.
+// An effect that a broken promise is reported for, and the condition of that error.
+data Reported { effect: Size, needed: Frozen<Requirement> }
+
+// `reported` has the errors that a chain may stop at, by their function and in order of effect.
 //
 // If a block's chain for an effect has been stopped, `onward` has a function whose error the reader
 // comes to by reading on, by that block and effect. A function's body has the function's number.
-pub type Stops { reported: Map<Size, List<Size>>, onward: Map<(Size, Size), Size> }
+pub type Stops {
+  summaries: [Summary],
+  frames: Frames,
+  reported: Map<Size, List<Reported>> = Map(),
+  onward: Map<(Size, Size), Size> = Map(),
+}
 
-pub fn Stops.new() -> Stops { Stops { reported: Map(), onward: Map() } }
+pub fn Stops.new(program: Program, summaries: [Summary]) -> Stops {
+  Stops { summaries, frames: Frames(program, summaries) }
+}
 
 // All broken promises have to be added before any chain is stopped, since it may stop at one that's
-// printed later.
-pub fn Stops.add_broken_promise(edit self, function: Size, subjects: [Subject]) {
-  @reported[function] = subjects.filter_map(subject => subject.effect_id()).sorted()
-}
-
-fn Stops.is_reported(self, function: Size, subjects: [Subject]) -> Bool {
-  effects = @reported.get(function) else return false
-  subjects.all(subject => {
-    :effect(effect) = subject else return false
-    effects.get(effects.partition_point(each => each < effect)) == effect
-  })
-}
-
-// Stops the block's chain for the subjects at a call of the function, or returns false if it has to
-// go on. It does if reading on would lead back to it, since then no error would show the effect.
-pub fn Stops.try_stop(edit self, block: Size, subjects: [Subject], function: Size) -> Bool {
-  // The reader is never sent to a function that has no error for one of the effects.
-  claim if result {
-    every subject in subjects {
-      subject is :effect(effect)
-        and @reported.get(function) is some(effects)
-        and effects.has(effect)
+// printed later. An error that ends at a limit is left out, since it doesn't say what a caller
+// passes.
+pub fn Stops.add_broken_promise(edit self, function: Size, breaches: [Breach]) {
+  var reported = List<Reported>()
+  for breach in breaches {
+    if breach.limit_step is not none { continue }
+    for subject in breach.subjects {
+      if subject is :effect(effect) { reported.push(Reported { effect, needed: breach.needed }) }
     }
   }
 
-  if not @is_reported(function, subjects) { return false }
-  effects = subjects.filter_map(subject => subject.effect_id())
+  @reported[function] = reported.sorted_by(each => each.effect)
+}
+
+// Returns the chain of each of the block's breaches, as far as it goes.
+pub fn Stops.chains(edit self, block: Size, breaches: [Breach]) -> List<Chain> {
+  claim result.size == breaches.size
+
+  @frames.clear()
+  summaries = @summaries
+  breaches.map(breach => breach.chain(summaries, call => {
+    frame = @frames.enter(call)
+    if @try_stop(block, breach, call.callee, frame) { none } else { frame }
+  }))
+}
+
+// Returns the conditions of the function's errors for the subjects, or none if one has no error.
+fn Stops.conditions(self, function: Size, subjects: [Subject]) -> Set<Requirement>? {
+  errors = try @reported.get(function)
+  var conditions = Set<Requirement>()
+  for subject in subjects {
+    effect = try subject.effect_id()
+    error = try errors.get(errors.partition_point(each => each.effect < effect))
+    if error.effect != effect { return none }
+    if not error.needed.conditions.is_empty() { conditions.add(error.needed.value) }
+  }
+
+  conditions
+}
+
+// Stops the breach's chain at a call of the function, or returns false if it has to go on. It does
+// if this call can't cause the function's errors. It also does if reading on would lead back to it,
+// since then no error would show the effect.
+fn Stops.try_stop(edit self, block: Size, breach: Breach, function: Size, frame: Size) -> Bool {
+  // The reader is never sent to a function that has no error for one of the effects.
+  claim if result {
+    every subject in breach.subjects {
+      subject is :effect(effect)
+        and @reported.get(function) is some(errors)
+        and any error in errors { error.effect == effect }
+    }
+  }
+
+  conditions = @conditions(function, breach.subjects) else return false
+  for needed in conditions {
+    if not @frames.always_meet(frame, breach.needed, needed) { return false }
+  }
+
+  effects = breach.subjects.filter_map(subject => subject.effect_id())
   for effect in effects {
     if @read_on(function, effect) == block { return false }
   }
