@@ -34,3 +34,28 @@ check 200000 '
   print "fn f" n "() pure { f0(fn { write disk }) }"
   for (i = 0; i < n; i++) print "fn top" i "() pure { f0(fn {}) }"'
 grep -q ': the block in f100000 writes disk$' out || { echo "no error shows the write"; exit 1; }
+
+# A callback is passed along all of them, and meets the condition of none, so its chain goes on.
+check 100000 '
+  print "fn top() pure { f0(fn { write disk }) }"
+  for (i = 0; i < n; i++) print "fn f" i "(g) only call g { f" i + 1 "(g) }"
+  print "fn f" n "(g) only call g { try { g() } catch Timeout { write disk } }"'
+grep -q ': the block in top writes disk$' out || { echo "no error shows the write"; exit 1; }
+
+# A condition leaves 3^200 choices, all of which meet the other error's. Handlers tell them apart.
+check 1 '
+  for (f = 0; f < 2; f++) {
+    print "fn f" f "("
+    for (i = 0; i < 200; i++) print "g" i ","
+    print ") only"
+    for (i = 0; i < 200; i++) print "call g" i (i < 199 ? "," : " {")
+    if (f == 0) {
+      for (i = 0; i < 200; i++) print "try { g" i "() } catch Error {"
+      print "write disk"
+      for (i = 0; i <= 200; i++) print "}"
+    } else {
+      print "f0("
+      for (i = 0; i < 200; i++) print "fn { g" i "() try { g" i "() } catch Io { throw Timeout } },"
+      print ") }"
+    }
+  }'

@@ -1,0 +1,59 @@
+import ./chains
+import ./inference
+import ./parser
+import ./resolver
+import ./samples
+import ./summary { TermId }
+
+// Returns each way to choose one exception for each condition.
+fn single_choices(requirement: Requirement) -> List<Requirement> {
+  var ways: List<Requirement> = [Requirement {}]
+  for condition in requirement.conditions {
+    var longer = List<Requirement>()
+    for effect in 0..samples.effect_count {
+      if not condition.exceptions.has(effect) { continue }
+      single = Condition { ..condition, exceptions: Exceptions.of([effect]) }
+      for way in ways {
+        longer.push(Requirement { conditions: way.conditions + [single] })
+      }
+    }
+
+    ways = longer
+  }
+
+  ways
+}
+
+// Reports seldom need the choices split up, so this tries every chain of every block, with the
+// conditions of every term of each function that it calls.
+test "following the choices together gives the same answer as trying each" {
+  set_time_limit(120s)
+  var mixed_count = 0, split_and_met_count = 0
+  for seed in 0..4000 {
+    program = resolver.resolve(parser.parse(samples.sample(seed).text))
+    summaries = inference.infer(program)
+    for block, summary in summaries {
+      var frames = Frames(program, summaries)
+      for position, term in summary.terms {
+        own = term.requirement
+        _ = chains.chain(summaries, TermId { block, position }, call => {
+          frame = frames.enter(call)
+          for other in summaries[call.callee].terms {
+            needed = other.requirement
+            answers = single_choices(own).map(single => frames.always_meet(frame, single, needed))
+            is_met = frames.always_meet(frame, own, needed)
+            expect is_met == not answers.has(false)
+            if answers.has(true) and answers.has(false) { mixed_count += 1 }
+            if is_met and frames.scopes[own][frame].verdict(own, needed) is not :met {
+              split_and_met_count += 1
+            }
+          }
+
+          frame
+        })
+      }
+    }
+  }
+
+  expect mixed_count >= 100 and split_and_met_count >= 5
+}
