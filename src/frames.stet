@@ -11,16 +11,17 @@ import ./program { Program }
 import ./summary { Summary }
 
 // What a callback throws: its `own` exceptions, and any that was chosen and that it lets out.
-// `chosen` has those that it would, by the position of the condition that they're chosen from.
-data Thrown { own: Exceptions, chosen: Map<Size, Exceptions> }
+// `chosen` has those that it would, by the position of the condition that they're chosen from. If
+// there's a doubt, it may throw more for some choices.
+data Thrown { own: Exceptions, chosen: Map<Size, Exceptions>, doubt: Doubt? = none }
 
 // Something is only thrown if the choice for the condition at `position` is one of the exceptions.
 data Doubt { position: Size, exceptions: Exceptions }
 
 type Verdict = met | unmet | unsure(Doubt)
 
-// What the callbacks of a frame throw, whatever is chosen. If there's a doubt, they may throw more.
-data Scope { callbacks: Map<Size, Thrown>, doubt: Doubt? }
+// What the callbacks of a frame throw, by their positions. One that's missing throws nothing.
+data Scope { callbacks: Map<Size, Thrown> }
 
 // A frame is one call of a function, with its callbacks. Frame 0 is the function at fault, and
 // frame n is the call at n - 1 in `calls`. `scopes` has those that have been worked out, by the
@@ -54,21 +55,31 @@ pub fn Frames.enter(edit self, call: Call) -> Size {
 // Whether the frame's callbacks meet `needed`, for each way in which those of the function at fault
 // can just meet `own`.
 pub fn Frames.always_meet(edit self, frame: Size, own: Requirement, needed: Requirement) -> Bool {
+  needed.conditions.all(condition => @always_meet_one(frame, own, condition))
+}
+
+fn Frames.always_meet_one(edit self, frame: Size, own: Requirement, needed: Condition) -> Bool {
   var untried: List<Requirement> = [own]
   while untried.pop() is some(choices) {
     @work_out(choices, frame)
-    scope = @scopes[choices][frame]
-    if scope.verdict(choices, needed) is :met { continue }
-    doubt = scope.doubt else return false
-    condition = choices.conditions[doubt.position]
-    for exceptions in [doubt.exceptions, condition.exceptions.without(doubt.exceptions)] {
-      var fewer = copy choices
-      fewer.conditions[doubt.position] = Condition { ..condition, exceptions }
-      untried.push(fewer)
+    match @scopes[choices][frame].verdict(choices, needed) {
+      :met => {}
+      :unmet => return false
+      :unsure(doubt) => untried.append(doubt.halves(choices))
     }
   }
 
   true
+}
+
+// Splits the choices into those that the doubt is about, and the others.
+fn Doubt.halves(self, choices: Requirement) -> List<Requirement> {
+  condition = choices.conditions[@position]
+  [@exceptions, condition.exceptions.without(@exceptions)].map(exceptions => {
+    var half = copy choices
+    half.conditions[@position] = Condition { ..condition, exceptions }
+    half
+  })
 }
 
 // Adds the frame's scope, and any that are missing on the way to it. Calls can be too deep to
@@ -111,7 +122,7 @@ fn first_scope(choices: Requirement) -> Scope {
     callbacks.get_or_insert(condition.callback, nothing()).chosen[position] = condition.exceptions
   }
 
-  Scope { callbacks, doubt: none }
+  Scope { callbacks }
 }
 
 // Returns the scope of a function that's passed these blocks from this one.
@@ -122,7 +133,7 @@ fn Scope.passing(
   choices: Requirement,
   arguments: [Size],
 ) -> Scope {
-  var inner = Scope { callbacks: Map(), doubt: @doubt }
+  var inner = Scope { callbacks: Map() }
   for position, argument in arguments {
     var thrown = nothing(), own = List<Size>()
     for term in summaries[argument].terms {
@@ -130,12 +141,12 @@ fn Scope.passing(
         continue
       }
 
-      match (@verdict(choices, term.requirement), term.action) {
+      match (@verdict_on_all(choices, term.requirement), term.action) {
         (:met, :effect(exception)) => own.push(exception)
         (:met, :callback(called, caught)) => if @callbacks.get(called) is some(inside) {
           thrown.let_out(inside, caught)
         }
-        (:unsure(doubt), _) => if inner.doubt is none { inner.doubt = doubt }
+        (:unsure(doubt), _) => thrown.doubt = doubt
         (:unmet, _) => {}
       }
     }
@@ -150,17 +161,17 @@ fn Scope.passing(
 // Adds what another callback throws, apart from what's caught.
 fn Thrown.let_out(edit self, inside: Thrown, caught: Exceptions) {
   @own = @own.union(inside.own.without(caught))
+  if inside.doubt is some(doubt) { @doubt = doubt }
   for position, exceptions in inside.chosen {
     edit chosen = @chosen.get_or_insert(position, Exceptions.of([]))
     chosen = chosen.union(exceptions.without(caught))
   }
 }
 
-fn Scope.verdict(self, choices: Requirement, requirement: Requirement) -> Verdict {
+fn Scope.verdict_on_all(self, choices: Requirement, requirement: Requirement) -> Verdict {
   var verdict = Verdict.met
   for condition in requirement.conditions {
-    thrown = @callbacks.get(condition.callback) else return :unmet
-    match thrown.verdict(choices, condition.exceptions) {
+    match @verdict(choices, condition) {
       :met => {}
       :unmet => return :unmet
       :unsure(doubt) => verdict = :unsure(doubt)
@@ -170,16 +181,17 @@ fn Scope.verdict(self, choices: Requirement, requirement: Requirement) -> Verdic
   verdict
 }
 
-// Whether one of the exceptions is thrown. The choices are made separately, so it's only certain if
-// one condition has no choice that avoids them.
-fn Thrown.verdict(self, choices: Requirement, wanted: Exceptions) -> Verdict {
-  if not @own.intersection(wanted).is_empty() { return :met }
-  var verdict = Verdict.unmet
-  for position, chosen in @chosen {
-    exceptions = chosen.intersection(wanted)
+// The choices are made separately, so one of them only meets the condition for sure if all of its
+// exceptions do.
+fn Scope.verdict(self, choices: Requirement, condition: Condition) -> Verdict {
+  thrown = @callbacks.get(condition.callback) else return :unmet
+  if not thrown.own.intersection(condition.exceptions).is_empty() { return :met }
+  var doubt = thrown.doubt
+  for position, chosen in thrown.chosen {
+    exceptions = chosen.intersection(condition.exceptions)
     if exceptions.has_all(choices.conditions[position].exceptions) { return :met }
-    if not exceptions.is_empty() { verdict = :unsure(Doubt { position, exceptions }) }
+    if not exceptions.is_empty() { doubt = Doubt { position, exceptions } }
   }
 
-  verdict
+  if doubt is some(open) { :unsure(open) } else { :unmet }
 }

@@ -44,7 +44,9 @@ test "following the choices together gives the same answer as trying each" {
             is_met = frames.always_meet(frame, own, needed)
             expect is_met == not answers.has(false)
             if answers.has(true) and answers.has(false) { mixed_count += 1 }
-            if is_met and frames.scopes[own][frame].verdict(own, needed) is not :met {
+            if is_met
+                and not needed.conditions.is_empty()
+                and frames.scopes[own][frame].verdict_on_all(own, needed) is not :met {
               split_and_met_count += 1
             }
           }

@@ -42,20 +42,26 @@ check 100000 '
   print "fn f" n "(g) only call g { try { g() } catch Timeout { write disk } }"'
 grep -q ': the block in top writes disk$' out || { echo "no error shows the write"; exit 1; }
 
-# A condition leaves 3^200 choices, all of which meet the other error's. Handlers tell them apart.
+# f1 calls f0 once each of 200 callbacks has thrown Io or Timeout, which leaves 2^200 choices. They
+# all meet f0's condition. Handlers tell them all apart, but that only matters for the last callback.
 check 1 '
   for (f = 0; f < 2; f++) {
     print "fn f" f "("
     for (i = 0; i < 200; i++) print "g" i ","
-    print ") only"
-    for (i = 0; i < 200; i++) print "call g" i (i < 199 ? "," : " {")
+    print ") only throw Error"
+    for (i = 0; i < 200; i++) print ", call g" i
+    print "{"
+    for (i = 0; i < 200; i++) {
+      print "try { g" i "() } catch " (f == 0 && i == 199 ? "" : "Io, ") "Timeout {"
+    }
     if (f == 0) {
-      for (i = 0; i < 200; i++) print "try { g" i "() } catch Error {"
       print "write disk"
-      for (i = 0; i <= 200; i++) print "}"
     } else {
       print "f0("
-      for (i = 0; i < 200; i++) print "fn { g" i "() try { g" i "() } catch Io { throw Timeout } },"
-      print ") }"
+      for (i = 0; i < 200; i++) {
+        print "fn { write disk; try { g" i "() } catch Io { throw Timeout; rethrow } },"
+      }
+      print ")"
     }
+    for (i = 0; i <= 200; i++) print "}"
   }'
