@@ -123,7 +123,13 @@ pub fn Limits.possible_terms(self, terms: [Term]) -> List<Bool> {
   claim every position, term in terms { result[position] == is_possible(self, term.requirement) }
 
   var flags = List<Bool>(), known = Map<Requirement, Bool>()
-  for term in terms {
+  for position, term in terms {
+    invariant every requirement, flag in known { flag == is_possible(self, requirement) }
+    invariant flags.size == position
+    invariant every done in 0..position {
+      flags[done] == is_possible(self, terms[done].requirement)
+    }
+
     flags.push(known.get_or_insert_by(term.requirement, () => @can_meet(term.requirement)))
   }
 

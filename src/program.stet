@@ -223,6 +223,12 @@ pub fn Effects.removed_by(self, handlers: [Handler]) -> Exceptions {
 
   var removed = List<Size>()
   for position, handler in handlers {
+    invariant every effect: Size {
+      removed.has(effect) == any done in 0..position {
+        goes_to(self, handlers, done, effect) and not handlers[done].rethrows
+      }
+    }
+
     if not handler.rethrows { removed.extend(@taken_by(handlers, position)) }
   }
 

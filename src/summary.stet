@@ -197,6 +197,24 @@ pub fn Summary.throws_more(self, exceptions: Exceptions, since: Size) -> Bool {
 
 // Returns when one of the first `count` terms throws one of the exceptions.
 fn Summary.when_first_throw(self, count: Size, exceptions: Exceptions) -> Alternatives {
+  claim every given: Callbacks {
+    if any_is_met(result, given) {
+      any deed: Deed {
+        exceptions.has(deed.effect) and any_predicts(@terms, given, deed)
+      }
+    }
+  }
+
+  claim every given: Callbacks, deed: Deed {
+    if count == @terms.size and exceptions.has(deed.effect) and any_predicts(@terms, given, deed) {
+      any_is_met(result, given)
+    }
+  }
+
+  prove every given: Callbacks {
+    every effect, position in @certain { predicts(@terms[position], given, own_deed(effect)) }
+  }
+
   is_certain = if exceptions.count() < @certain.size {
     exceptions.any(effect => @certain.get(effect) is some(position) and position < count)
   } else {
@@ -205,7 +223,15 @@ fn Summary.when_first_throw(self, count: Size, exceptions: Exceptions) -> Altern
 
   if is_certain { return Alternatives.only(Requirement {}) }
   var alternatives = Alternatives {}
-  for position in @dependent {
+  for at, position in @dependent {
+    invariant every given: Callbacks {
+      any_is_met(alternatives, given) == any done in 0..at {
+        @dependent[done] < count and @dependent[done] < @terms.size and any deed: Deed {
+          exceptions.has(deed.effect) and predicts(@terms[@dependent[done]], given, deed)
+        }
+      }
+    }
+
     if position < count and @terms[position].when_throws(exceptions) is some(requirement) {
       alternatives.add(requirement)
     }

@@ -149,7 +149,24 @@ fn call_terms(
 
   // Many terms can have the same requirement, and its gate takes a pass over the arguments.
   var terms = List<Term>(), gates = Map<Requirement, Gate>()
-  for position in positions {
+  for step, position in positions {
+    invariant every requirement, gate in gates {
+      is_gate_for(summaries, arguments, requirement, gate.ways)
+    }
+
+    invariant every given: Callbacks, deed: Deed {
+      is_right_from(since, any_predicts(terms, given, deed), any done in 0..step {
+        positions[done] < summaries[callee].terms.size
+          and predicts_at_call(
+            summaries,
+            arguments,
+            summaries[callee].terms[positions[done]],
+            given,
+            deed,
+          )
+      })
+    }
+
     term = summaries[callee].terms[position]
     id = TermId { block: callee, position }
     trail = Trail {
@@ -222,6 +239,19 @@ fn argument_terms(
   terms
 }
 
+spec fn is_gate_for(
+  summaries: [Summary],
+  arguments: [Size],
+  requirement: Requirement,
+  ways: Alternatives,
+) -> Bool {
+  every given: Callbacks {
+    any_is_met(ways, given) == every condition in requirement.conditions {
+      argument_throws(summaries, arguments, condition, given)
+    }
+  }
+}
+
 // Returns when the arguments of a call meet one of its callee's requirements.
 fn gate_at_call(
   summaries: [Summary],
@@ -229,11 +259,7 @@ fn gate_at_call(
   requirement: Requirement,
   since: Size,
 ) -> Gate {
-  claim every given: Callbacks {
-    any_is_met(result.ways, given) == every condition in requirement.conditions {
-      argument_throws(summaries, arguments, condition, given)
-    }
-  }
+  claim is_gate_for(summaries, arguments, requirement, result.ways)
 
   var ways = Alternatives.only(Requirement {}), has_widened = false
   for condition in requirement.conditions {

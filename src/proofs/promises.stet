@@ -2,6 +2,7 @@
 // which one with no limit has some effect that no handler catches and no promise lists.
 part of promises
 
+import ../exceptions { Exceptions }
 import ../limits { possible_is_predicted, predicted_is_possible, widest_callbacks, widest_deed }
 import ../transfer { block_predicts }
 
@@ -78,7 +79,7 @@ proof fn forbidden_subject_is_real(
 
   effect = match (subject, term.action) {
     (:effect(blamed), _) => blamed
-    (_, :callback(_, caught)) => 1 << 56
+    (_, :callback(_, caught)) => one_not_in(caught)
     else => 0
   }
 
@@ -86,4 +87,11 @@ proof fn forbidden_subject_is_real(
   deed = widest_deed(term.action, effect)
   prove block_predicts(summaries, block, widest_callbacks(limits), deed)
   prove not is_listed(program.effects, promise, effect)
+}
+
+// Returns a number beyond any declared effect. A set's words can't reach from one to the other.
+spec fn one_not_in(set: Exceptions) -> Size {
+  claim result >= 1 << 55 and not set.has(result)
+
+  if set.has(1 << 55) { 1 << 56 } else { 1 << 55 }
 }
