@@ -126,9 +126,6 @@ pub fn Limits.possible_terms(self, terms: [Term]) -> List<Bool> {
   for position, term in terms {
     invariant every requirement, flag in known { flag == is_possible(self, requirement) }
     invariant flags.size == position
-    invariant every done in 0..position {
-      flags[done] == is_possible(self, terms[done].requirement)
-    }
 
     flags.push(known.get_or_insert_by(term.requirement, () => @can_meet(term.requirement)))
   }

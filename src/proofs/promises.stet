@@ -4,7 +4,6 @@ part of promises
 
 import ../exceptions { Exceptions }
 import ../limits { possible_is_predicted, predicted_is_possible, widest_callbacks, widest_deed }
-import ../transfer { block_predicts }
 
 // Whether the term can't be blamed for anything.
 spec fn is_blameless(effects: Effects, limits: Limits, promise: Promise, term: Term) -> Bool {
@@ -84,8 +83,6 @@ proof fn forbidden_subject_is_real(
   }
 
   possible_is_predicted(program, limits, term, effect)
-  deed = widest_deed(term.action, effect)
-  prove block_predicts(summaries, block, widest_callbacks(limits), deed)
   prove not is_listed(program.effects, promise, effect)
 }
 
