@@ -16,6 +16,18 @@ test "one pass of the agenda leaves nothing missing" (seed: u32) {
   expect is_complete(program, summaries)
 }
 
+// The order of the terms decides which chains and conditions are shown.
+test "looking only at what's new finds the same terms in the same order" (seed: u32) {
+  set_time_limit(120s)
+  program = resolver.resolve(parser.parse(each(samples.sample(seed).text, neighbours(seed))))
+  var summaries = List.filled(program.blocks.size, Summary.new()), agenda = Agenda(program.blocks)
+  while agenda.next() is some(visit) {
+    expect missing_terms(program, summaries, visit)
+      == missing_terms(program, summaries, Visit { ..visit, since: 0 })
+    if update(program, edit summaries, visit) { agenda.note_change(visit.block) }
+  }
+}
+
 // The ways in which a function can get to another, which stands in place of the `?`.
 const ways_to_call: List<Text> = [
   `?(g)`,
