@@ -139,6 +139,7 @@ fn call_terms(
     })
   }
 
+  // One of the callee's old terms can only give more if it depends on an argument that has grown.
   seen = summaries[callee].size_before(since)
   var positions = List<Size>()
   if seen > 0 and arguments.any(argument => summaries[argument].has_grown(since)) {

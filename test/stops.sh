@@ -43,7 +43,7 @@ check 100000 '
 grep -q ': the block in top writes disk$' out || { echo "no error shows the write"; exit 1; }
 
 # f1 calls f0 once each of 200 callbacks has thrown Io or Timeout, which leaves 2^200 choices. They
-# all meet f0's condition. Handlers tell them all apart, but that only matters for the last callback.
+# all meet f0's condition. Handlers tell them all apart, but only the last callback's matter.
 check 1 '
   for (f = 0; f < 2; f++) {
     print "fn f" f "("
