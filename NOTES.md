@@ -1,14 +1,9 @@
 # Notes
 
 ## Open questions about the spec
-- **Should a chain stop where reading on would only lead back to its own error?** Here it doesn't,
-  since no error would then show the effect, against rule 4. In
-  `fn f(g) only call g { g(); f(fn { write log }) }`, the chain goes on past "f calls f". Where
-  several errors would form a circle, the one that's printed last goes on.
-- **Should a chain stop at a function that's reported for the same effect, but from another cause?**
-  Here it does, whatever that error's condition. If `retry` "may write log if job throws Timeout",
-  the chain for `retry(fn { write log })` stops at `retry`, and the block's own write only shows
-  once `retry` is mended.
+- **Does an error "end at a limit" if its own chain is stopped before it gets there?** Here it does.
+  It goes by the whole chain as it was chosen, so a caller's chain goes on past that error, and may
+  then stop where that one did.
 
 ## Rules that must always hold
 1. With callbacks within its limits, a function that's accepted as pure can reach no unhandled
@@ -17,8 +12,8 @@
 3. Passing a noisy callback at one call never makes another caller impure. A promise or an argument
    is only blamed for what it can really do, with the callbacks that it passes and with its
    function's own callbacks within their limits. So one that stays within its list is accepted.
-4. Every error for a promise or an argument comes with a chain of calls that really leads to the
-   effect. If it stops at another error, reading on comes to a chain that ends at that effect.
+4. Every error's chain, read on to its end, is a way that this promise or argument can really reach
+   the effect, with the callbacks that it passes.
 5. A handler is reported as catching nothing exactly when its `try` block can throw nothing that
    would go to it, with callbacks within its function's limits.
 6. A file with a mistake in it gets a message that says where, and never a verdict.
@@ -59,6 +54,14 @@
 - A chain is chosen whole, and then stops at the first step that calls or passes a function whose
   own promise is reported as broken for all of the error's effects. That step ends with the place of
   that function's error. An error that says `may call job` keeps its whole chain.
+- A chain goes on if the other error for any of its effects ends at a limit, or has a condition that
+  the callbacks passed at that step don't meet. That's the condition as it's printed, within the
+  other function's limits. The callbacks of the function at fault throw only what its own error's
+  condition says, even if its chain ends at a limit that allows more. If that leaves a choice of
+  exceptions, every choice has to meet the other condition.
+- A chain also goes on where reading on would only lead back to its own error, since no error would
+  then show the effect. So in `fn f(g) only call g { g(); f(fn { write log }) }`, it goes on past
+  "f calls f". Where several errors would form a circle, the one that's printed last goes on.
 - Errors of one promise or argument that then have the same condition and steps become one. It's
   printed where the first was, and names their effects in the order that they had.
 - An error's condition names only exceptions that the callback's limit allows. With

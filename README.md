@@ -134,6 +134,15 @@ to read on. Errors of one promise or argument that then have the same condition 
     shop.fx:6:4: error: total promises to be pure, but may read cache, write cache, read net
       shop.fx:6:19: total calls subtotal, which breaks its own promise at shop.fx:5:4
 
+A chain only stops at an error that this call can cause. So it goes on, and may stop later, if the
+other error for any of its effects:
+
+- has a condition that the callbacks passed at that step don't meet. If `retry` "may write log if
+  job throws Timeout", the chain for `retry(fn { write log })` goes on to the block. The callbacks
+  of the function at fault count as throwing only what its own error's condition says, and nothing
+  if it has none. If that leaves a choice of exceptions, every choice has to meet the other one.
+- has a chain that ends at a limit, which doesn't say what this caller passes.
+
 An error that says `may call job` keeps its whole chain. A chain also goes on past a step from which
 reading on would only lead back to its own error, as it can in a recursion with callbacks.
 
@@ -195,7 +204,9 @@ parameters that hide functions.
   closures, and with the weakest callbacks that meet its error's condition. A step that says "as
   above" has to work when earlier steps are put in its place.
 - The printed errors have to match those word for word, once a model has cut and joined them.
-  Reading on from any of them has to come to a step that names the effect.
+  The model tries each choice of exceptions with real closures.
+- Each printed chain, read on to its end, is followed in the same way as one chain, so it has to be
+  a way that this very promise or argument reaches the effect.
 - The warnings, with their reasons, and the last line have to match word for word.
 - Adding comments, or changing how the lines end, has to leave the report as it was.
 
@@ -203,9 +214,9 @@ Mistakes are tested by examples, and by every pair from a list of faulty declara
 is short and a signature has no needless clause rests on examples alone.
 
 It isn't proved that the checker ends, or that it never panics. The scripts in test/ run it on large
-programs, recursions, hierarchies, limits and nested promises. Indexes and arithmetic are checked at
-run time where the compiler can't prove them, and a failed check exits with 101, which is never a
-verdict.
+programs, recursions, hierarchies, conditions, limits, shared chains and nested promises. Indexes
+and arithmetic are checked at run time where the compiler can't prove them, and a failed check exits
+with 101, which is never a verdict.
 
 ## Speed
 
@@ -213,18 +224,25 @@ A chain or a recursion of 100,000 functions takes under a second.
 
 - Memory grows with the number of blocks times the effects of each, and time with the number of
   statements times theirs. So a single recursion through 20,000 functions, with 140 effects, takes 3
-  to 5 seconds and over 1 GB.
+  to 6 seconds and 0.6 GB.
+- Effects share their conditions. 3,000 functions that call a helper which may throw any of 300
+  exceptions if its job does take a second and 0.3 GB. Nesting that helper takes twice as long.
 - Each name in a `catch` costs a pass over the declared effects. 4,000 handlers that each cover
-  4,000 exceptions take 2 seconds.
+  4,000 exceptions take 1 to 2 seconds.
 - So does each limited parameter, and each argument for one. A callback that's passed along 100,000
   limited parameters, in a file with 3,000 exceptions, takes a second.
 - 100,000 nested promises, each broken for five effects, take 1 to 2 seconds. But if exceptions from
   one item of an `extern` or a limit take different ways, their whole chains are compared at each
-  level. Then time grows with the square of the depth, and 5,000 levels take 2 seconds.
-- In a recursion, a statement is worked out again whenever a block that it runs changes. One call
-  that passes 4,000 of the recursion's functions as arguments takes 3 seconds.
+  level. Then time grows with the square of the depth, and 5,000 levels take a second.
+- In a recursion, a statement is looked at again whenever a block that it runs changes, but only for
+  what's new. 1,000 functions that each have an effect of their own, and call their neighbours both
+  ways, take a second in any order. Each look still goes over the statement's arguments or handlers,
+  and over the effects that depend on a callback. So with a `try` around each of those calls, they
+  take 5 to 15 seconds.
 - Time can be exponential where handlers that depend on a callback lead to one another, since each
   way through them is kept as a condition of its own. Twelve functions, each with two handlers that
   call the next, take 3 seconds, and fourteen take about a minute and have a report of 7 MB. That
   can happen even if the signature is short: ten levels of such handlers in one function of 1 KB
-  can take half a minute. The checker stays exact even then, so give untrusted input a time limit.
+  can take half a minute. Deciding where a chain stops can be exponential too, if it depends on
+  which exception each of many callbacks throws. The checker stays exact even then, so give
+  untrusted input a time limit.
