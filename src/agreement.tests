@@ -1,25 +1,11 @@
 // Checks whole reports against the model, on generated programs.
 import ./cutter
+import ./helpers { program_of, report_of, report_on }
 import ./model { Deed, Duty, Idle, Model, callbacks_throwing, worst_callbacks }
-import ./parser
-import ./program { Program }
 import ./reader { Condition }
 import ./replay { callbacks_passed, replay }
-import ./report
-import ./resolver
 import ./samples { Promise, Routine, effect_name, first_exception }
 import ./source { Source }
-
-fn report_on(source: Source, program: Program) -> Text {
-  var output = ""
-  _ = report.write_report(source, program, line => output.add("{line}\n"))
-  output
-}
-
-fn printed_report(text: Str) -> Text {
-  source = Source("f", text)
-  report_on(source, resolver.resolve(parser.parse(source.text())))
-}
 
 fn paragraphs_with(output: Str, phrase: Str) -> List<Text> {
   output.split_text("\n\n").filter(each => each.contains(phrase)).map(each => "{each}")
@@ -29,7 +15,7 @@ fn paragraphs_with(output: Str, phrase: Str) -> List<Text> {
 // so these come from reports on the program without its other promises.
 fn whole_errors(text: Str) -> List<Text> {
   source = Source("f", text)
-  var program = resolver.resolve(parser.parse(text)), errors = List<Text>()
+  var program = program_of(text), errors = List<Text>()
   promises = program.functions.map(function => copy function.promise)
   for edit function in program.functions { function.promise = none }
   for id, promise in promises {
@@ -249,7 +235,7 @@ fn warning_text(id: Int, idle: Idle) -> Text {
 fn check_sample(seed: Int, most_thrown: Int, may_have_limits: Bool = false) {
   sample = samples.sample(seed, may_have_limits)
   var model = Model(sample)
-  output = printed_report(sample.text)
+  output = report_of(sample.text)
   paragraphs = output.split_text("\n\n").map(paragraph => paragraph.lines())
 
   var warnings = List<Text>()
@@ -324,7 +310,7 @@ test "those samples have every kind of declaration, and their reports every kind
   var texts = List<Text>()
   for seed in 0..2000 {
     text = samples.sample(seed).text
-    texts.push(text + printed_report(text))
+    texts.push(text + report_of(text))
   }
 
   // The second is a function with no promise, and the third a parameter that hides a function.
@@ -353,9 +339,8 @@ test "those samples have every kind of declaration, and their reports every kind
 
 test "the samples with limits have every kind of error that involves one" {
   set_time_limit(120s)
-  reports = List.filled_by(2000, seed => {
-    printed_report(samples.sample(seed, may_have_limits: true).text)
-  })
+  reports =
+    List.filled_by(2000, seed => { report_of(samples.sample(seed, may_have_limits: true).text) })
 
   paragraphs = reports.flat_map(text => text.split_text("\n\n").map(each => "{each}"))
   kind = each(" promises ", " needs ")
@@ -392,5 +377,5 @@ test "comments and line breaks of any kind change nothing in a report" (seed: u3
   plain = samples.sample(seed, may_have_limits: seed % 2 == 1).text
   var dressed = ""
   for at, line in plain.lines() { dressed.add("{line}{ends[at % ends.size].text()}") }
-  expect printed_report(dressed) == printed_report(plain)
+  expect report_of(dressed) == report_of(plain)
 }

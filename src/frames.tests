@@ -1,7 +1,6 @@
 import ./chains
+import ./helpers { program_of }
 import ./inference
-import ./parser
-import ./resolver
 import ./samples
 import ./summary { TermId }
 
@@ -30,7 +29,7 @@ test "following the choices together gives the same answer as trying each" {
   set_time_limit(120s)
   var mixed_count = 0, split_and_met_count = 0
   for seed in 0..4000 {
-    program = resolver.resolve(parser.parse(samples.sample(seed).text))
+    program = program_of(samples.sample(seed).text)
     summaries = inference.infer(program)
     for block, summary in summaries {
       var frames = Frames(program, summaries)

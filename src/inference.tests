@@ -1,31 +1,34 @@
 import random
 import tasks
-import ./parser
-import ./resolver
+import ./helpers { program_of }
 import ./samples
+
+// Makes one pass of the agenda, and returns the summaries. `watch` sees them before each visit.
+fn one_pass(program: Program, watch: fn([Summary], Visit)) -> List<Summary> {
+  var summaries = List.filled(program.blocks.size, Summary.new()), agenda = Agenda(program.blocks)
+  while agenda.next() is some(visit) {
+    watch(summaries, visit)
+    if update(program, edit summaries, visit) { agenda.note_change(visit.block) }
+  }
+
+  summaries
+}
 
 // `infer` would make up for a slip in the agenda with more passes, so it would only show as time.
 test "one pass of the agenda leaves nothing missing" (seed: u32) {
   set_time_limit(120s)
-  program = resolver.resolve(parser.parse(each(samples.sample(seed).text, neighbours(seed))))
-  var summaries = List.filled(program.blocks.size, Summary.new()), agenda = Agenda(program.blocks)
-  while agenda.next() is some(visit) {
-    if update(program, edit summaries, visit) { agenda.note_change(visit.block) }
-  }
-
-  expect is_complete(program, summaries)
+  program = program_of(each(samples.sample(seed).text, neighbours(seed)))
+  expect is_complete(program, one_pass(program, (_, _) => {}))
 }
 
 // The order of the terms decides which chains and conditions are shown.
 test "looking only at what's new finds the same terms in the same order" (seed: u32) {
   set_time_limit(120s)
-  program = resolver.resolve(parser.parse(each(samples.sample(seed).text, neighbours(seed))))
-  var summaries = List.filled(program.blocks.size, Summary.new()), agenda = Agenda(program.blocks)
-  while agenda.next() is some(visit) {
+  program = program_of(each(samples.sample(seed).text, neighbours(seed)))
+  _ = one_pass(program, (summaries, visit) => {
     expect missing_terms(program, summaries, visit)
       == missing_terms(program, summaries, Visit { ..visit, since: 0 })
-    if update(program, edit summaries, visit) { agenda.note_change(visit.block) }
-  }
+  })
 }
 
 // The ways in which a function can get to another, which stands in place of the `?`.
@@ -64,17 +67,14 @@ test "a recursion costs about one look at each statement, however many rounds it
   seed: u32,
 ) {
   set_time_limit(120s)
-  program = resolver.resolve(parser.parse(neighbours(seed)))
-  var summaries = List.filled(program.blocks.size, Summary.new()), agenda = Agenda(program.blocks)
+  program = program_of(neighbours(seed))
   var in_all_rounds = 0, in_one_look = 0
-  while agenda.next() is some(visit) {
+  summaries = one_pass(program, (so_far, visit) => {
     for position in visit.positions {
       statement = program.blocks[visit.block].statements[position]
-      in_all_rounds += terms_of(program, summaries, statement, visit.since).size
+      in_all_rounds += terms_of(program, so_far, statement, visit.since).size
     }
-
-    if update(program, edit summaries, visit) { agenda.note_change(visit.block) }
-  }
+  })
 
   for block in program.blocks {
     for statement in block.statements {
@@ -92,7 +92,7 @@ fn terms_in_little_memory(function: Str) -> Int {
   text =
     "exception Error exception {names} extends Error extern fn risky() may throw Error {function}"
   tasks.isolated(limits: tasks.Limits { memory: 16 << 20 }, () => {
-    program = resolver.resolve(parser.parse(text))
+    program = program_of(text)
     infer(program)[program.functions.size - 1].terms.size
   })
 }

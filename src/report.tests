@@ -1,15 +1,10 @@
-import ./parser
-import ./resolver
+import ./helpers { report_of }
 
 const declarations = "resource disk, log exception Error exception Io, Timeout extends Error\n"
 
 // Returns what's printed after the signatures. The program's first line is line 2.
 fn findings(program_text: Str) -> Text {
-  text = declarations + program_text
-  program = resolver.resolve(parser.parse(text))
-  var output = ""
-  _ = write_report(Source("f", text), program, line => output.add("{line}\n"))
-  (_, rest) = output.cut_text("\n\n")
+  (_, rest) = report_of(declarations + program_text).cut_text("\n\n")
   (rest else panic("a blank line follows the signatures")).trim_end()
 }
 

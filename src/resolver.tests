@@ -1,24 +1,22 @@
-import ./parser
+import ./helpers { program_of }
 import ./samples
-
-fn resolved(source: Str) -> Program { resolve(parser.parse(source)) }
 
 // Returns the offset and the message of the mistake in `source`.
 fn mistake_in(source: Str) -> Text {
-  _ = resolved(source) catch e { return "{e.at}: {e.message}" }
+  _ = program_of(source) catch e { return "{e.at}: {e.message}" }
   "no mistake"
 }
 
 fn operations(block: Block) -> List<Operation> { block.statements.map(each => each.operation) }
 
 test "an exception is itself and its ancestors, and nothing else" {
-  effects = resolved("exception A exception B, C extends A exception D extends B").effects
+  effects = program_of("exception A exception B, C extends A exception D extends B").effects
   ancestors = List.filled_by(4, id => [0, 1, 2, 3].filter(other => effects.family(other).has(id)))
   expect "{ancestors}" == "[[0], [0, 1], [0, 2], [0, 1, 3]]"
 }
 
 test "arguments become blocks, and a parameter hides a function" {
-  blocks = resolved(`fn f(g) { f(g); f(h); f(fn { g() }) } fn g() {} fn h() {}`).blocks
+  blocks = program_of(`fn f(g) { f(g); f(h); f(fn { g() }) } fn g() {} fn h() {}`).blocks
   expect operations(blocks[0]) == [:call(0, [3]), :call(0, [4]), :call(0, [5])]
   expect operations(blocks[3]) == [:callback(0)] and blocks[3].role == :named_argument
   expect operations(blocks[4]) == [:call(2, [])]
@@ -27,13 +25,13 @@ test "arguments become blocks, and a parameter hides a function" {
 
 // The proof that limits are never exceeded starts from this.
 test "each block is marked with the function that it's written in" (seed: u32) {
-  claim program.is_well_scoped(resolved(samples.sample(seed, may_have_limits: true).text))
+  claim program.is_well_scoped(program_of(samples.sample(seed, may_have_limits: true).text))
 }
 
 test "an extern function may throw the descendants of what it declares" {
   source = "extern fn f(g) may throw B, call g, write x resource x, y "
     + "exception A exception B, C extends A exception D extends B"
-  expect operations(resolved(source).blocks[0])
+  expect operations(program_of(source).blocks[0])
     == [:effect(5), :effect(7), :effect(2), :callback(0)]
 }
 

@@ -1,6 +1,5 @@
+import ./helpers { program_of }
 import ./inference
-import ./parser
-import ./resolver
 
 const declarations = """
   resource disk, log
@@ -14,7 +13,7 @@ const declarations = """
 
 // Returns the signature of the last function in `source`.
 fn last_signature(source: Str) -> Text {
-  program = resolver.resolve(parser.parse(declarations + source))
+  program = program_of(declarations + source)
   last = program.functions.size - 1
   signature(program.effects, program.functions[last], inference.infer(program)[last])
 }

@@ -1,14 +1,13 @@
 import ./chains
+import ./helpers { program_of }
 import ./inference
-import ./parser
-import ./resolver
 import ./samples
 
 test "twins have the same chain, and a trail knows where its effect's chain ends" {
   set_time_limit(120s)
   var twin_count = 0, undecided_count = 0
   for seed in 0..2000 {
-    program = resolver.resolve(parser.parse(samples.sample(seed).text))
+    program = program_of(samples.sample(seed).text)
     summaries = inference.infer(program)
     var twins = Twins()
     for block, summary in summaries {
