@@ -1,4 +1,6 @@
 // Takes a program's text as far through the checker as a test needs.
+import server/scenarios { CommandResult, run_command }
+import ./main
 import ./parser
 import ./program { Program }
 import ./report
@@ -17,4 +19,11 @@ pub fn report_on(source: Source, program: Program) -> Text {
   var output = ""
   _ = report.write_report(source, program, line => output.add("{line}\n"))
   output
+}
+
+// Runs the command on a file with this name, and expects the exit code and the report.
+pub fn expect_report(name: Str, text: Str, exit_code: Int, report_text: Str) {
+  scenarios.run(main.main, autostart: false, files: [(name, "{text}\n")], () => {
+    expect run_command(name) == CommandResult { exit_code, stdout: "{report_text}\n" }
+  })
 }
