@@ -38,6 +38,35 @@ test "a comment ends at a carriage return, and hides nothing after it" with scen
   })
 }
 
+test "lines may end with CR LF, and a declaration may come last" with scenarios {
+  text = """
+    // A parameter hides a function.
+    fn show(save) only call save \{ save() } // not the one below
+    fn save() \{ write db }
+    fn look() pure \{ show(fn \{}) }
+    fn keep() only read db \{ show(save) }
+    resource db
+    """
+  expected = """
+    show(save): call save
+    save(): write db
+    look(): pure
+    keep(): write db
+
+    <stdin>:5:4: error: keep promises only to read db, but may write db
+      <stdin>:5:26: keep calls show
+      <stdin>:2:32: show calls its callback save
+      <stdin>:5:31: keep passed save for it
+      <stdin>:3:13: save writes db
+
+    4 functions, 2 promises kept, 1 broken, 0 warnings
+    """
+  with_tool(() => {
+    expect run_command("-", input: "{text}\n".replace("\n", "\r\n"))
+      == CommandResult { exit_code: 1, stdout: "{expected}\n" }
+  })
+}
+
 test "bad input gets a message, exit code 2 and no verdict" with scenarios {
   with_tool(() => {
     expect run_command("x")
@@ -68,6 +97,19 @@ test "only the first mistake is reported, of whatever kind" with scenarios {
     expect complaint_about("// caf?\nresource a, a") == "f:1:7: error: the file isn't UTF-8"
     expect complaint_about("// ???\n)") == "f:1:4: error: the file isn't UTF-8"
     expect complaint_about("resource caf?") == "f:1:13: error: the file isn't UTF-8"
+  })
+}
+
+test "passing a function that takes arguments is a mistake" with scenarios {
+  text = """
+    fn each(action) \{ action() }
+    fn run(job) \{ job() }
+    fn top() pure \{ run(each) }
+    resource log, log
+    """
+  with_tool(() => {
+    expect complaint_about(text)
+      == "f:3:21: error: `each` takes arguments, so pass a block: `fn \{ each(...) }`"
   })
 }
 

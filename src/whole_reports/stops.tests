@@ -459,3 +459,107 @@ test "an argument's chain goes on in the same way, and an error with no conditio
     """
   expect_report("shop.fx", text, 1, expected)
 }
+
+test "of errors that would form a circle, the last shows the effect" with scenarios {
+  text = """
+    resource log
+    fn walk(visit) only call visit \{ visit(); again() }
+    fn again() pure \{ start() }
+    fn start() pure \{ walk(fn \{ write log }) }
+    """
+  expected = """
+    walk(visit): call visit, write log
+    again(): write log
+    start(): write log
+
+    shop.fx:2:4: error: walk promises only to call visit, but may write log
+      shop.fx:2:43: walk calls again, which breaks its own promise at shop.fx:3:4
+
+    shop.fx:3:4: error: again promises to be pure, but may write log
+      shop.fx:3:19: again calls start, which breaks its own promise at shop.fx:4:4
+
+    shop.fx:4:4: error: start promises to be pure, but may write log
+      shop.fx:4:19: start calls walk
+      shop.fx:2:34: walk calls its callback visit
+      shop.fx:4:29: the block in start writes log
+
+    3 functions, 0 promises kept, 3 broken, 0 warnings
+    """
+  expect_report("shop.fx", text, 1, expected)
+}
+
+test "a chain stops only if every choice of exceptions meets the other condition" with scenarios {
+  text = """
+    resource log
+    exception Busy, Timeout
+    fn retry(job) only call job \{ try \{ job() } catch Timeout \{ note() } }
+    fn note() \{ write log }
+    fn some(step) only call step \{
+      try \{ step() } catch Busy, Timeout \{ retry(fn \{ write log; step() }) }
+    }
+    fn all(step) only call step \{
+      try \{ step() } catch Busy, Timeout \{ retry(fn \{ write log; try \{ step() } catch Busy \{ throw Timeout } }) }
+    }
+    """
+  expected = """
+    retry(job): call job catching Timeout; if job throws Timeout: write log
+    note(): write log
+    some(step): call step catching Busy or Timeout; if step throws Busy or Timeout: call step catching Timeout, write log
+    all(step): call step catching Busy or Timeout; if step throws Busy or Timeout: write log
+
+    shop.fx:3:4: error: retry promises only to call job, but may write log if job throws Timeout
+      shop.fx:3:51: retry catches Timeout
+      shop.fx:3:61: retry calls note
+      shop.fx:4:13: note writes log
+
+    shop.fx:5:4: error: some promises only to call step, but may write log if step throws Busy or Timeout
+      shop.fx:6:24: some catches Busy or Timeout
+      shop.fx:6:40: some calls retry
+      shop.fx:3:37: retry calls its callback job
+      shop.fx:6:51: the block in some writes log
+
+    shop.fx:8:4: error: all promises only to call step, but may write log if step throws Busy or Timeout
+      shop.fx:9:24: all catches Busy or Timeout
+      shop.fx:9:40: all calls retry, which breaks its own promise at shop.fx:3:4
+
+    4 functions, 0 promises kept, 3 broken, 0 warnings
+    """
+  expect_report("shop.fx", text, 1, expected)
+}
+
+test "an error ends at a limit if its whole chain does, even when it's stopped sooner"
+    with scenarios {
+  text = """
+    resource log
+    fn run(job) only call job \{ job(); audit() }
+    fn audit() \{ stamp() }
+    fn stamp() \{ trace() }
+    fn trace() \{ write log }
+    fn via(step only write log) pure \{ run(step) }
+    fn top() pure \{ via(fn \{ write log }) }
+    """
+  expected = """
+    run(job): call job, write log
+    audit(): write log
+    stamp(): write log
+    trace(): write log
+    via(step only write log): call step, write log
+    top(): write log
+
+    shop.fx:2:4: error: run promises only to call job, but may write log
+      shop.fx:2:36: run calls audit
+      shop.fx:3:14: audit calls stamp
+      shop.fx:4:14: stamp calls trace
+      shop.fx:5:14: trace writes log
+
+    shop.fx:6:4: error: via promises to be pure, but may write log
+      shop.fx:6:36: via calls run, which breaks its own promise at shop.fx:2:4
+
+    shop.fx:7:4: error: top promises to be pure, but may write log
+      shop.fx:7:17: top calls via
+      shop.fx:6:36: via calls run, which breaks its own promise at shop.fx:2:4
+
+    6 functions, 0 promises kept, 3 broken, 0 warnings, 1 argument checked, 0 refused
+    """
+  expect_report("shop.fx", text, 1, expected)
+}
