@@ -172,20 +172,19 @@ fn meets(edit model: Model, duties: Duties, error: Str, steps: [Text], other: St
   })
 }
 
-// Checks the duty's errors, which come first in `rest` and begin with `opening`. Returns how many
-// there are.
-fn check_errors(edit model: Model, duty: Duty, opening: Str, rest: [List<Str>]) -> Int {
-  var blamed = Set<Text>(), count = 0
-  for paragraph in rest {
-    charge = paragraph[0].strip_prefix(opening) else break
-    steps = paragraph[1..].map(step => "{step}")
-    for action in check_error(edit model, duty, charge, steps) { expect blamed.add(action) }
-    count += 1
+// Checks the duty's errors, which come first in `unchecked` and begin with `opening`, and takes
+// them off it. Returns whether there were any.
+fn check_errors(edit model: Model, duty: Duty, opening: Str, edit unchecked: List<Text>) -> Bool {
+  var blamed = Set<Text>()
+  while unchecked.first() is some(first) and first.starts_with(opening) {
+    lines = unchecked.remove(0).lines().map(line => "{line}")
+    charge = lines[0].trim_prefix(opening)
+    for action in check_error(edit model, duty, charge, lines[1..]) { expect blamed.add(action) }
   }
 
   widest = model.widest_callbacks(model.sample.routines[duty.owner])
   expect blamed == model.forbidden(duty, widest)
-  count
+  not blamed.is_empty()
 }
 
 fn promise_text(routine: Routine, promise: Promise) -> Text {
@@ -194,30 +193,65 @@ fn promise_text(routine: Routine, promise: Promise) -> Text {
   if listed.is_empty() { "to be pure" } else { "only to {listed.join(", ")}" }
 }
 
-// Checks the errors for arguments, and returns how the last line has to end, and the number of
-// those errors.
-fn check_arguments(edit model: Model, edit duties: Duties, paragraphs: [List<Str>]) -> (Text, Int) {
-  routines = copy model.sample.routines
-  var used = 0, checked = 0, refused = 0
+// Returns the sample's promises, and then its arguments for limited parameters, in the order that
+// their errors have to come in.
+fn duties_of(model: Model) -> Duties {
+  routines = model.sample.routines
+  var duties = Map<Text, Duty>()
+  for id, routine in routines {
+    promise = routine.promise else continue
+    opening = "f:{routine.line}:4: error: f{id} promises {promise_text(routine, promise)}, but may "
+    duties[opening] = Duty { owner: id, nodes: routine.body, promise }
+  }
+
   for id, routine in routines {
     for passed in model.limited_arguments(routine.body) {
       callee = routines[passed.callee]
       limit = callee.limits[passed.position] else panic("it's limited")
       promise = Promise { allowed: limit.map(item => item.effect), may_call: [] }
-      duty = Duty { owner: id, nodes: passed.argument.nodes, promise, argument: passed.argument }
       opening = "f:{passed.argument.line}:1: error: f{passed.callee} needs "
         + "{callee.parameters[passed.position]} {promise_text(callee, promise)}, "
         + "but f{id} passes one that may "
-      count = check_errors(edit model, duty, opening, paragraphs[used..])
-      duties[opening] = duty
-      used += count
-      checked += 1
-      if count > 0 { refused += 1 }
+      duties[opening] = Duty {
+        owner: id,
+        nodes: passed.argument.nodes,
+        promise,
+        argument: passed.argument,
+      }
     }
   }
 
-  if routines.all(routine => routine.limits.all(limit => limit is none)) { return ("", used) }
-  (", {checked.with_noun("argument", "arguments")} checked, {refused} refused", used)
+  duties
+}
+
+// How many promises are kept and broken, and how many arguments are checked and refused.
+data Counts { kept: Int = 0, broken: Int = 0, checked: Int = 0, refused: Int = 0 }
+
+// Checks that each duty has just the errors that it should, and that no other error is left.
+fn check_whole_errors(edit model: Model, duties: Duties, whole: [Text]) -> Counts {
+  var unchecked = copy whole, counts = Counts {}
+  for opening, duty in duties {
+    has_errors = check_errors(edit model, duty, opening, edit unchecked)
+    if duty.argument is not none {
+      counts.checked += 1
+      if has_errors { counts.refused += 1 }
+    } else if has_errors {
+      counts.broken += 1
+    } else {
+      counts.kept += 1
+    }
+  }
+
+  expect unchecked == []
+  counts
+}
+
+// The printed errors have to be the whole ones, once they're cut and joined.
+fn check_printed_errors(edit model: Model, duties: Duties, whole: [Text], printed: [Text]) {
+  check_reading_on(edit model, duties, printed)
+  expect printed == cutter.cut(whole, (error, steps, other) => {
+    meets(edit model, duties, error, steps, other)
+  })
 }
 
 fn warning_text(id: Int, idle: Idle) -> Text {
@@ -231,81 +265,82 @@ fn warning_text(id: Int, idle: Idle) -> Text {
   "f:{idle.line}:{column}: warning: `catch E{idle.name}` in f{id} catches nothing, since {reason}"
 }
 
-// Accounts for each paragraph of the report in turn, so that nothing else can be in it.
-fn check_sample(seed: Int, most_thrown: Int, may_have_limits: Bool = false) {
-  sample = samples.sample(seed, may_have_limits)
-  var model = Model(sample)
-  output = report_of(sample.text)
-  paragraphs = output.split_text("\n\n").map(paragraph => paragraph.lines())
-
+fn expected_warnings(edit model: Model) -> List<Text> {
   var warnings = List<Text>()
-  expect paragraphs[0].size == sample.routines.size
-  for id, routine in sample.routines {
-    check_signature(edit model, id, routine, paragraphs[0][id], most_thrown)
+  for id, routine in copy model.sample.routines {
     for idle in model.idle_names(routine.body, model.widest_callbacks(routine)) {
       warnings.push(warning_text(id, idle))
     }
   }
 
-  var rest = paragraphs[1..]
-  if not warnings.is_empty() {
-    expect rest[0].join("\n") == warnings.join("\n")
-    rest = rest[1..]
-  }
-
-  whole = whole_errors(sample.text)
-  printed = rest[..rest.size - 1].map(lines => lines.join("\n"))
-  uncut = whole.map(error => error.lines()) + rest.last_items(1)
-  rest = uncut[..]
-  var kept = 0, broken = 0, duties = Map<Text, Duty>()
-  for id, routine in sample.routines {
-    promise = routine.promise else continue
-    opening = "f:{routine.line}:4: error: f{id} promises {promise_text(routine, promise)}, but may "
-    duties[opening] = Duty { owner: id, nodes: routine.body, promise }
-    count = check_errors(edit model, duties[opening], opening, rest)
-    if count > 0 { broken += 1 } else { kept += 1 }
-    rest = rest[count..]
-  }
-
-  (ending, error_count) = check_arguments(edit model, edit duties, rest)
-  expect rest[error_count..].map(lines => lines.join("\n")).join("\n\n")
-    == "{sample.routines.size} functions, {kept.with_noun("promise", "promises")} kept, "
-      + "{broken} broken, {warnings.size.with_noun("warning", "warnings")}{ending}"
-
-  // The errors are those that have whole chains, once they're cut.
-  check_reading_on(edit model, duties, printed)
-  expect printed == cutter.cut(whole, (error, steps, other) => {
-    meets(edit model, duties, error, steps, other)
-  })
+  warnings
 }
 
-test "signatures, verdicts, chains, warnings and totals agree with the model" (seed: u32) {
+fn expected_totals(routines: [Routine], counts: Counts, warning_count: Int) -> Text {
+  line = "{routines.size} functions, {counts.kept.with_noun("promise", "promises")} kept, "
+    + "{counts.broken} broken, {warning_count.with_noun("warning", "warnings")}"
+  if routines.all(routine => routine.limits.all(limit => limit is none)) { return line }
+  "{line}, {counts.checked.with_noun("argument", "arguments")} checked, {counts.refused} refused"
+}
+
+// The parts of a report, which leave out none of its lines.
+data Sections { signatures: List<Text>, warnings: List<Text>, errors: List<Text>, totals: Text }
+
+fn lines_of(paragraph: Str) -> List<Text> { paragraph.lines().map(line => "{line}") }
+
+fn sections_of(output: Str) -> Sections {
+  var paragraphs = output.split_text("\n\n").map(paragraph => "{paragraph}")
+  signatures = lines_of(paragraphs.remove(0))
+  warnings = if paragraphs[0].contains(": warning: ") { lines_of(paragraphs.remove(0)) } else { [] }
+  totals = paragraphs.remove(paragraphs.size - 1)
+  Sections { signatures, warnings, errors: paragraphs, totals }
+}
+
+fn check_sample(seed: Int, most_thrown: Int, may_have_limits: Bool = false) {
+  sample = samples.sample(seed, may_have_limits)
+  var model = Model(sample)
+  printed = sections_of(report_of(sample.text))
+  expect printed.signatures.size == sample.routines.size
+  for id, routine in sample.routines {
+    check_signature(edit model, id, routine, printed.signatures[id], most_thrown)
+  }
+
+  expect printed.warnings == expected_warnings(edit model)
+
+  duties = duties_of(model)
+  whole = whole_errors(sample.text)
+  counts = check_whole_errors(edit model, duties, whole)
+  check_printed_errors(edit model, duties, whole, printed.errors)
+  expect printed.totals == "{expected_totals(sample.routines, counts, printed.warnings.size)}\n"
+}
+
+test "a report agrees with the model, for every mix of exceptions from the callbacks" (seed: u32) {
   set_time_limit(120s)
   check_sample(seed, most_thrown: 10)  // That covers every mix, for two callbacks.
 }
 
-test "and so do those of a sample with a great many different calls" {
+test "the report on a sample with a great many different calls agrees with the model" {
   set_time_limit(120s)
   check_sample(42781673, most_thrown: 2)
 }
 
-test "and so do those of the first 2000 samples" {
+test "the reports on the first 2000 samples without limits agree with the model" {
   set_time_limit(120s)
   for seed in 0..2000 { check_sample(seed, most_thrown: 2) }
 }
 
-test "they agree when parameters have limits too" (seed: u32) {
+test "the report on a sample with limits agrees with the model" (seed: u32) {
   set_time_limit(120s)
   check_sample(seed, most_thrown: 1, may_have_limits: true)
 }
 
-test "and so do those of the first 2000 samples with limits" {
+test "the reports on the first 2000 samples with limits agree with the model" {
   set_time_limit(120s)
   for seed in 0..2000 { check_sample(seed, most_thrown: 1, may_have_limits: true) }
 }
 
 // Otherwise a change to the samples could leave a part of the report with nothing to compare.
-test "those samples have every kind of declaration, and their reports every kind of phrase" {
+test "the samples have every kind of declaration, and their reports every kind of phrase" {
   set_time_limit(120s)
   var texts = List<Text>()
   for seed in 0..2000 {
