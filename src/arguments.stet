@@ -5,7 +5,7 @@ import ./inference { invents_nothing, misses_nothing }
 import ./limits { Limits, allows, describes, is_within_limits, limit_of }
 import ./meaning { Callbacks, Deed, Depth, block_deeds }
 import ./program { Operation, Parameter, Program, Promise }
-import ./promises { Fault, is_real_breach }
+import ./promises { Fault, is_real_fault }
 import ./summary { Summary }
 
 // `function` passes `block` for the parameter at `position` of `callee`.
@@ -111,7 +111,7 @@ pub fn Argument.promise(self, program: Program) -> Promise {
 
 // Returns the ways in which the argument goes beyond its limit. `limits` are those of the function
 // that passes it.
-pub fn excesses(
+pub fn faults_in(
   program: Program,
   summaries: [Summary],
   limits: Limits,
@@ -126,7 +126,7 @@ pub fn excesses(
   // Each thing that it's blamed for is beyond the limit, and can really happen.
   claim every fault in result {
     fault.position < summaries[argument.block].terms.size and every subject in fault.subjects {
-      is_real_breach(
+      is_real_fault(
         program,
         argument.function,
         argument.block,
@@ -137,5 +137,5 @@ pub fn excesses(
     }
   }
 
-  promises.breaches(program, summaries, limits, argument.block, argument.promise(program))
+  promises.faults_in(program, summaries, limits, argument.block, argument.promise(program))
 }

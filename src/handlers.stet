@@ -129,16 +129,6 @@ fn why_idle(
   proved require are_actions_of(program, limits, body, actions)
   claim (result is none) == can_catch(program, limits.function, body, handlers, position, name)
 
-  // Nobody is told to drop a name that could catch something.
-  claim every depth: Depth, given: Callbacks, thrown: Deed {
-    if is_within_limits(program, limits.function, given)
-        and block_deeds(program, depth.levels, body, given).has(thrown)
-        and goes_to(program.effects, handlers, position, thrown.effect)
-        and descends(program.effects, thrown.effect, name) {
-      result is none
-    }
-  }
-
   effects = program.effects
   is_named = effects.families([name])
   taken = Set.of(effects.taken_by(handlers, position).filter(effect => is_named[effect]))

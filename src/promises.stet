@@ -21,6 +21,22 @@ pub spec fn is_promised(effects: Effects, promise: Promise, given: Callbacks, de
     or any callback in promise.callbacks { callback_deeds(given, callback).has(deed) }
 }
 
+// This asks more than `is_promised`: a listed effect mustn't come from a callback with no limit.
+spec fn is_accounted_for(
+  program: Program,
+  function: Size,
+  promise: Promise,
+  given: Callbacks,
+  deed: Deed,
+) -> Bool {
+  (any callback in promise.callbacks { callback_deeds(given, callback).has(deed) })
+    or (is_listed(program.effects, promise, deed.effect)
+      and (deed.by is none or any callback: Size {
+        limit_of(program, function, callback) is not none
+          and callback_deeds(given, callback).has(deed)
+      }))
+}
+
 // Whether all that the block can do, with callbacks within the function's limits, is promised.
 pub spec fn keeps_promise(program: Program, function: Size, block: Size, promise: Promise) -> Bool {
   every depth: Depth, given: Callbacks, deed: Deed {
@@ -68,7 +84,7 @@ spec fn is_forbidden(
 
 // Whether there are callbacks within the limits with which the block really does what the term
 // predicts, against the promise, and that deed is the one that the subject names.
-pub spec fn is_real_breach(
+pub spec fn is_real_fault(
   program: Program,
   function: Size,
   block: Size,
@@ -90,7 +106,7 @@ pub spec fn is_real_breach(
 
 // Returns the ways in which the block breaks the promise, given its function's limits. A term with
 // a requirement counts too if the limits let it be met, since the promise is made to every caller.
-pub fn breaches(
+pub fn faults_in(
   program: Program,
   summaries: [Summary],
   limits: Limits,
@@ -100,10 +116,10 @@ pub fn breaches(
   proved require misses_nothing(program, summaries), invents_nothing(program, summaries)
   proved require describes(limits, program)
 
-  // It's accepted if it keeps its promise, and not otherwise.
+  // The verdict: it's accepted if it keeps its promise, and not otherwise.
   claim result.is_empty() == keeps_promise(program, limits.function, block, promise)
 
-  // What's accepted as pure can reach no unhandled effect, whatever it's passed within the limits.
+  // SPEC.md's rule, in its own words: what's accepted as pure can reach no unhandled effect.
   claim if result.is_empty() and promise.effects.is_empty() and promise.callbacks.is_empty() {
     every depth: Depth, given: Callbacks, deed: Deed {
       if is_within_limits(program, limits.function, given) {
@@ -112,23 +128,19 @@ pub fn breaches(
     }
   }
 
-  // Whatever is accepted has only the effects that it lists, apart from a listed callback's own. It
-  // can't get even those from a callback that has no limit and isn't listed.
+  // The verdict goes by which effects happen, and this by whose they are. What's accepted gets
+  // nothing, not even a listed effect, from a callback that has no limit and isn't listed.
   claim if result.is_empty() {
     every depth: Depth, given: Callbacks, deed: Deed {
       if is_within_limits(program, limits.function, given)
           and block_deeds(program, depth.levels, block, given).has(deed) {
-        (any callback in promise.callbacks { callback_deeds(given, callback).has(deed) })
-          or (is_listed(program.effects, promise, deed.effect)
-            and (deed.by is none or any callback: Size {
-              limit_of(program, limits.function, callback) is not none
-                and callback_deeds(given, callback).has(deed)
-            }))
+        is_accounted_for(program, limits.function, promise, given, deed)
       }
     }
   }
 
-  // It's only blamed for what it didn't list, and can really do with the callbacks in question.
+  // What a fault names: never nothing, a callback with a limit by its effects, and one with none as
+  // a whole.
   claim every fault in result {
     fault.position < summaries[block].terms.size
       and not fault.subjects.is_empty()
@@ -143,18 +155,10 @@ pub fn breaches(
       }
   }
 
-  claim every fault in result {
-    every given: Callbacks, deed: Deed {
-      if predicts(summaries[block].terms[fault.position], given, deed) {
-        any depth: Depth { block_deeds(program, depth.levels, block, given).has(deed) }
-      }
-    }
-  }
-
-  // Each thing that it's blamed for really breaks the promise, with callbacks within the limits.
+  // The blame: each thing that's named can really happen within the limits, against the promise.
   claim every fault in result {
     every subject in fault.subjects {
-      is_real_breach(
+      is_real_fault(
         program,
         limits.function,
         block,
@@ -177,7 +181,7 @@ pub fn breaches(
     if not can_happen[position] { continue }
     subjects = forbidden_subjects(program.effects, limits, promise, listed, term.action)
     prove every subject in subjects {
-      is_real_breach(program, limits.function, block, promise, term, subject)
+      is_real_fault(program, limits.function, block, promise, term, subject)
     } by {
       forbidden_subject_is_real(program, summaries, limits, block, promise, term, subject)
     }

@@ -61,7 +61,7 @@ pub fn write_report<E>(source: Source, program: Program, print: fn(Str) fails E)
 
     promise = function.promise else continue
     limits = Limits(program, id)
-    faults = promises.breaches(program, report.summaries, limits, id, promise)
+    faults = promises.faults_in(program, report.summaries, limits, id, promise)
     if faults.is_empty() {
       totals.kept_promises += 1
     } else {
@@ -107,7 +107,7 @@ fn Report.write_refusals<E>(
   var limits = Limits(@program, first.function), refused = 0
   for argument in limited {
     if limits.function != argument.function { limits = Limits(@program, argument.function) }
-    faults = arguments.excesses(@program, @summaries, limits, argument)
+    faults = arguments.faults_in(@program, @summaries, limits, argument)
     if faults.is_empty() { continue }
     refused += 1
     breaches = blame.explain(@program, @summaries, limits, argument.block, faults, edit twins)

@@ -12,22 +12,6 @@ spec fn is_blameless(effects: Effects, limits: Limits, promise: Promise, term: T
   }
 }
 
-// This says more than `is_promised`: a listed effect mustn't come from a callback with no limit.
-spec fn is_accounted_for(
-  program: Program,
-  function: Size,
-  promise: Promise,
-  given: Callbacks,
-  deed: Deed,
-) -> Bool {
-  (any callback in promise.callbacks { callback_deeds(given, callback).has(deed) })
-    or (is_listed(program.effects, promise, deed.effect)
-      and (deed.by is none or any callback: Size {
-        limit_of(program, function, callback) is not none
-          and callback_deeds(given, callback).has(deed)
-      }))
-}
-
 proof fn blameless_block_is_accounted_for(
   program: Program,
   summaries: [Summary],
@@ -74,7 +58,7 @@ proof fn forbidden_subject_is_real(
   require block < summaries.size and summaries[block].terms.has(term)
   require is_possible(limits, term.requirement)
   require is_forbidden(program.effects, limits, promise, term.action, subject)
-  claim is_real_breach(program, limits.function, block, promise, term, subject)
+  claim is_real_fault(program, limits.function, block, promise, term, subject)
 
   effect = match (subject, term.action) {
     (:effect(blamed), _) => blamed
@@ -86,7 +70,9 @@ proof fn forbidden_subject_is_real(
   prove not is_listed(program.effects, promise, effect)
 }
 
-// Returns a number beyond any declared effect. A set's words can't reach from one to the other.
+// Returns an effect that isn't in the set, and that no file declares. A list has at most 2^48
+// items, so both 2^55 and 2^56 are beyond the declared effects. For the same reason a set's words
+// span at most 64 * 2^48 = 2^54 numbers, so no set has both, and if it has one the other will do.
 spec fn one_not_in(set: Exceptions) -> Size {
   claim result >= 1 << 55 and not set.has(result)
 
