@@ -4,17 +4,16 @@ import ./conditions { Requirement }
 import ./limits { Limits }
 import ./program { Program }
 import ./promises { Fault }
-import ./signature { requirement_text }
 import ./summary { Subject, Summary, TermId }
 import ./twins { Twins }
 
 // What one chain leads to. There are several subjects if an extern function declares, or a limit
 // allows, an exception that has descendants. The chain is the term's, and then any step at an item
-// in a limit. `needed` is the term's requirement within the limits, and `requirement` its words.
+// in a limit. `requirement` is the term's, within the limits and sorted, so that two are equal just
+// when they read alike.
 pub data Breach {
   subjects: List<Subject>,
-  needed: Frozen<Requirement>,
-  requirement: Text,
+  requirement: Frozen<Requirement>,
   term: TermId,
   limit_step: Step?,
 }
@@ -39,17 +38,16 @@ pub fn explain(
   var routes = faults.flat_map(fault => routes_of(program, summaries, limits, block, fault))
   routes.sort_by(route => route.conditions)
 
-  function = program.functions[limits.function]
-  var known = Map<Requirement, (Frozen<Requirement>, Text)>()
+  // Many terms can have the same requirement, and narrowing it takes a pass over its exceptions.
+  var narrowed = Map<Requirement, Frozen<Requirement>>()
   breaches = one_for_each_subject(routes).map((chosen, subjects) => {
     route = routes[chosen]
     term = summaries[block].terms[route.term.position]
-    (needed, requirement) = known.get_or_insert_by(term.requirement, () => {
-      narrowed = limits.narrowed(term.requirement)
-      (Frozen.of(narrowed), requirement_text(program.effects, function, narrowed))
+    requirement = narrowed.get_or_insert_by(term.requirement, () => {
+      Frozen.of(limits.narrowed(term.requirement).sorted())
     })
 
-    Breach { subjects, needed, requirement, term: route.term, limit_step: route.limit_step }
+    Breach { subjects, requirement, term: route.term, limit_step: route.limit_step }
   })
 
   one_for_each_chain(summaries, breaches, edit twins)
@@ -66,46 +64,42 @@ fn Breach.end(self, summaries: [Summary]) -> Size {
   @limit_step?.at else summaries[@term.block].terms[@term.position].trail.end
 }
 
-// Joins the breaches that have the same requirement and the same whole chain. Chains can be long,
-// so steps are only compared for those that end alike and aren't twins, and then once for each
-// twin.
+// Joins the breaches that have the same requirement and the same whole chain, where the first was.
 fn one_for_each_chain(
   summaries: [Summary],
   take breaches: List<Breach>,
   edit twins: Twins,
 ) -> List<Breach> {
   if breaches.size == 1 { return breaches }
-  var counts = Map<Size, Int>()
-  for breach in breaches { counts.increment(breach.end(summaries)) }
-  if counts.size == breaches.size { return breaches }
+  positions = List.filled_by(breaches.size, at => Size(at))
+  by_end = positions.group_by(at => (breaches[at].requirement, breaches[at].end(summaries)))
+  if by_end.size == breaches.size { return breaches }
 
-  var twin_of = List<TermId>(), twins_by_end = Map<Size, Set<TermId>>()
-  for breach in breaches {
-    end = breach.end(summaries)
-    twin = if counts[end] > 1 { twins.twin(summaries, breach.term) } else { breach.term }
-    twins_by_end.get_or_insert(end, Set()).add(twin)
-    twin_of.push(twin)
+  var groups = List<List<Size>>()
+  for _, group in by_end {
+    groups.append(split_by_chain(summaries, breaches, group, edit twins))
   }
 
-  // Both maps give positions in `joined`.
-  var joined = List<Breach>()
-  var by_twin = Map<(Text, Size, TermId), Size>(), by_steps = Map<(Text, Size, List<Step>), Size>()
-  for at, breach in breaches {
-    end = breach.end(summaries)
-    position = by_twin.get_or_insert_by((breach.requirement, end, twin_of[at]), () => {
-      steps = if twins_by_end[end].size > 1 { breach.chain(summaries, _ => 0).steps } else { [] }
+  groups.sort_by(group => group[0])
+  groups.map(group => {
+    Breach { ..breaches[group[0]], subjects: group.flat_map(at => breaches[at].subjects) }
+  })
+}
 
-      by_steps.get_or_insert((breach.requirement, end, steps), joined.size)
-    })
-
-    if position == joined.size {
-      joined.push(breach)
-    } else {
-      joined[position].subjects.extend(breach.subjects)
-    }
-  }
-
-  joined
+// Splits a group of positions in `breaches` into those that have the same whole chain, each in
+// order. Chains can be long, so one is only spelled out if it has to be, and once for all its
+// twins.
+fn split_by_chain(
+  summaries: [Summary],
+  breaches: [Breach],
+  group: [Size],
+  edit twins: Twins,
+) -> List<List<Size>> {
+  if group.size == 1 { return [copy group] }
+  by_twin = group.group_by(at => twins.twin(summaries, breaches[at].term)).values()
+  if by_twin.size == 1 { return by_twin }
+  by_steps = by_twin.group_by(alike => breaches[alike[0]].chain(summaries, _ => 0).steps)
+  by_steps.map((_, alike) => alike.flat_map(positions => positions).sorted())
 }
 
 // A callback that has a limit gets a route for each item that's to blame, in the limit's order.

@@ -71,6 +71,13 @@ pub fn Requirement.add(edit self, take added: Condition) {
   @conditions.push(added)
 }
 
+// Returns the same conditions in an order that doesn't depend on how they were added.
+pub fn Requirement.sorted(take self) -> Requirement {
+  var conditions = take @conditions
+  conditions.sort_by(condition => (condition.callback, condition.exceptions))
+  Requirement { conditions }
+}
+
 pub fn Alternatives.only(take requirement: Requirement) -> Alternatives {
   Alternatives { requirements: [requirement] }
 }

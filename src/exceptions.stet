@@ -10,6 +10,9 @@ pub type Exceptions { start: Size, words: Frozen<List<u64>> }
 
 pub Exceptions is Equal
 
+// The order means nothing, but lets a requirement's conditions be sorted.
+pub Exceptions is Ordered
+
 pub fn Exceptions.of(members: [Size]) -> Exceptions {
   claim every effect: Size { result.has(effect) == members.has(effect) }
 

@@ -2,14 +2,15 @@
 // that then read alike.
 import ./blame { Breach }
 import ./chains { Chain }
+import ./conditions { Requirement }
 import ./stops { Stops }
 import ./summary { Subject, Summary }
 
 // One error. Its subjects may have different verbs if its chain has been stopped.
-pub data Finding { subjects: List<Subject>, requirement: Text, chain: Chain }
+pub data Finding { subjects: List<Subject>, requirement: Frozen<Requirement>, chain: Chain }
 
 // Whether one of the errors names the subject, on this condition.
-spec fn blames(findings: [Finding], subject: Subject, requirement: Text) -> Bool {
+spec fn blames(findings: [Finding], subject: Subject, requirement: Frozen<Requirement>) -> Bool {
   any finding in findings {
     finding.requirement == requirement and finding.subjects.has(subject)
   }
@@ -17,7 +18,7 @@ spec fn blames(findings: [Finding], subject: Subject, requirement: Text) -> Bool
 
 pub fn findings_of(block: Size, breaches: [Breach], edit stops: Stops) -> List<Finding> {
   // The block is blamed for the same things, on the same conditions, wherever its chains stop.
-  claim every subject: Subject, requirement: Text {
+  claim every subject: Subject, requirement: Frozen<Requirement> {
     blames(result, subject, requirement) == any breach in breaches {
       breach.requirement == requirement and breach.subjects.has(subject)
     }
@@ -35,11 +36,11 @@ pub fn findings_of(block: Size, breaches: [Breach], edit stops: Stops) -> List<F
 }
 
 fn joined(findings: [Finding]) -> List<Finding> {
-  claim every subject: Subject, requirement: Text {
+  claim every subject: Subject, requirement: Frozen<Requirement> {
     blames(result, subject, requirement) == blames(findings, subject, requirement)
   }
 
-  var by_chain = Map<(Text, Chain), List<Subject>>()
+  var by_chain = Map<(Frozen<Requirement>, Chain), List<Subject>>()
   for finding in findings {
     by_chain.get_or_insert((finding.requirement, finding.chain), []).extend(finding.subjects)
   }

@@ -1,13 +1,14 @@
 // Writes out all that was found in a program.
 import ./arguments { Argument, every_argument_fits }
 import ./blame { Breach }
+import ./conditions { Requirement }
 import ./findings { Finding, findings_of }
 import ./handlers { IdleHandler }
 import ./inference { invents_nothing, misses_nothing }
 import ./limits { Limits }
 import ./program { Function, Program, Promise }
 import ./promises { every_promise_holds, has_promise }
-import ./signature { signature }
+import ./signature { requirement_text, signature }
 import ./source { Source }
 import ./stops { Stops }
 import ./summary { Subject, Summary }
@@ -134,11 +135,21 @@ fn Report.write_errors<E>(
   print: fn(Str) fails E,
 ) {
   function = @program.functions[@program.blocks[block].function]
+
+  // Many errors can have the same requirement, and its words take a pass over the effects.
+  var endings = Map<Frozen<Requirement>, Text>()
   for finding in findings_of(block, breaches, edit stops) {
     actions = finding.subjects.map(subject => @subject_text(function, subject))
-    condition = if finding.requirement.is_empty() { "" } else { " {finding.requirement}" }
+    ending = if finding.requirement.conditions.is_empty() {
+      ""
+    } else {
+      endings.get_or_insert_by(finding.requirement, () => {
+        " {requirement_text(@program.effects, function, finding.requirement)}"
+      })
+    }
+
     print("")
-    print("{opening} {actions.join(", ")}{condition}")
+    print("{opening} {actions.join(", ")}{ending}")
     @write_chain(finding, print)
   }
 }

@@ -420,3 +420,17 @@ test "exceptions stop one by one, unless they share their whole chain" {
   expect steps(callers + `extern fn h() may throw Error`)[2..]
     == ["f calls g", "g calls h", "h is declared to throw Error, Io, Timeout"]
 }
+
+test "errors that stop alike become one, in whichever order their conditions were met" {
+  one_way = `try { a() } catch Io { try { b() } catch Timeout { write log } }`
+  other_way = `try { b() } catch Timeout { try { a() } catch Io { read log } }`
+  helper = "fn g(a, b) only call a, call b \{ {one_way} {other_way} }"
+  (callers, condition) = each(
+    (`fn f(c, d) only call c, call d { g(c, d) }`, "c throws Io and d throws Timeout"),
+    (`fn f(c, d) only call c, call d { g(c, c) }`, "c throws Io and c throws Timeout"),
+  )
+
+  expect headings(callers + helper).starts_with(
+    "error: f promises only to call c, call d, but may write log, read log if {condition}\n"
+  )
+}

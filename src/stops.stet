@@ -7,7 +7,7 @@ import ./program { Program }
 import ./summary { Subject, Summary }
 
 // An effect that a broken promise is reported for, and the condition of that error.
-data Reported { effect: Size, needed: Frozen<Requirement> }
+data Reported { effect: Size, requirement: Frozen<Requirement> }
 
 // `reported` has the errors that a chain may stop at, by their function and in order of effect.
 //
@@ -32,7 +32,9 @@ pub fn Stops.add_broken_promise(edit self, function: Size, breaches: [Breach]) {
   for breach in breaches {
     if breach.limit_step is not none { continue }
     for subject in breach.subjects {
-      if subject is :effect(effect) { reported.push(Reported { effect, needed: breach.needed }) }
+      if subject is :effect(effect) {
+        reported.push(Reported { effect, requirement: breach.requirement })
+      }
     }
   }
 
@@ -59,7 +61,7 @@ fn Stops.conditions(self, function: Size, subjects: [Subject]) -> Set<Requiremen
     effect = try subject.effect_id()
     error = try errors.get(errors.partition_point(each => each.effect < effect))
     if error.effect != effect { return none }
-    if not error.needed.conditions.is_empty() { conditions.add(error.needed.value) }
+    if not error.requirement.conditions.is_empty() { conditions.add(error.requirement.value) }
   }
 
   conditions
@@ -80,7 +82,7 @@ fn Stops.try_stop(edit self, block: Size, breach: Breach, function: Size, frame:
 
   conditions = @conditions(function, breach.subjects) else return false
   for needed in conditions {
-    if not @frames.always_meet(frame, breach.needed, needed) { return false }
+    if not @frames.always_meet(frame, breach.requirement, needed) { return false }
   }
 
   effects = breach.subjects.filter_map(subject => subject.effect_id())
