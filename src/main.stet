@@ -92,12 +92,12 @@ fn main() -> u8 {
     return exit_bad_input
   }
 
-  var totals = report.Totals {}
+  var has_errors = false
   io.with_stdout(add => {
-    totals = report.write_report(source, program, line => add("{line}\n"))
+    has_errors = report.write_report(source, program, line => add("{line}\n")).has_errors()
   }) catch e {
     return io.report(exit_output_lost, "effects: the output is incomplete: {e}")
   }
 
-  if totals.broken_promises > 0 or totals.refused_arguments > 0 { exit_errors_found } else { 0 }
+  if has_errors { exit_errors_found } else { 0 }
 }

@@ -1,121 +1,38 @@
-// Writes out all that was found in a program.
-import ./arguments { Argument, every_argument_fits }
-import ./blame { Breach }
+// Puts all that was found in a program into words.
+import ./arguments { Argument }
 import ./conditions { Requirement }
-import ./findings { Finding, findings_of }
+import ./findings { Culprit, Finding, find_errors }
 import ./handlers { IdleHandler }
-import ./inference { invents_nothing, misses_nothing }
-import ./limits { Limits }
 import ./program { Function, Program, Promise }
-import ./promises { every_promise_holds, has_promise }
 import ./signature { requirement_text, signature }
 import ./source { Source }
-import ./stops { Stops }
-import ./summary { Subject, Summary }
-import ./twins { Twins }
+import ./summary { Subject }
+import ./verdicts { Verdicts, are_right }
+import ./inference
 
-pub data Totals {
-  kept_promises: Int = 0,
-  broken_promises: Int = 0,
-  idle_handlers: Int = 0,
-  checked_arguments: Int = 0,
-  refused_arguments: Int = 0,
-}
-
-type Report { source: read Source, program: read Program, summaries: List<Summary> }
-
-// Whether the totals count the promises that the first `done` functions really keep and break.
-spec fn counts_promises(totals: Totals, program: Program, done: Int) -> Bool {
-  totals.kept_promises == range_list(0, done).count(id => has_promise(program, id, is_kept: true))
-    and totals.broken_promises
-      == range_list(0, done).count(id => has_promise(program, id, is_kept: false))
-}
+type Report { source: read Source, program: read Program }
 
 // Passes the report to `print` a line at a time, since it can be much larger than the program.
-pub fn write_report<E>(source: Source, program: Program, print: fn(Str) fails E) -> Totals {
-  claim if succeeds { counts_promises(result, program, program.functions.size) }
-  claim if succeeds {
-    (result.broken_promises > 0) == not every_promise_holds(program)
-  }
+pub fn write_report<E>(source: Source, program: Program, print: fn(Str) fails E) -> Verdicts {
+  claim if succeeds { are_right(result, program) }
 
-  claim if succeeds {
-    (result.refused_arguments > 0) == not every_argument_fits(program)
-  }
-
-  report = Report { source, program, summaries: inference.infer(program) }
+  report = Report { source, program }
+  summaries = inference.infer(program)
   for id, function in program.functions {
-    print(signature(program.effects, function, report.summaries[id]))
+    print(signature(program.effects, function, summaries[id]))
   }
 
-  idle = handlers.idle_handlers(program, report.summaries)
+  idle = handlers.idle_handlers(program, summaries)
   if not idle.is_empty() { print("") }
   for handler in idle { print(report.warning(handler)) }
 
-  var totals = Totals { idle_handlers: idle.size }
-  var broken = List<(Size, List<Breach>)>()
-  var twins = Twins()
-  var stops = Stops(program, report.summaries)
-  for id, function in program.functions {
-    invariant counts_promises(totals, program, id)
-    invariant (totals.broken_promises > 0)
-      == any done in 0..id { has_promise(program, done, is_kept: false) }
-
-    promise = function.promise else continue
-    limits = Limits(program, id)
-    faults = promises.faults_in(program, report.summaries, limits, id, promise)
-    if faults.is_empty() {
-      totals.kept_promises += 1
-    } else {
-      totals.broken_promises += 1
-      breaches = blame.explain(program, report.summaries, limits, id, faults, edit twins)
-      stops.add_broken_promise(id, breaches)
-      broken.push((id, breaches))
-    }
-  }
-
-  for (id, breaches) in broken {
-    opening = report.promise_opening(program.functions[id])
-    report.write_errors(opening, id, breaches, edit stops, print)
-  }
-
-  limited = arguments.limited_arguments(program)
-  totals.checked_arguments = limited.size
-  totals.refused_arguments = report.write_refusals(limited, edit twins, edit stops, print)
+  verdicts = find_errors(program, summaries, (culprit, findings) => {
+    report.write_errors(culprit, findings, print)
+  })
 
   if not program.functions.is_empty() { print("") }
-  print(totals_text(program, totals))
-  totals
-}
-
-// Prints the errors for the arguments that go beyond their limits, and returns how many of them do.
-fn Report.write_refusals<E>(
-  self,
-  limited: [Argument],
-  edit twins: Twins,
-  edit stops: Stops,
-  print: fn(Str) fails E,
-) -> Int {
-  proved require misses_nothing(@program, @summaries), invents_nothing(@program, @summaries)
-  claim if succeeds {
-    result == limited.count(argument => not arguments.fits(@program, argument))
-  }
-
-  claim if succeeds {
-    (result > 0) == any argument in limited { not arguments.fits(@program, argument) }
-  }
-
-  first = limited.first() else return 0
-  var limits = Limits(@program, first.function), refused = 0
-  for argument in limited {
-    if limits.function != argument.function { limits = Limits(@program, argument.function) }
-    faults = arguments.faults_in(@program, @summaries, limits, argument)
-    if faults.is_empty() { continue }
-    refused += 1
-    breaches = blame.explain(@program, @summaries, limits, argument.block, faults, edit twins)
-    @write_errors(@argument_opening(argument), argument.block, breaches, edit stops, print)
-  }
-
-  refused
+  print(totals_text(program, verdicts, idle.size))
+  verdicts
 }
 
 fn Report.warning(self, handler: IdleHandler) -> Text {
@@ -125,20 +42,16 @@ fn Report.warning(self, handler: IdleHandler) -> Text {
     + "since {handler.reason.text}"
 }
 
-// Prints an error for each way in which the block is at fault. `opening` is how they all begin.
-fn Report.write_errors<E>(
-  self,
-  opening: Str,
-  block: Size,
-  breaches: [Breach],
-  edit stops: Stops,
-  print: fn(Str) fails E,
-) {
-  function = @program.functions[@program.blocks[block].function]
+fn Report.write_errors<E>(self, culprit: Culprit, findings: [Finding], print: fn(Str) fails E) {
+  function = @program.functions[culprit.function()]
+  opening = match culprit {
+    :promise(_) => @promise_opening(function)
+    :argument(argument) => @argument_opening(argument)
+  }
 
   // Many errors can have the same requirement, and its words take a pass over the effects.
   var endings = Map<Frozen<Requirement>, Text>()
-  for finding in findings_of(block, breaches, edit stops) {
+  for finding in findings {
     actions = finding.subjects.map(subject => @subject_text(function, subject))
     ending = if finding.requirement.conditions.is_empty() {
       ""
@@ -194,12 +107,13 @@ fn Report.subject_text(self, function: Function, subject: Subject) -> Text {
   }
 }
 
-fn totals_text(program: Program, totals: Totals) -> Text {
+fn totals_text(program: Program, verdicts: Verdicts, warning_count: Int) -> Text {
   functions = program.functions.size.with_noun("function", "functions")
-  kept = totals.kept_promises.with_noun("promise", "promises")
-  warnings = totals.idle_handlers.with_noun("warning", "warnings")
-  line = "{functions}, {kept} kept, {totals.broken_promises.with_commas()} broken, {warnings}"
+  kept = verdicts.promises.accepted.with_noun("promise", "promises")
+  warnings = warning_count.with_noun("warning", "warnings")
+  line = "{functions}, {kept} kept, {verdicts.promises.rejected.with_commas()} broken, {warnings}"
   if not program.has_limits() { return line }
-  checked = totals.checked_arguments.with_noun("argument", "arguments")
-  "{line}, {checked} checked, {totals.refused_arguments.with_commas()} refused"
+  refused = verdicts.arguments.rejected
+  checked = (verdicts.arguments.accepted + refused).with_noun("argument", "arguments")
+  "{line}, {checked} checked, {refused.with_commas()} refused"
 }
