@@ -1,5 +1,5 @@
 // Chooses the errors for a block's faults, with one chain for each forbidden effect or callback.
-import ./chains { Call, Chain, Step }
+import ./chains { Step }
 import ./conditions { Requirement }
 import ./limits { Limits }
 import ./program { Program }
@@ -53,12 +53,6 @@ pub fn explain(
   one_for_each_chain(summaries, breaches, edit twins)
 }
 
-pub fn Breach.chain(self, summaries: [Summary], enter: fn(Call) -> Size?) -> Chain {
-  var chain = chains.chain(summaries, @term, enter)
-  if chain.stopped_at is none and @limit_step is some(step) { chain.steps.push(step) }
-  chain
-}
-
 // Breaches that share a whole chain have the same end.
 fn Breach.end(self, summaries: [Summary]) -> Size {
   @limit_step?.at else summaries[@term.block].terms[@term.position].trail.end
@@ -86,9 +80,9 @@ fn one_for_each_chain(
   })
 }
 
-// Splits a group of positions in `breaches` into those that have the same whole chain, each in
-// order. Chains can be long, so one is only spelled out if it has to be, and once for all its
-// twins.
+// Splits a group of positions in `breaches`, which end alike, into those that have the same chain,
+// each in order. Chains can be long, so one is only spelled out if it has to be, and once for all
+// its twins.
 fn split_by_chain(
   summaries: [Summary],
   breaches: [Breach],
@@ -98,7 +92,7 @@ fn split_by_chain(
   if group.size == 1 { return [copy group] }
   by_twin = group.group_by(at => twins.twin(summaries, breaches[at].term)).values()
   if by_twin.size == 1 { return by_twin }
-  by_steps = by_twin.group_by(alike => breaches[alike[0]].chain(summaries, _ => 0).steps)
+  by_steps = by_twin.group_by(alike => chains.whole_steps(summaries, breaches[alike[0]].term))
   by_steps.map((_, alike) => alike.flat_map(positions => positions).sorted())
 }
 

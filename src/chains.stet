@@ -16,16 +16,30 @@ pub data Step { block: Size, at: Size, event: Event }
 // If the chain stops short of its action, `stopped_at` is the function that its last step calls.
 pub data Chain { steps: List<Step>, stopped_at: Size? = none }
 
-// A step that calls or passes a function. `frame` tells which call of its own function it's in.
-pub data Call { frame: Size, at: Size, callee: Size }
+// A step that calls or passes a function.
+pub data Call { at: Size, callee: Size }
 
-// Returns the steps from the term's block to its action, outermost first. They begin in frame 0.
-// At each call, `enter` returns the callee's frame, or none to stop the chain there.
+// The frame of a caller that has no need to tell one call of a function from another.
+data Untracked {}
+
+// Returns all of the steps from the term's block to its action, outermost first.
+pub fn whole_steps(summaries: [Summary], start: TermId) -> List<Step> {
+  chain(summaries, start, Untracked {}, (_, _) => Untracked {}).steps
+}
+
+// Returns those steps as far as `enter` lets them go. Each is in a frame, which stands for one call
+// of its function, and they begin in `first`. At each call, `enter` is given the caller's frame,
+// and returns the callee's, or none to stop the chain there.
 //
 // The way from a function to its callback is spelled out only once, since functions that each use
 // the last one twice would otherwise double the chain at every level.
-pub fn chain(summaries: [Summary], start: TermId, enter: fn(Call) -> Size?) -> Chain {
-  var steps = List<Step>(), pending: List<(TermId, Size)> = [(start, 0)], shown = Set<TermId>()
+pub fn chain<F: Plain>(
+  summaries: [Summary],
+  start: TermId,
+  first: F,
+  enter: fn(F, Call) -> F?,
+) -> Chain {
+  var steps = List<Step>(), pending: List<(TermId, F)> = [(start, first)], shown = Set<TermId>()
   while pending.pop() is some((id, frame)) {
     term = summaries[id.block].terms[id.position]
     is_repeat = term.action is :callback(_, _) and not shown.add(id)
@@ -34,7 +48,7 @@ pub fn chain(summaries: [Summary], start: TermId, enter: fn(Call) -> Size?) -> C
       (:callback(position, _), :direct) => :calls_callback(position)
       (:callback(position, _), _) if is_repeat => :calls_callback_as_above(position)
       (_, :call(callee) | :call_back(callee, _)) => {
-        inner = enter(Call { frame, at: term.trail.at, callee: callee.block }) else {
+        inner = enter(frame, Call { at: term.trail.at, callee: callee.block }) else {
           steps.push(Step { block: id.block, at: term.trail.at, event: :calls(callee.block) })
           return Chain { steps, stopped_at: callee.block }
         }

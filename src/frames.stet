@@ -10,10 +10,10 @@ import ./exceptions { Exceptions }
 import ./program { Program }
 import ./summary { Summary }
 
-// What a callback throws: its `own` exceptions, and any that was chosen and that it lets out.
-// `chosen` has those that it would, by the position of the condition that they're chosen from. If
-// there's a doubt, it may throw more for some choices.
-data Thrown { own: Exceptions, chosen: Map<Size, Exceptions>, doubt: Doubt? = none }
+// What a callback throws: the exceptions that it `always` does, and any that was chosen and that it
+// lets out. `chosen` has those that it would, by the position of the condition that they're chosen
+// from. If there's a doubt, it may throw more for some choices.
+data Thrown { always: Exceptions, chosen: Map<Size, Exceptions>, doubt: Doubt? = none }
 
 // Something is only thrown if the choice for the condition at `position` is one of the exceptions.
 data Doubt { position: Size, exceptions: Exceptions }
@@ -23,15 +23,23 @@ type Verdict = met | unmet | unsure(Doubt)
 // What the callbacks of a frame throw, by their positions. One that's missing throws nothing.
 data Scope { callbacks: Map<Size, Thrown> }
 
-// A frame is one call of a function, with its callbacks. Frame 0 is the function at fault, and
-// frame n is the call at n - 1 in `calls`. `scopes` has those that have been worked out, by the
-// conditions to choose from. `arguments` has the blocks that each call passes, by its place.
+// One call of a function along a chain, which decides what its callbacks are.
+pub type Frame =
+  | at_fault                 // the function that the error is about, where the chain begins
+  | without_callbacks        // any call of a function that has no parameters
+  | entered(position: Size)  // by the entry at this position in `Frames.entries`
+
+// The call at this place, when it's made from the caller's frame.
+data Entry { caller: Frame, at: Size }
+
+// `scopes` has those that have been worked out, by the conditions to choose from. `arguments` has
+// the blocks that each call passes, by its place, and is none until a scope needs them.
 pub type Frames {
   program: read Program,
   summaries: [Summary],
-  calls: Set<Call> = Set(),
-  scopes: Map<Requirement, Map<Size, Scope>> = Map(),
-  arguments: Map<Size, List<Size>> = Map(),
+  entries: Set<Entry> = Set(),
+  scopes: Map<Requirement, Map<Frame, Scope>> = Map(),
+  arguments: Map<Size, List<Size>>? = none,
 }
 
 pub fn Frames.new(program: Program, summaries: [Summary]) -> Frames {
@@ -40,29 +48,40 @@ pub fn Frames.new(program: Program, summaries: [Summary]) -> Frames {
 
 // The chains of one block share their frames, which are of no use to the next.
 pub fn Frames.clear(edit self) {
-  @calls = Set()
+  @entries = Set()
   @scopes = Map()
 }
 
-// Returns the callee's frame. One that has no callbacks never looks at it, so any will do.
-pub fn Frames.enter(edit self, call: Call) -> Size {
-  if @program.functions[call.callee].parameters.is_empty() { return 0 }
-  if @calls.position(call) is some(position) { return position + 1 }
-  @calls.add(call)
-  @calls.size
+// Returns the callee's frame.
+pub fn Frames.enter(edit self, caller: Frame, call: Call) -> Frame {
+  if @program.functions[call.callee].parameters.is_empty() { return :without_callbacks }
+  entry = Entry { caller, at: call.at }
+  if @entries.position(entry) is some(position) { return :entered(position) }
+  @entries.add(entry)
+  :entered(@entries.size - 1)
 }
 
-// Whether the frame's callbacks meet `needed`, for each way in which those of the function at fault
-// can just meet `own`.
-pub fn Frames.always_meet(edit self, frame: Size, own: Requirement, needed: Requirement) -> Bool {
-  needed.conditions.all(condition => @always_meet_one(frame, own, condition))
+// Whether the frame's callbacks meet `wanted`, the requirement of its function's error. They have
+// to for each way in which those of the function at fault can just meet `assumed`.
+pub fn Frames.always_meet(
+  edit self,
+  frame: Frame,
+  wanted: Requirement,
+  assumed: Requirement,
+) -> Bool {
+  wanted.conditions.all(condition => @always_meet_one(frame, condition, assumed))
 }
 
-fn Frames.always_meet_one(edit self, frame: Size, own: Requirement, needed: Condition) -> Bool {
-  var untried: List<Requirement> = [own]
+fn Frames.always_meet_one(
+  edit self,
+  frame: Frame,
+  wanted: Condition,
+  assumed: Requirement,
+) -> Bool {
+  var untried: List<Requirement> = [assumed]
   while untried.pop() is some(choices) {
     @work_out(choices, frame)
-    match @scopes[choices][frame].verdict(choices, needed) {
+    match @scopes[choices][frame].verdict(choices, wanted) {
       :met => {}
       :unmet => return false
       :unsure(doubt) => untried.append(doubt.halves(choices))
@@ -84,20 +103,20 @@ fn Doubt.halves(self, choices: Requirement) -> List<Requirement> {
 
 // Adds the frame's scope, and any that are missing on the way to it. Calls can be too deep to
 // recurse along.
-fn Frames.work_out(edit self, choices: Requirement, frame: Size) {
-  if @arguments.is_empty() { @arguments = arguments_by_place(@program) }
-  edit scopes =
-    @scopes.get_or_insert_by(choices, () => Map.of_pairs([(Size(0), first_scope(choices))]))
+fn Frames.work_out(edit self, choices: Requirement, frame: Frame) {
+  if @arguments is none { @arguments = arguments_by_place(@program) }
+  arguments = @arguments else panic("they've just been found")
+  edit scopes = @scopes.get_or_insert_by(choices, () => first_scopes(choices))
   var missing = List<Size>(), next = frame
-  while not scopes.has(next) {
-    missing.push(next)
-    next = @calls.key_at(next - 1).frame
+  while next is :entered(position) and not scopes.has(next) {
+    missing.push(position)
+    next = @entries.key_at(position).caller
   }
 
-  for inner in reverse missing {
-    call = @calls.key_at(inner - 1)
-    scope = scopes[call.frame].passing(@program, @summaries, choices, @arguments[call.at])
-    scopes[inner] = scope
+  for position in reverse missing {
+    entry = @entries.key_at(position)
+    scope = scopes[entry.caller].passing(@program, @summaries, choices, arguments[entry.at])
+    scopes[Frame.entered(position)] = scope
   }
 }
 
@@ -114,15 +133,19 @@ fn arguments_by_place(program: Program) -> Map<Size, List<Size>> {
   by_place
 }
 
-fn nothing() -> Thrown { Thrown { own: Exceptions.of([]), chosen: Map() } }
+fn nothing() -> Thrown { Thrown { always: Exceptions.of([]), chosen: Map() } }
 
-fn first_scope(choices: Requirement) -> Scope {
+// Returns the scopes of the frames that don't depend on a caller.
+fn first_scopes(choices: Requirement) -> Map<Frame, Scope> {
   var callbacks = Map<Size, Thrown>()
   for position, condition in choices.conditions {
     callbacks.get_or_insert(condition.callback, nothing()).chosen[position] = condition.exceptions
   }
 
-  Scope { callbacks }
+  var scopes = Map<Frame, Scope>()
+  scopes[Frame.at_fault] = Scope { callbacks }
+  scopes[Frame.without_callbacks] = Scope { callbacks: Map() }
+  scopes
 }
 
 // Returns the scope of a function that's passed these blocks from this one.
@@ -135,14 +158,14 @@ fn Scope.passing(
 ) -> Scope {
   var inner = Scope { callbacks: Map() }
   for position, argument in arguments {
-    var thrown = nothing(), own = List<Size>()
+    var thrown = nothing(), direct = List<Size>()
     for term in summaries[argument].terms {
       if term.action is :effect(effect) and program.effects.list[effect].verb is not :throw {
         continue
       }
 
       match (@verdict_on_all(choices, term.requirement), term.action) {
-        (:met, :effect(exception)) => own.push(exception)
+        (:met, :effect(exception)) => direct.push(exception)
         (:met, :callback(called, caught)) => if @callbacks.get(called) is some(inside) {
           thrown.let_out(inside, caught)
         }
@@ -151,7 +174,7 @@ fn Scope.passing(
       }
     }
 
-    thrown.own = thrown.own.union(Exceptions.of(own))
+    thrown.always = thrown.always.union(Exceptions.of(direct))
     inner.callbacks[position] = thrown
   }
 
@@ -160,7 +183,7 @@ fn Scope.passing(
 
 // Adds what another callback throws, apart from what's caught.
 fn Thrown.let_out(edit self, inside: Thrown, caught: Exceptions) {
-  @own = @own.union(inside.own.without(caught))
+  @always = @always.union(inside.always.without(caught))
   if inside.doubt is some(doubt) { @doubt = doubt }
   for position, exceptions in inside.chosen {
     edit chosen = @chosen.get_or_insert(position, Exceptions.of([]))
@@ -185,7 +208,7 @@ fn Scope.verdict_on_all(self, choices: Requirement, requirement: Requirement) ->
 // exceptions do.
 fn Scope.verdict(self, choices: Requirement, condition: Condition) -> Verdict {
   thrown = @callbacks.get(condition.callback) else return :unmet
-  if not thrown.own.intersection(condition.exceptions).is_empty() { return :met }
+  if not thrown.always.intersection(condition.exceptions).is_empty() { return :met }
   var doubt = thrown.doubt
   for position, chosen in thrown.chosen {
     exceptions = chosen.intersection(condition.exceptions)

@@ -34,18 +34,19 @@ test "following the choices together gives the same answer as trying each" {
     for block, summary in summaries {
       var frames = Frames(program, summaries)
       for position, term in summary.terms {
-        own = term.requirement
-        _ = chains.chain(summaries, TermId { block, position }, call => {
-          frame = frames.enter(call)
+        assumed = term.requirement
+        _ = chains.chain(summaries, TermId { block, position }, Frame.at_fault, (caller, call) => {
+          frame = frames.enter(caller, call)
           for other in summaries[call.callee].terms {
-            needed = other.requirement
-            answers = single_choices(own).map(single => frames.always_meet(frame, single, needed))
-            is_met = frames.always_meet(frame, own, needed)
+            wanted = other.requirement
+            answers =
+              single_choices(assumed).map(single => frames.always_meet(frame, wanted, single))
+            is_met = frames.always_meet(frame, wanted, assumed)
             expect is_met == not answers.has(false)
             if answers.has(true) and answers.has(false) { mixed_count += 1 }
             if is_met
-                and not needed.conditions.is_empty()
-                and frames.scopes[own][frame].verdict_on_all(own, needed) is not :met {
+                and not wanted.conditions.is_empty()
+                and frames.scopes[assumed][frame].verdict_on_all(assumed, wanted) is not :met {
               split_and_met_count += 1
             }
           }

@@ -1,8 +1,8 @@
 // Decides where a chain stops, and leaves the reader to read on at another function's error.
 import ./blame { Breach }
-import ./chains { Call, Chain }
+import ./chains { Chain }
 import ./conditions { Requirement }
-import ./frames { Frames }
+import ./frames { Frame, Frames }
 import ./program { Program }
 import ./summary { Subject, Summary }
 
@@ -46,31 +46,38 @@ pub fn Stops.chains(edit self, block: Size, breaches: [Breach]) -> List<Chain> {
   claim result.size == breaches.size
 
   @frames.clear()
-  summaries = @summaries
-  breaches.map(breach => breach.chain(summaries, call => {
-    frame = @frames.enter(call)
-    if @try_stop(block, breach, call.callee, frame) { none } else { frame }
-  }))
+  breaches.map(breach => @chain(block, breach))
 }
 
-// Returns the conditions of the function's errors for the subjects, or none if one has no error.
-fn Stops.conditions(self, function: Size, subjects: [Subject]) -> Set<Requirement>? {
+fn Stops.chain(edit self, block: Size, breach: Breach) -> Chain {
+  summaries = @summaries
+  var chain = chains.chain(summaries, breach.term, Frame.at_fault, (caller, call) => {
+    frame = @frames.enter(caller, call)
+    if @try_stop(block, breach, call.callee, frame) { none } else { frame }
+  })
+
+  if chain.stopped_at is none and breach.limit_step is some(step) { chain.steps.push(step) }
+  chain
+}
+
+// Returns the requirements of the function's errors for the subjects, or none if one has no error.
+fn Stops.requirements(self, function: Size, subjects: [Subject]) -> Set<Requirement>? {
   errors = try @reported.get(function)
-  var conditions = Set<Requirement>()
+  var requirements = Set<Requirement>()
   for subject in subjects {
     effect = try subject.effect_id()
     error = try errors.get(errors.partition_point(each => each.effect < effect))
     if error.effect != effect { return none }
-    if not error.requirement.conditions.is_empty() { conditions.add(error.requirement.value) }
+    if not error.requirement.conditions.is_empty() { requirements.add(error.requirement.value) }
   }
 
-  conditions
+  requirements
 }
 
 // Stops the breach's chain at a call of the function, or returns false if it has to go on. It does
 // if this call can't cause the function's errors. It also does if reading on would lead back to it,
 // since then no error would show the effect.
-fn Stops.try_stop(edit self, block: Size, breach: Breach, function: Size, frame: Size) -> Bool {
+fn Stops.try_stop(edit self, block: Size, breach: Breach, function: Size, frame: Frame) -> Bool {
   // The reader is never sent to a function that has no error for one of the effects.
   claim if result {
     every subject in breach.subjects {
@@ -80,9 +87,9 @@ fn Stops.try_stop(edit self, block: Size, breach: Breach, function: Size, frame:
     }
   }
 
-  conditions = @conditions(function, breach.subjects) else return false
-  for needed in conditions {
-    if not @frames.always_meet(frame, breach.requirement, needed) { return false }
+  requirements = @requirements(function, breach.subjects) else return false
+  for wanted in requirements {
+    if not @frames.always_meet(frame, wanted, assumed: breach.requirement) { return false }
   }
 
   effects = breach.subjects.filter_map(subject => subject.effect_id())

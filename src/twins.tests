@@ -14,7 +14,7 @@ test "twins have the same chain, and a trail knows where its effect's chain ends
       var seen = List<List<chains.Step>>()
       for position, term in summary.terms {
         id = TermId { block, position }
-        chain = chains.chain(summaries, id, _ => 0).steps
+        chain = chains.whole_steps(summaries, id)
         if term.action is :effect(_) { expect chain.last()?.at == term.trail.end }
         for earlier, other_chain in seen {
           if twins.twin(summaries, TermId { block, position: earlier })
