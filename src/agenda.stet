@@ -7,6 +7,7 @@
 // it has blocks.
 import graph { Graph }
 import ./program { Block }
+import ./summary { Look }
 
 data Turn { group: u32, round: Int, rank: Int, block: Size }
 
@@ -15,22 +16,22 @@ Turn is Ordered
 // A statement, by its block and its position there.
 data User { block: Size, position: Size }
 
-// A look at the block's statements at these positions, which are in order. Visits are numbered from
-// 1, and `since` is the number of the block's last one, or 0.
-pub data Visit { block: Size, positions: List<Size>, number: Size, since: Size }
+// A look at the block's statements at these positions, which are in order.
+pub data Visit { block: Size, positions: List<Size>, number: Size, look: Look }
 
-// For each block, these have the statements that run it, its latest turn and visit, and the
-// positions of its own statements that are due. A block that has any of those is in the queue.
+// For each block, these have the statements that run it, its latest turn, the look that its next
+// visit takes, and the positions of its own statements that are due. A block that has any of those
+// is in the queue.
 pub type Agenda {
   users: List<List<User>>,
   turns: List<Turn>,
-  last_visits: List<Size>,
+  next_looks: List<Look>,
   due: List<List<Size>>,
   queue: Heap<Turn>,
   visit_count: Size = 0,
 }
 
-// Every statement is due at first.
+// Every statement is due at first, for a full look.
 pub fn Agenda.new(blocks: [Block]) -> Agenda {
   uses = Graph.of(blocks, (edit edges, block) => {
     for statement in block.statements { edges.add_all(statement.operation.blocks()) }
@@ -55,7 +56,7 @@ pub fn Agenda.new(blocks: [Block]) -> Agenda {
   }
 
   due = blocks.map(block => List.filled_by(block.statements.size, position => Size(position)))
-  Agenda { users, turns, last_visits: List.filled(blocks.size, 0), due, queue }
+  Agenda { users, turns, next_looks: List.filled(blocks.size, Look.full), due, queue }
 }
 
 pub fn Agenda.next(edit self) -> Visit? {
@@ -64,8 +65,8 @@ pub fn Agenda.next(edit self) -> Visit? {
   positions.sort()
   positions.dedup()
   @visit_count += 1
-  since = replace(edit @last_visits[turn.block], @visit_count)
-  Visit { block: turn.block, positions, number: @visit_count, since }
+  look = replace(edit @next_looks[turn.block], :since(@visit_count))
+  Visit { block: turn.block, positions, number: @visit_count, look }
 }
 
 // Makes the block's users due again: in this round if it hasn't passed them, or else in the next.

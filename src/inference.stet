@@ -87,7 +87,7 @@ fn is_block_complete(program: Program, summaries: [Summary], block: Size) -> Boo
       }
     }
 
-    terms = terms_of(program, summaries, statement, since: 0)
+    terms = terms_of(program, summaries, statement, look: :full)
     if not summaries[block].uncovered(terms).is_empty() { return false }
   }
 
@@ -115,7 +115,7 @@ fn missing_terms(program: Program, summaries: [Summary], visit: Visit) -> List<T
   var missing = List<Term>(), room = spare_terms
   statements = program.blocks[visit.block].statements
   for position in visit.positions {
-    terms = terms_of(program, summaries, statements[position], visit.since)
+    terms = terms_of(program, summaries, statements[position], visit.look)
     missing.append(summaries[visit.block].uncovered(terms))
 
     // Statements may repeat one another, so their terms mustn't pile up until the end.

@@ -27,7 +27,7 @@ test "looking only at what's new finds the same terms in the same order" (seed: 
   program = program_of(each(samples.sample(seed).text, neighbours(seed)))
   _ = one_pass(program, (summaries, visit) => {
     expect missing_terms(program, summaries, visit)
-      == missing_terms(program, summaries, Visit { ..visit, since: 0 })
+      == missing_terms(program, summaries, Visit { ..visit, look: :full })
   })
 }
 
@@ -72,13 +72,13 @@ test "a recursion costs about one look at each statement, however many rounds it
   summaries = one_pass(program, (so_far, visit) => {
     for position in visit.positions {
       statement = program.blocks[visit.block].statements[position]
-      in_all_rounds += terms_of(program, so_far, statement, visit.since).size
+      in_all_rounds += terms_of(program, so_far, statement, visit.look).size
     }
   })
 
   for block in program.blocks {
     for statement in block.statements {
-      in_one_look += terms_of(program, summaries, statement, since: 0).size
+      in_one_look += terms_of(program, summaries, statement, look: :full).size
     }
   }
 

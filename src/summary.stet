@@ -28,6 +28,10 @@ pub data Trail { at: Size, end: Size, link: Link = :direct, length: Int = 1 }
 // Terms with different subjects never cover one another.
 pub type Subject = effect(Size) | callback(Size)
 
+// How much a look at a statement has to find: all of its terms, or only those that it didn't have
+// yet at an earlier visit of its block. The agenda numbers the visits in order.
+pub type Look = full | since(visit: Size)
+
 // A recursion looks at a summary in every round, so it mustn't have to go over all of the terms.
 // `certain` has the position of each effect that has no requirement, and `dependent` and
 // `by_subject` those of the other terms. `visits` has the number of the visit that added each term.
@@ -98,14 +102,17 @@ pub fn Summary.new() -> Summary {
 
 pub fn Summary.end_visit(edit self, visit: Size) { @visits.grow_to(@terms.size, visit) }
 
-// Returns how many terms there were when the visit began.
-pub fn Summary.size_before(self, visit: Size) -> Size {
-  claim if visit == 0 { result == 0 }
+// Returns how many of the terms, from the first on, the look can take as already seen.
+pub fn Summary.seen_count(self, look: Look) -> Size {
+  claim if look is :full { result == 0 }
 
-  @visits.partition_point(earlier => earlier < visit)
+  match look {
+    :full => 0
+    :since(visit) => @visits.partition_point(earlier => earlier < visit)
+  }
 }
 
-pub fn Summary.has_grown(self, since: Size) -> Bool { @size_before(since) < @terms.size }
+pub fn Summary.has_unseen(self, look: Look) -> Bool { @seen_count(look) < @terms.size }
 
 // Whether the summary already allows all that the term does.
 pub fn Summary.covers(self, term: Term) -> Bool {
@@ -186,17 +193,17 @@ pub fn Summary.when_throws(self, exceptions: Exceptions) -> Alternatives {
     }
   }
 
-  @when_first_throw(@terms.size, exceptions)
+  @when_throws_up_to(@terms.size, exceptions)
 }
 
-// Whether there have come to be more ways for it to throw one of them.
-pub fn Summary.throws_more(self, exceptions: Exceptions, since: Size) -> Bool {
-  @has_grown(since)
-    and @when_first_throw(@size_before(since), exceptions) != @when_throws(exceptions)
+// Whether the unseen terms add a way for the block to throw one of the exceptions.
+pub fn Summary.throws_more(self, exceptions: Exceptions, look: Look) -> Bool {
+  @has_unseen(look)
+    and @when_throws_up_to(@seen_count(look), exceptions) != @when_throws(exceptions)
 }
 
-// Returns when one of the first `count` terms throws one of the exceptions.
-fn Summary.when_first_throw(self, count: Size, exceptions: Exceptions) -> Alternatives {
+// Returns when the block may throw one of the exceptions, going by its `count` oldest terms alone.
+fn Summary.when_throws_up_to(self, count: Size, exceptions: Exceptions) -> Alternatives {
   claim every given: Callbacks {
     if any_is_met(result, given) {
       any deed: Deed {

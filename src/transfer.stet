@@ -3,7 +3,7 @@ import ./conditions { Alternatives, Condition, Requirement, any_is_met, is_met }
 import ./exceptions { Exceptions }
 import ./meaning { Callbacks, Deed, callback_deeds, own_deed }
 import ./program { Handler, Operation, Program, Statement, goes_to, is_removed }
-import ./summary { Action, Summary, Term, TermId, Trail, any_predicts, predicts }
+import ./summary { Action, Look, Summary, Term, TermId, Trail, any_predicts, predicts }
 
 pub spec fn block_predicts(
   summaries: [Summary],
@@ -90,26 +90,26 @@ pub spec fn argument_predicts(
   position < arguments.size and block_predicts(summaries, arguments[position], given, deed)
 }
 
-// Whether what was found is right. If it was looked for from 0 on, it has to be all that's
-// expected.
-pub spec fn is_right_from(start: Size, is_found: Bool, is_expected: Bool) -> Bool {
-  if start == 0 { is_found == is_expected } else { not is_found or is_expected }
+// Whether the look was right about a deed. A full look finds just what's expected, and any other
+// may find less, but nothing else.
+pub spec fn is_right_for(look: Look, is_found: Bool, is_expected: Bool) -> Bool {
+  if look is :full { is_found == is_expected } else { not is_found or is_expected }
 }
 
-// When terms can happen, and whether that's more often than at the last visit.
+// When terms can happen, and whether the unseen terms have added a way to that.
 data Gate { ways: Alternatives, has_widened: Bool }
 
-// Returns the statement's terms. If `since` is a visit and not 0, this may leave out those that the
-// statement already had then. The rest keep their order, so the same chains are chosen.
+// Returns the statement's terms. Unless the look is full, this may leave out those that it has
+// already seen. The rest keep their order, so the same chains are chosen.
 pub fn terms_of(
   program: Program,
   summaries: [Summary],
   statement: Statement,
-  since: Size,
+  look: Look,
 ) -> List<Term> {
   claim every given: Callbacks, deed: Deed {
-    is_right_from(
-      since,
+    is_right_for(
+      look,
       any_predicts(result, given, deed),
       follows(program, summaries, statement.operation, given, deed),
     )
@@ -119,8 +119,8 @@ pub fn terms_of(
   match statement.operation {
     :effect(effect) => [unconditional(:effect(effect), direct)]
     :callback(position) => [unconditional(:callback(position, Exceptions.of([])), direct)]
-    :call(callee, arguments) => call_terms(summaries, callee, arguments, statement.at, since)
-    :attempt(body, handlers) => attempt_terms(program, summaries, body, handlers, since)
+    :call(callee, arguments) => call_terms(summaries, callee, arguments, statement.at, look)
+    :attempt(body, handlers) => attempt_terms(program, summaries, body, handlers, look)
   }
 }
 
@@ -130,23 +130,17 @@ fn call_terms(
   callee: Size,
   arguments: [Size],
   at: Size,
-  since: Size,
+  look: Look,
 ) -> List<Term> {
   claim callee < summaries.size
   claim every given: Callbacks, deed: Deed {
-    is_right_from(since, any_predicts(result, given, deed), any term in summaries[callee].terms {
+    is_right_for(look, any_predicts(result, given, deed), any term in summaries[callee].terms {
       predicts_at_call(summaries, arguments, term, given, deed)
     })
   }
 
-  // One of the callee's old terms can only give more if it depends on an argument that has grown.
-  seen = summaries[callee].size_before(since)
-  var positions = List<Size>()
-  if seen > 0 and arguments.any(argument => summaries[argument].has_grown(since)) {
-    positions = summaries[callee].dependent.filter(position => position < seen)
-  }
-
-  for position in seen..summaries[callee].terms.size { positions.push(position) }
+  seen = summaries[callee].seen_count(look)
+  positions = positions_to_restate(summaries, callee, arguments, seen, look)
 
   // Many terms can have the same requirement, and its gate takes a pass over the arguments.
   var terms = List<Term>(), gates = Map<Requirement, Gate>()
@@ -156,7 +150,7 @@ fn call_terms(
     }
 
     invariant every given: Callbacks, deed: Deed {
-      is_right_from(since, any_predicts(terms, given, deed), any done in 0..step {
+      is_right_for(look, any_predicts(terms, given, deed), any done in 0..step {
         positions[done] < summaries[callee].terms.size
           and predicts_at_call(
             summaries,
@@ -168,61 +162,92 @@ fn call_terms(
       })
     }
 
-    term = summaries[callee].terms[position]
-    id = TermId { block: callee, position }
-    trail = Trail {
-      at,
-      end: term.trail.end,
-      link: :call(id),
-      length: term.trail.length.saturating_add(1),
-    }
-
-    gate = gates.get_or_insert_by(term.requirement, () => {
-      gate_at_call(summaries, arguments, term.requirement, since)
+    requirement = summaries[callee].terms[position].requirement
+    gate = gates.get_or_insert_by(requirement, () => {
+      gate_at_call(summaries, arguments, requirement, look)
     })
 
-    is_new = position >= seen or gate.has_widened
-    match term.action {
-      :effect(effect) => if is_new {
-        add_gated(edit terms, [unconditional(:effect(effect), trail)], gate.ways)
-      }
-      :callback(callback, caught) => {
-        argument = arguments[callback]
-        start = if is_new { 0 } else { summaries[argument].size_before(since) }
-        added = argument_terms(summaries, argument, start, caught, id, trail)
-        add_gated(edit terms, added, gate.ways)
-      }
-    }
+    // All that a term gives is new if the term is, or if it can now happen in a new way.
+    term_look = if position >= seen or gate.has_widened { Look.full } else { look }
+    id = TermId { block: callee, position }
+    add_restated(edit terms, summaries, id, arguments, at, gate.ways, term_look)
   }
 
   terms
 }
 
-// Returns what an argument's terms from `start` on do once the callee has called it, by way of
-// `callee` and its trail.
+// Returns the positions of the callee's terms that may give the call something new, in order. One
+// of the first `seen` only can if it depends on a callback, and an argument has grown.
+fn positions_to_restate(
+  summaries: [Summary],
+  callee: Size,
+  arguments: [Size],
+  seen: Size,
+  look: Look,
+) -> List<Size> {
+  var positions = List<Size>()
+  if seen > 0 and arguments.any(argument => summaries[argument].has_unseen(look)) {
+    positions = summaries[callee].dependent.filter(position => position < seen)
+  }
+
+  for position in seen..summaries[callee].terms.size { positions.push(position) }
+  positions
+}
+
+// Adds what one of the callee's terms comes to at the call, whose arguments meet its requirement in
+// these ways.
+fn add_restated(
+  edit terms: List<Term>,
+  summaries: [Summary],
+  callee: TermId,
+  arguments: [Size],
+  at: Size,
+  ways: Alternatives,
+  look: Look,
+) {
+  term = summaries[callee.block].terms[callee.position]
+  trail = Trail {
+    at,
+    end: term.trail.end,
+    link: :call(callee),
+    length: term.trail.length.saturating_add(1),
+  }
+
+  match term.action {
+    :effect(effect) => if look is :full {
+      add_gated(edit terms, [unconditional(:effect(effect), trail)], ways)
+    }
+    :callback(position, caught) => {
+      added = argument_terms(summaries, arguments[position], caught, callee, trail, look)
+      add_gated(edit terms, added, ways)
+    }
+  }
+}
+
+// Returns what an argument does once the callee has called it, by way of `callee` and its trail.
 fn argument_terms(
   summaries: [Summary],
   argument: Size,
-  start: Size,
   caught: Exceptions,
   callee: TermId,
   call_trail: Trail,
+  look: Look,
 ) -> List<Term> {
   claim every given: Callbacks, deed: Deed {
-    is_right_from(
-      start,
+    is_right_for(
+      look,
       any_predicts(result, given, deed),
       block_predicts(summaries, argument, given, deed) and not caught.has(deed.effect),
     )
   }
 
   var terms = List<Term>()
-  for position in start..summaries[argument].terms.size {
+  seen = summaries[argument].seen_count(look)
+  for position in seen..summaries[argument].terms.size {
     invariant every given: Callbacks, deed: Deed {
       any_predicts(terms, given, deed)
-        == (not caught.has(deed.effect) and any done in start..position {
-          predicts(summaries[argument].terms[done], given, deed)
-        })
+        == (not caught.has(deed.effect)
+          and any done in seen..position { predicts(summaries[argument].terms[done], given, deed) })
     }
 
     term = summaries[argument].terms[position]
@@ -258,7 +283,7 @@ fn gate_at_call(
   summaries: [Summary],
   arguments: [Size],
   requirement: Requirement,
-  since: Size,
+  look: Look,
 ) -> Gate {
   claim is_gate_for(summaries, arguments, requirement, result.ways)
 
@@ -266,7 +291,7 @@ fn gate_at_call(
   for condition in requirement.conditions {
     argument = summaries[arguments[condition.callback]]
     ways = ways.along_with(argument.when_throws(condition.exceptions))
-    if argument.throws_more(condition.exceptions, since) { has_widened = true }
+    if argument.throws_more(condition.exceptions, look) { has_widened = true }
   }
 
   Gate { ways, has_widened }
@@ -277,11 +302,11 @@ fn attempt_terms(
   summaries: [Summary],
   body: Size,
   handlers: [Handler],
-  since: Size,
+  look: Look,
 ) -> List<Term> {
   claim every given: Callbacks, deed: Deed {
-    is_right_from(
-      since,
+    is_right_for(
+      look,
       any_predicts(result, given, deed),
       follows(program, summaries, :attempt(body, handlers), given, deed),
     )
@@ -289,11 +314,11 @@ fn attempt_terms(
 
   inside = summaries[body]
   var terms =
-    escaping_terms(inside.terms[inside.size_before(since)..], program.effects.removed_by(handlers))
+    escaping_terms(inside.terms[inside.seen_count(look)..], program.effects.removed_by(handlers))
   for position, handler in handlers {
     invariant every given: Callbacks, deed: Deed {
-      is_right_from(
-        since,
+      is_right_for(
+        look,
         any_predicts(terms, given, deed),
         (block_predicts(summaries, body, given, deed)
             and not is_removed(program.effects, handlers, deed.effect))
@@ -312,9 +337,10 @@ fn attempt_terms(
       any_is_met(gate, given) == handler_runs(program, summaries, body, handlers, position, given)
     }
 
-    seen = summaries[handler.body].size_before(since)
-    start = if seen > 0 and inside.throws_more(taken, since) { 0 } else { seen }
-    add_gated(edit terms, handler_terms(summaries, handler, start), gate)
+    // What's been seen of a handler is new again if it can now run in a new way.
+    is_new_again = summaries[handler.body].seen_count(look) > 0 and inside.throws_more(taken, look)
+    handler_look = if is_new_again { Look.full } else { look }
+    add_gated(edit terms, handler_terms(summaries, handler, handler_look), gate)
   }
 
   terms
@@ -334,20 +360,21 @@ fn escaping_terms(inside: [Term], caught: Exceptions) -> List<Term> {
   terms
 }
 
-// Returns what the handler's terms from `start` on do once it has caught something.
-fn handler_terms(summaries: [Summary], handler: Handler, start: Size) -> List<Term> {
+// Returns what the handler does once it has caught something.
+fn handler_terms(summaries: [Summary], handler: Handler, look: Look) -> List<Term> {
   claim every given: Callbacks, deed: Deed {
-    is_right_from(
-      start,
+    is_right_for(
+      look,
       any_predicts(result, given, deed),
       block_predicts(summaries, handler.body, given, deed),
     )
   }
 
-  inner = summaries[handler.body].terms[start..]
+  seen = summaries[handler.body].seen_count(look)
+  inner = summaries[handler.body].terms[seen..]
   names = Frozen.of(handler.names.map(name => name.exception))
   List.filled_by(inner.size, position => {
-    id = TermId { block: handler.body, position: start + position }
+    id = TermId { block: handler.body, position: seen + position }
     trail = Trail {
       at: handler.names[0].at,
       end: inner[position].trail.end,
