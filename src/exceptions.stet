@@ -49,13 +49,22 @@ pub fn Exceptions.any(self, is_wanted: fn(Size) -> Bool) -> Bool {
   false
 }
 
-pub fn Exceptions.filter(self, is_kept: fn(Size) -> Bool) -> Exceptions {
-  var kept = List<Size>()
-  for effect in 64 * @start..64 * @end() {
-    if @has(effect) and is_kept(effect) { kept.push(effect) }
+// Returns them in order.
+pub fn Exceptions.members(self) -> List<Size> {
+  var members = List<Size>()
+  for at, word in @words {
+    var rest = word
+    while rest != 0 {
+      members.push(64 * (@start + at) + rest.trailing_zeros())
+      rest &= rest - 1
+    }
   }
 
-  Exceptions.of(kept)
+  members
+}
+
+pub fn Exceptions.filter(self, is_kept: fn(Size) -> Bool) -> Exceptions {
+  Exceptions.of(@members().filter(is_kept))
 }
 
 pub fn Exceptions.has_all(self, other: Exceptions) -> Bool {

@@ -4,6 +4,7 @@ fn members(drawn: [u8]) -> List<Size> { drawn.map(each => Size(each)) }
 test "a set has just its members" (drawn: List<u8>, tried: u8) {
   exceptions = Exceptions.of(members(drawn))
   for effect in 0..320 { expect exceptions.has(effect) == members(drawn).has(effect) }
+  expect exceptions.members() == Set.of(members(drawn)).keys().sorted()
   expect exceptions.count() == Set.of(drawn).size
   expect exceptions.any(effect => effect > tried) == drawn.any(each => each > tried)
   expect exceptions.filter(effect => effect > tried)

@@ -1,4 +1,5 @@
 // Finds the handlers that catch nothing, whatever callbacks are passed within their limits.
+import ./exceptions { Exceptions }
 import ./inference { invents_nothing, misses_nothing }
 import ./limits {
   Limits, are_actions_of, describes, is_within_limits, summary_is_exact_within_limits,
@@ -105,10 +106,10 @@ fn idle_in(
   :attempt(body, handlers) = operation else return idle
   actions = limits.possible_actions(summaries[body])
   proof summary_is_exact_within_limits(program, summaries, limits, body)
-  for position, handler in handlers {
-    for name in handler.names {
-      reason =
-        why_idle(program, limits, body, actions, handlers, position, name.exception) else continue
+  for position, taken in program.effects.taken_by(handlers) {
+    for name in handlers[position].names {
+      reason = why_idle(program, limits, body, actions, handlers, position, taken, name.exception)
+        else continue
       idle.push(IdleHandler { function: limits.function, name, reason })
     }
   }
@@ -116,7 +117,8 @@ fn idle_in(
   idle
 }
 
-// Judges one of the names of the handler at `position`, whose try block is `body`.
+// Judges one of the names of the handler at `position`, which takes these exceptions from the try
+// block `body`.
 fn why_idle(
   program: Program,
   limits: Limits,
@@ -124,20 +126,17 @@ fn why_idle(
   actions: [Action],
   handlers: [Handler],
   position: Size,
+  taken: Exceptions,
   name: Size,
 ) -> Reason? {
   proved require are_actions_of(program, limits, body, actions)
-  claim (result is none) == can_catch(program, limits.function, body, handlers, position, name)
-
-  effects = program.effects
-  is_named = effects.families([name])
-  taken = Set.of(effects.taken_by(handlers, position).filter(effect => is_named[effect]))
-  prove every thrown: Size {
-    if goes_to(effects, handlers, position, thrown) and descends(effects, thrown, name) {
-      taken.has(thrown)
-    }
+  proved require every effect: Size {
+    taken.has(effect) == goes_to(program.effects, handlers, position, effect)
   }
 
-  if limits.may_throw(actions, taken) { return none }
-  if limits.may_throw(actions, Set.of(effects.family(name))) { :taken_earlier } else { :not_thrown }
+  claim (result is none) == can_catch(program, limits.function, body, handlers, position, name)
+
+  named = program.effects.exceptions_under([name])
+  if limits.may_throw(actions, named.intersection(taken)) { return none }
+  if limits.may_throw(actions, named) { :taken_earlier } else { :not_thrown }
 }

@@ -3,6 +3,7 @@
 part proofs/limits
 
 import ./conditions { Condition, Requirement }
+import ./exceptions { Exceptions }
 import ./meaning { Callbacks, Deed, callback_deeds }
 import ./program { Effects, Limit, Program, descends }
 import ./summary { Action, Summary, Term }
@@ -35,7 +36,8 @@ pub spec fn is_within_limits(program: Program, function: Size, given: Callbacks)
 }
 
 // One function's limits. `allowed` has a flag for each effect, by the position of each parameter
-// that has a limit. Those take a pass over the effects, so callers keep them while they can.
+// that has a limit, since a limit allows reads and writes as well as exceptions. Those take a pass
+// over the effects, so callers keep them while they can.
 pub type Limits { pub readonly function: Size, pub readonly allowed: Map<Size, List<Bool>> }
 
 pub spec fn admits(limits: Limits, position: Size, effect: Size) -> Bool {
@@ -164,9 +166,9 @@ pub fn Limits.possible_actions(self, summary: Summary) -> List<Action> {
 }
 
 // Whether one of the actions can throw one of the exceptions, with callbacks within the limits.
-pub fn Limits.may_throw(self, actions: [Action], exceptions: Set<Size>) -> Bool {
-  claim result == any effect in exceptions {
-    any action in actions { leads_to(self, action, effect) }
+pub fn Limits.may_throw(self, actions: [Action], exceptions: Exceptions) -> Bool {
+  claim result == any effect: Size {
+    exceptions.has(effect) and any action in actions { leads_to(self, action, effect) }
   }
 
   actions.any(action => match action {

@@ -113,6 +113,10 @@ pub spec fn descends(effects: Effects, effect: Int, ancestor: Int) -> Bool {
 
 // Returns a flag for each effect: whether it's one of the ancestors, or descends from one. This
 // takes one pass, where walking up from each effect would take as many as the hierarchy is deep.
+//
+// These are flags and not `Exceptions`, since promises and limits list reads and writes too, and
+// since the pass looks up each parent in what it has marked so far. For exceptions alone, use
+// `exceptions_under`.
 pub fn Effects.families(self, ancestors: [Size]) -> List<Bool> {
   claim result.size == @list.size
   claim every ancestor in ancestors { ancestor < @list.size }
@@ -139,18 +143,22 @@ pub fn Effects.families(self, ancestors: [Size]) -> List<Bool> {
   is_member
 }
 
-// Returns the effect and its descendants.
-pub fn Effects.family(self, ancestor: Size) -> List<Size> {
-  claim every effect in 0..@list.size { result.has(effect) == descends(self, effect, ancestor) }
-
-  if @list[ancestor].verb is not :throw { return [ancestor] }
-  var family = List<Size>()
-  is_member = @families([ancestor])
-  for effect in ancestor..@list.size {
-    if is_member[effect] { family.push(effect) }
+// Returns the exceptions that are one of the ancestors, or descend from one.
+pub fn Effects.exceptions_under(self, ancestors: [Size]) -> Exceptions {
+  claim every effect: Size {
+    result.has(effect)
+      == (effect < @list.size
+        and @list[effect].verb is :throw
+        and any ancestor in ancestors { descends(self, effect, ancestor) })
   }
 
-  family
+  is_member = @families(ancestors)
+  var members = List<Size>()
+  for effect in (ancestors.min() else @list.size)..@list.size {
+    if is_member[effect] and @list[effect].verb is :throw { members.push(effect) }
+  }
+
+  Exceptions.of(members)
 }
 
 // Whether the effect is an exception that the handler names, or a descendant of one.
@@ -173,43 +181,32 @@ pub spec fn is_removed(effects: Effects, handlers: [Handler], effect: Size) -> B
   }
 }
 
-// Returns a flag for each effect: whether one of the handlers names it or an ancestor of it.
-fn Effects.named_by(self, handlers: [Handler]) -> List<Bool> {
-  claim result.size == @list.size
-  claim every effect in 0..@list.size {
-    result[effect] == any handler in handlers {
-      any name in handler.names { descends(self, effect, name.exception) }
+// Whether `taken` has, for each handler, just the exceptions that go to it.
+pub spec fn are_taken_by(effects: Effects, handlers: [Handler], taken: [Exceptions]) -> Bool {
+  taken.size == handlers.size and every position, exceptions in taken {
+    every effect: Size {
+      exceptions.has(effect) == goes_to(effects, handlers, position, effect)
     }
   }
-
-  @families(handlers.flat_map(handler => handler.names.map(name => name.exception)))
 }
 
-// Returns the exceptions that go to the handler at `position`, since no earlier one matches them.
-pub fn Effects.taken_by(self, handlers: [Handler], position: Size) -> List<Size> {
-  claim every effect: Size {
-    result.has(effect) == goes_to(self, handlers, position, effect)
-  }
+// Returns, for each handler, the exceptions that go to it, since no earlier one matches them.
+pub fn Effects.taken_by(self, handlers: [Handler]) -> List<Exceptions> {
+  claim are_taken_by(self, handlers, result)
 
-  is_named = @named_by(handlers[position..position + 1])
-  is_named_earlier = @named_by(handlers[..position])
-  first = handlers[position].names.map(name => name.exception).min() else @list.size
-  var taken = List<Size>()
-  for effect in first..@list.size {
-    invariant every other: Size {
-      taken.has(other) == (other < effect and goes_to(self, handlers, position, other))
-    }
-
-    if is_named[effect] and not is_named_earlier[effect] and @list[effect].verb is :throw {
-      taken.push(effect)
-    }
+  var taken = List<Exceptions>(), named_earlier = Exceptions.of([])
+  for handler in handlers {
+    named = @exceptions_under(handler.names.map(name => name.exception))
+    taken.push(named.without(named_earlier))
+    named_earlier = named_earlier.union(named)
   }
 
   taken
 }
 
 // Returns the exceptions that don't get past the handlers.
-pub fn Effects.removed_by(self, handlers: [Handler]) -> Exceptions {
+pub fn Effects.removed_by(self, handlers: [Handler], taken: [Exceptions]) -> Exceptions {
+  proved require are_taken_by(self, handlers, taken)
   claim every effect: Size { result.has(effect) == is_removed(self, handlers, effect) }
 
   // A handler removes only the exceptions that it names, and their descendants.
@@ -221,7 +218,7 @@ pub fn Effects.removed_by(self, handlers: [Handler]) -> Exceptions {
     }
   }
 
-  var removed = List<Size>()
+  var removed = Exceptions.of([])
   for position, handler in handlers {
     invariant every effect: Size {
       removed.has(effect) == any done in 0..position {
@@ -229,10 +226,10 @@ pub fn Effects.removed_by(self, handlers: [Handler]) -> Exceptions {
       }
     }
 
-    if not handler.rethrows { removed.extend(@taken_by(handlers, position)) }
+    if not handler.rethrows { removed = removed.union(taken[position]) }
   }
 
-  Exceptions.of(removed)
+  removed
 }
 
 // Returns the blocks that the operation may run, apart from a callback.

@@ -139,7 +139,7 @@ fn Resolver.extern_statements(self, scope: Scope, allowance: syntax.Allowance) -
   var effects = List<Statement>(), calls = List<Statement>(), declared = Set<Size>()
   for item in allowance.items {
     match item {
-      :effect(effect) => for id in @effects.family(@effect_id(effect.verb, effect.target)) {
+      :effect(effect) => for id in @declared_by(effect) {
         if declared.add(id) {
           effects.push(Statement { operation: :effect(id), at: effect.at })
         }
@@ -150,6 +150,11 @@ fn Resolver.extern_statements(self, scope: Scope, allowance: syntax.Allowance) -
   }
 
   effects + calls
+}
+
+fn Resolver.declared_by(self, item: syntax.Effect) -> List<Size> {
+  id = @effect_id(item.verb, item.target)
+  if item.verb is :throw { @effects.exceptions_under([id]).members() } else { [id] }
 }
 
 fn Resolver.statements(

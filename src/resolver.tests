@@ -11,7 +11,8 @@ fn operations(block: Block) -> List<Operation> { block.statements.map(each => ea
 
 test "an exception is itself and its ancestors, and nothing else" {
   effects = program_of("exception A exception B, C extends A exception D extends B").effects
-  ancestors = List.filled_by(4, id => [0, 1, 2, 3].filter(other => effects.family(other).has(id)))
+  ancestors =
+    List.filled_by(4, id => [0, 1, 2, 3].filter(other => effects.exceptions_under([other]).has(id)))
   expect "{ancestors}" == "[[0], [0, 1], [0, 2], [0, 1, 3]]"
 }
 

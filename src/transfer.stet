@@ -313,8 +313,11 @@ fn attempt_terms(
   }
 
   inside = summaries[body]
-  var terms =
-    escaping_terms(inside.terms[inside.seen_count(look)..], program.effects.removed_by(handlers))
+  taken = program.effects.taken_by(handlers)
+  var terms = escaping_terms(
+    inside.terms[inside.seen_count(look)..],
+    program.effects.removed_by(handlers, taken),
+  )
   for position, handler in handlers {
     invariant every given: Callbacks, deed: Deed {
       is_right_for(
@@ -329,8 +332,7 @@ fn attempt_terms(
       )
     }
 
-    taken = Exceptions.of(program.effects.taken_by(handlers, position))
-    gate = inside.when_throws(taken)
+    gate = inside.when_throws(taken[position])
 
     // The gate is met just when the try block throws something that goes to this handler.
     prove every given: Callbacks {
@@ -338,7 +340,8 @@ fn attempt_terms(
     }
 
     // What's been seen of a handler is new again if it can now run in a new way.
-    is_new_again = summaries[handler.body].seen_count(look) > 0 and inside.throws_more(taken, look)
+    is_new_again =
+      summaries[handler.body].seen_count(look) > 0 and inside.throws_more(taken[position], look)
     handler_look = if is_new_again { Look.full } else { look }
     add_gated(edit terms, handler_terms(summaries, handler, handler_look), gate)
   }
