@@ -154,7 +154,13 @@ pub fn Effects.exceptions_under(self, ancestors: [Size]) -> Exceptions {
 
   is_member = @families(ancestors)
   var members = List<Size>()
-  for effect in (ancestors.min() else @list.size)..@list.size {
+  first = ancestors.min() else @list.size
+  prove every effect in 0..first { not is_member[effect] }
+  for effect in first..@list.size {
+    invariant every other: Size {
+      members.has(other) == (other < effect and is_member[other] and @list[other].verb is :throw)
+    }
+
     if is_member[effect] and @list[effect].verb is :throw { members.push(effect) }
   }
 
@@ -195,8 +201,21 @@ pub fn Effects.taken_by(self, handlers: [Handler]) -> List<Exceptions> {
   claim are_taken_by(self, handlers, result)
 
   var taken = List<Exceptions>(), named_earlier = Exceptions.of([])
-  for handler in handlers {
+  for position, handler in handlers {
+    invariant taken.size == position
+    invariant every done, exceptions in taken {
+      every effect: Size {
+        exceptions.has(effect) == goes_to(self, handlers, done, effect)
+      }
+    }
+
+    invariant every effect: Size {
+      named_earlier.has(effect)
+        == any done in 0..position { names_cover(self, handlers[done], effect) }
+    }
+
     named = @exceptions_under(handler.names.map(name => name.exception))
+    prove every effect: Size { named.has(effect) == names_cover(self, handler, effect) }
     taken.push(named.without(named_earlier))
     named_earlier = named_earlier.union(named)
   }

@@ -185,6 +185,10 @@ fn positions_to_restate(
   seen: Size,
   look: Look,
 ) -> List<Size> {
+  claim if seen == 0 {
+    result.size == summaries[callee].terms.size and every at, position in result { position == at }
+  }
+
   var positions = List<Size>()
   if seen > 0 and arguments.any(argument => summaries[argument].has_unseen(look)) {
     positions = summaries[callee].dependent.filter(position => position < seen)
@@ -205,6 +209,18 @@ fn add_restated(
   ways: Alternatives,
   look: Look,
 ) {
+  proved require callee.block < summaries.size, callee.position < summaries[callee.block].terms.size
+  spec restated = summaries[callee.block].terms[callee.position]
+  proved require is_gate_for(summaries, arguments, restated.requirement, ways)
+  claim every given: Callbacks, deed: Deed {
+    is_right_for(
+      look,
+      any_predicts(terms, given, deed),
+      any_predicts(old terms, given, deed)
+        or predicts_at_call(summaries, arguments, restated, given, deed),
+    )
+  }
+
   term = summaries[callee.block].terms[callee.position]
   trail = Trail {
     at,
