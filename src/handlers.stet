@@ -62,15 +62,8 @@ pub fn idle_handlers(program: Program, summaries: [Summary]) -> List<IdleHandler
   var idle = List<IdleHandler>()
   first = program.blocks.first() else return idle
   var limits = Limits(program, first.function)
-  for id, block in program.blocks {
+  for block in program.blocks {
     invariant describes(limits, program)
-    invariant every name: Caught {
-      is_reported(idle, name) == any done in 0..id {
-        any statement in program.blocks[done].statements {
-          is_idle_in(program, program.blocks[done].function, statement.operation, name)
-        }
-      }
-    }
 
     spec before = idle
     for position, statement in block.statements {

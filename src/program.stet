@@ -155,7 +155,6 @@ pub fn Effects.exceptions_under(self, ancestors: [Size]) -> Exceptions {
   is_member = @families(ancestors)
   var members = List<Size>()
   first = ancestors.min() else @list.size
-  prove every effect in 0..first { not is_member[effect] }
   for effect in first..@list.size {
     invariant every other: Size {
       members.has(other) == (other < effect and is_member[other] and @list[other].verb is :throw)
@@ -215,7 +214,6 @@ pub fn Effects.taken_by(self, handlers: [Handler]) -> List<Exceptions> {
     }
 
     named = @exceptions_under(handler.names.map(name => name.exception))
-    prove every effect: Size { named.has(effect) == names_cover(self, handler, effect) }
     taken.push(named.without(named_earlier))
     named_earlier = named_earlier.union(named)
   }

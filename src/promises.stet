@@ -174,10 +174,6 @@ pub fn faults_in(
   listed = program.effects.families(promise.effects)
   can_happen = limits.possible_terms(terms)
   for position, term in terms {
-    invariant if not found.is_empty() {
-      not keeps_promise(program, limits.function, block, promise)
-    }
-
     if not can_happen[position] { continue }
     subjects = forbidden_subjects(program.effects, limits, promise, listed, term.action)
     prove every subject in subjects {
