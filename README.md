@@ -1,11 +1,19 @@
 # effects
 
-An effect checker for a small language. It infers what each function may read, write or throw, even
-through callbacks, and prints the signatures, the handlers that catch nothing, and a chain of calls
-for every broken promise, and for every argument that goes beyond its parameter's limit.
+A function that looks harmless may write a file five calls down. This command finds out. It reads a
+program in a small language with effects, exceptions and callbacks, and infers what each function
+may read, write or throw. It prints each function's signature, and warns of handlers that catch
+nothing. If a function breaks its promise, such as to be pure, or a callback does more than its
+parameter allows, it prints the chain of calls that leads to the effect.
 
-    stet build                   # writes tmp/main
-    tmp/main examples/shop.fx    # with no file, or with -, it reads standard input
+## Running it
+
+The first of these commands builds the checker as tmp/main, and the second checks a file:
+
+    stet build
+    tmp/main examples/shop.fx
+
+With no file, or with `-`, it reads standard input.
 
 It exits with 0 if all is well, 1 if a promise is broken or an argument is refused, 2 if the input
 can't be read or isn't a valid program, and 3 if the output was lost. A warning doesn't change the
@@ -40,8 +48,9 @@ examples/shop.fx is this program:
       each(fn { look_up_tax() })
     }
 
-Its report is below. `subtotal` and `total` both call `each`, but only `total` passes it a callback
-that writes. And `subtotal` doesn't write the log, since its job never throws `Timeout`.
+`tmp/main examples/shop.fx` prints the report below. `subtotal` and `total` both call `each`, but
+only `total` passes it a callback that writes. And `subtotal` doesn't write the log, since its job
+never throws `Timeout`.
 
     write_file(): write disk, throw IoError, throw DiskFull
     each(action): call action
@@ -64,7 +73,13 @@ that writes. And `subtotal` doesn't write the log, since its job never throws `T
 
     8 functions, 2 promises kept, 1 broken, 1 warning
 
+An effect may depend on what a callback throws, as `retry`'s write does. An error for such an effect
+ends with a condition, such as "if job throws Timeout". An error gives just one condition for each
+effect, so another may show up once you've mended the first. The signature has them all.
+
 ## The language
+
+A program is a series of declarations, with this grammar:
 
     declaration = "resource" names
                 | "exception" names ["extends" name]
@@ -101,11 +116,36 @@ In a signature, an effect such as `throw IoError` is exactly that exception. Aft
 
 ## Limits
 
-A parameter, also of an `extern` function, may limit what its callback does. Here `compute` has to
-be pure, `job` may write `db` and throw `DbError` or a descendant, and `done` has no limit:
+A parameter may limit what its callback does, even in an `extern` function. In examples/limits.fx,
+`compute` has to be pure, `job` may write `db` and throw `DbError` or a descendant, and `done` has
+no limit:
 
-    fn memo(compute pure) { ... }
-    fn attempt(job only write db, throw DbError, done) { ... }
+    resource db, mail
+    exception DbError
+
+    fn memo(compute pure) pure { compute() }
+    fn attempt(job only write db, throw DbError, done) {
+      try { job() } catch DbError { job() }
+      done()
+    }
+
+    fn save() { attempt(fn { write db }, fn { write mail }) }
+    fn notify(send only write mail) { memo(send) }
+
+`tmp/main examples/limits.fx` accepts what `save` passes, and refuses what `notify` does:
+
+    memo(compute pure): call compute
+    attempt(job only write db, throw DbError, done): call job catching DbError, call done; if job throws DbError: call job
+    save(): write db, write mail
+    notify(send only write mail): call send
+
+    examples/limits.fx:11:40: error: memo needs compute to be pure, but notify passes one that may write mail
+      examples/limits.fx:11:40: notify passed its own callback send for it
+      examples/limits.fx:11:21: send is allowed to write mail
+
+    4 functions, 1 promise kept, 0 broken, 0 warnings, 2 arguments checked, 1 refused
+
+These are the rules for limits:
 
 - Every argument for a limited parameter is checked, even if it's never called or its call is never
   reached. Handlers inside the argument count, but those around the call or in the callee don't.
@@ -115,38 +155,59 @@ be pure, `job` may write `db` and throw `DbError` or a descendant, and `done` ha
   `fn apply(f pure) pure { f() }` is accepted. `only call f` still covers all that `f` does.
 - Callers go by what they really pass. A signature shows the limits, but what follows its colon
   describes any callbacks.
-
-Refused arguments are reported after broken promises. If a limited callback is to blame for either,
-the error names its effects, and the chain ends at its limit:
-
-    f.fx:3:38: error: memo needs compute to be pure, but wide passes one that may write mail
-      f.fx:3:38: wide passed its own callback step for it
-      f.fx:3:19: step is allowed to write mail
-
-In a file that has a limit, the last line ends with counts, as in `1 argument checked, 1 refused`.
+- Refused arguments are reported after broken promises. If a limited callback is to blame for
+  either, the error names its effects, and the chain ends at its limit.
+- If the file has a limit, the last line also counts the arguments that were checked and refused.
 
 ## Where a chain stops
 
-A chain stops at the first step that calls or passes a function whose own promise is reported as
+One effect can break many promises, as it does in examples/stops.fx:
+
+    resource cache, net
+
+    fn rate() pure { read net; write cache }
+    fn subtotal() pure { rate() }
+    fn total() pure { subtotal() }
+
+So a chain stops at the first step that calls or passes a function whose own promise is reported as
 broken for the same effect, or for all of the exceptions that share the chain. That step says where
-to read on. Errors of one promise or argument that then have the same condition and steps become one:
+to read on. Errors of one promise or argument that then have the same condition and steps become
+one. `tmp/main examples/stops.fx` prints this:
 
-    shop.fx:6:4: error: total promises to be pure, but may read cache, write cache, read net
-      shop.fx:6:19: total calls subtotal, which breaks its own promise at shop.fx:5:4
+    rate(): read net, write cache
+    subtotal(): read net, write cache
+    total(): read net, write cache
 
-A chain only stops at an error that this call can cause. So it goes on, and may stop later, if the
-other error for any of its effects:
+    examples/stops.fx:3:4: error: rate promises to be pure, but may read net
+      examples/stops.fx:3:18: rate reads net
 
-- has a condition that the callbacks passed at that step don't meet. If `retry` "may write log if
-  job throws Timeout", the chain for `retry(fn { write log })` goes on to the block. The callbacks
-  of the function at fault count as throwing only what its own error's condition says, and nothing
-  if it has none. If that leaves a choice of exceptions, every choice has to meet the other one.
-- has a chain that ends at a limit, which doesn't say what this caller passes.
+    examples/stops.fx:3:4: error: rate promises to be pure, but may write cache
+      examples/stops.fx:3:28: rate writes cache
 
-An error that says `may call job` keeps its whole chain. A chain also goes on past a step from which
-reading on would only lead back to its own error, as it can in a recursion with callbacks.
+    examples/stops.fx:4:4: error: subtotal promises to be pure, but may read net, write cache
+      examples/stops.fx:4:22: subtotal calls rate, which breaks its own promise at examples/stops.fx:3:4
+
+    examples/stops.fx:5:4: error: total promises to be pure, but may read net, write cache
+      examples/stops.fx:5:19: total calls subtotal, which breaks its own promise at examples/stops.fx:4:4
+
+    3 functions, 0 promises kept, 3 broken, 0 warnings
+
+A chain only stops at an error that this call can cause. In these cases it goes on, though it may
+stop later:
+
+- The other error, for any of the chain's effects, has a condition that the callbacks passed at that
+  step don't meet. If `retry` "may write log if job throws Timeout", the chain for
+  `retry(fn { write log })` goes on to the block. The callbacks of the function at fault count as
+  throwing only what its own error's condition says, and nothing if it has none. If that leaves a
+  choice of exceptions, every choice has to meet the other condition.
+- The other error's chain ends at a limit, which doesn't say what this caller passes.
+- Reading on would only lead back to the chain's own error, as it can in a recursion with callbacks.
+
+An error that says `may call job` always keeps its whole chain.
 
 ## What's proved, and what's tested
+
+`stet prove --thorough` checks the proofs, and `stet test --thorough --scripts` runs the tests.
 
 ### Proved
 
@@ -184,34 +245,26 @@ a panic (101) or a lack of memory (102).
 
 ### Only tested
 
-- Reading the file: parsing, looking up names, expanding `extern` declarations, finding mistakes,
-  finding none in a valid program, and which mistake is reported.
-- Writing the report: shortening the inferred effects into a signature, the chains and where they
-  stop, which errors become one, a warning's reason, the counts of arguments, and all of the words
-  and places.
+Reading the file is only tested. That covers parsing, looking up names, expanding `extern`
+declarations, and finding the first mistake, or none in a valid program. The tests use examples, and
+every pair from a list of faulty declarations.
 
-src/agreement.tests compares every line of the report with a separate slow model, on over 2,000
-generated programs without limits, and as many that may have them. Those have up to seven functions,
-with up to two callbacks each, and include `extern` functions, functions with no promise, and
-parameters that hide functions.
+Writing the report is only tested too. That covers the signatures, the chains and where they stop,
+which errors become one, a warning's reason, the counts of arguments, and all of the words and
+places. src/agreement.tests compares every line of the report with a separate slow model, on over
+4,000 generated programs of up to seven functions, about half of which may have limits.
 
 - Each signature is read back, and has to say just what the model does when the callbacks throw
-  nothing, any one exception, or all of them. Programs without limits are also tried with any two,
-  and some with every mix.
+  nothing, any one exception, or all of them. Some programs are tried with more mixes.
 - An error's condition has to be within the limits and enough for its effect. It's only there if
   callbacks that throw nothing aren't enough.
-- Each whole chain, as it's printed when the other promises are taken away, is followed with real
-  closures, and with the weakest callbacks that meet its error's condition. A step that says "as
-  above" has to work when earlier steps are put in its place.
-- The printed errors have to match those word for word, once a model has cut and joined them.
-  The model tries each choice of exceptions with real closures.
-- Each printed chain, read on to its end, is followed in the same way as one chain, so it has to be
-  a way that this very promise or argument reaches the effect.
-- The warnings, with their reasons, and the last line have to match word for word.
-- Adding comments, or changing how the lines end, has to leave the report as it was.
+- Each chain is followed with real closures, both whole and as it's printed and read on to its end.
+  It has to be a way in which this very promise or argument reaches the effect.
+- The stopped and joined errors, the warnings and the last line have to match the model's word for
+  word.
 
-Mistakes are tested by examples, and by every pair from a list of faulty declarations. That a chain
-is short and a signature has no needless clause rests on examples alone.
+That a chain is short, and that a signature has no needless clause, rests on examples alone. The
+tests in src/whole_reports/ have complete reports, including the three on this page.
 
 It isn't proved that the checker ends, or that it never panics. The scripts in test/ run it on large
 programs, recursions, hierarchies, conditions, limits, shared chains and nested promises. Indexes
@@ -220,29 +273,23 @@ with 101, which is never a verdict.
 
 ## Speed
 
-A chain or a recursion of 100,000 functions takes under a second.
+An ordinary file of 1,000 functions takes under a tenth of a second, and one of 10,000 under a
+second and about 200 MB. Time and memory grow with the number of statements times the effects of
+each, so a chain of 100,000 functions with a few effects takes under a second too.
 
-- Memory grows with the number of blocks times the effects of each, and time with the number of
-  statements times theirs. So a single recursion through 20,000 functions, with 140 effects, takes 3
-  to 6 seconds and 0.6 GB.
-- Effects share their conditions. 3,000 functions that call a helper which may throw any of 300
-  exceptions if its job does take a second and 0.3 GB. Nesting that helper takes twice as long.
-- Each name in a `catch` costs a pass over the declared effects. 4,000 handlers that each cover
-  4,000 exceptions take 1 to 2 seconds.
-- So does each limited parameter, and each argument for one. A callback that's passed along 100,000
-  limited parameters, in a file with 3,000 exceptions, takes a second.
-- 100,000 nested promises, each broken for five effects, take 1 to 2 seconds. But if exceptions from
-  one item of an `extern` or a limit take different ways, their whole chains are compared at each
-  level. Then time grows with the square of the depth, and 5,000 levels take a second.
-- In a recursion, a statement is looked at again whenever a block that it runs changes, but only for
-  what's new. 1,000 functions that each have an effect of their own, and call their neighbours both
-  ways, take a second in any order. Each look still goes over the statement's arguments or handlers,
-  and over the effects that depend on a callback. So with a `try` around each of those calls, they
-  take 5 to 15 seconds.
-- Time can be exponential where handlers that depend on a callback lead to one another, since each
-  way through them is kept as a condition of its own. Twelve functions, each with two handlers that
-  call the next, take 3 seconds, and fourteen take about a minute and have a report of 7 MB. That
-  can happen even if the signature is short: ten levels of such handlers in one function of 1 KB
-  can take half a minute. Deciding where a chain stops can be exponential too, if it depends on
-  which exception each of many callbacks throws. The checker stays exact even then, so give
-  untrusted input a time limit.
+Some shapes are much slower. The checker stays exact however long that takes, so give untrusted
+input a time limit.
+
+- Time can be exponential where handlers that depend on a callback lead to one another. Twelve
+  functions, each with two handlers that call the next, take up to 3 seconds, and fourteen up to a
+  minute. A single function of 1 KB can be as slow.
+- Deciding where a chain stops can be exponential too, if it depends on which exception each of many
+  callbacks throws.
+- Levels that each call the next twice, under different handlers, take 9 seconds for 800 and about a
+  minute for 1,600.
+- A large recursion with many effects takes seconds. 1,000 functions that each have an effect of
+  their own, and call their neighbours both ways inside a `try`, take up to 15.
+- Each name in a `catch`, each limited parameter and each argument for one costs a pass over the
+  declared effects. That comes to seconds once a file has many thousands of both.
+- Nested broken promises are slow if exceptions from one item of an `extern` or a limit take
+  different ways. Then 5,000 levels take a second, and 20,000 up to half a minute.
