@@ -9,8 +9,8 @@ import ./twins { Twins }
 
 // What one chain leads to. There are several subjects if an extern function declares, or a limit
 // allows, an exception that has descendants. The chain is the term's, and then any step at an item
-// in a limit. `requirement` is the term's, within the limits and sorted, so that two are equal just
-// when they read alike.
+// in a limit. `requirement` is the term's, within the limits. Two in a block are equal just when
+// they read alike.
 pub data Breach {
   subjects: List<Subject>,
   requirement: Frozen<Requirement>,
@@ -40,17 +40,28 @@ pub fn explain(
 
   // Many terms can have the same requirement, and narrowing it takes a pass over its exceptions.
   var narrowed = Map<Requirement, Frozen<Requirement>>()
+  var by_sorted = Map<Requirement, Frozen<Requirement>>()
   breaches = one_for_each_subject(routes).map((chosen, subjects) => {
     route = routes[chosen]
     term = summaries[block].terms[route.term.position]
     requirement = narrowed.get_or_insert_by(term.requirement, () => {
-      Frozen.of(limits.narrowed(term.requirement).sorted())
+      first_alike(edit by_sorted, limits.narrowed(term.requirement))
     })
 
     Breach { subjects, requirement, term: route.term, limit_step: route.limit_step }
   })
 
   one_for_each_chain(summaries, breaches, edit twins)
+}
+
+// Returns the first requirement that had the same conditions, in whatever order. It isn't sorted
+// itself, since frames.stet tries its conditions in order, and that can decide how long it takes.
+fn first_alike(
+  edit by_sorted: Map<Requirement, Frozen<Requirement>>,
+  take requirement: Requirement,
+) -> Frozen<Requirement> {
+  if requirement.conditions.size <= 1 { return Frozen.of(requirement) }
+  by_sorted.get_or_insert(requirement.sorted(), Frozen.of(requirement))
 }
 
 // Breaches that share a whole chain have the same end.

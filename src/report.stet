@@ -3,12 +3,12 @@ import ./arguments { Argument }
 import ./conditions { Requirement }
 import ./findings { Culprit, Finding, find_errors }
 import ./handlers { IdleHandler }
+import ./inference
 import ./program { Function, Program, Promise }
 import ./signature { requirement_text, signature }
 import ./source { Source }
 import ./summary { Subject }
 import ./verdicts { Verdicts, are_right }
-import ./inference
 
 type Report { source: read Source, program: read Program }
 

@@ -62,3 +62,22 @@ check 1 "$declarations"'
     for (i = 0; i <= 200; i++) print "}"
   }'
 expect_count 1 "$stop"
+
+# f0's error has two conditions. The call in f1 plainly fails the first, so there's no need to try
+# the 2^40 choices that it would take to see that it meets the second.
+check 1 "$declarations"'
+  print "fn f0(a, b) only call a, call b {"
+  print "try { b() } catch Io { try { a() } catch Io { write disk } } }"
+  print "fn f1("
+  for (i = 0; i <= 80; i++) print "g" i ","
+  print ") only throw Error"
+  for (i = 0; i <= 80; i++) print ", call g" i
+  print "{"
+  for (i = 0; i <= 80; i++) print "try { g" i "() } catch Io, Timeout {"
+  print "f0(fn { try { g0() } catch Io { throw Io } catch Timeout { throw Io }"
+  for (i = 1; i < 80; i += 2) {
+    print "try { g" i "() } catch Io { try { g" i + 1 "() } catch Io { throw Io } }"
+  }
+  print "}, fn { write disk })"
+  for (i = 0; i <= 81; i++) print "}"'
+expect_count 0 "$stop"
